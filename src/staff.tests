@@ -1,0 +1,45 @@
+const header = "extension,given,surname,nicknames,department,site,listed\n"
+
+test "columns are found by name, and cells are trimmed" {
+  text = "listed,surname,given,badge,site,department,nicknames,extension\r\n"
+    + "yes, Ng ,Ann,77,,\"Sales, North\",,+4412\r\n"
+  expect parse(text) == [
+    Employee {
+      extension: "+4412",
+      given: "Ann",
+      surname: "Ng",
+      department: "Sales, North",
+      listed: :yes,
+    },
+  ]
+}
+
+test "a bad row is refused with its line" {
+  (row, problem) = each(
+    (",Ann,Ng,,,,yes", Problem.bad_extension),
+    ("1 2,Ann,Ng,,,,yes", Problem.bad_extension),
+    ("12, ,,Annie,,,yes", Problem.no_name),
+    ("12,\"Ann\n13\",Ng,,,,yes", Problem.unprintable),
+    ("11,Bo,Li,,,,yes", Problem.repeated),
+  )
+  expect parse("{header}11,Bo,Li,,,,yes\n{row}\n") fails BadRow { line: 3, problem }
+}
+
+test "a cell may have 200 bytes" {
+  expect parse("{header}12,Ann,{"g".repeat(200)},,,,yes").size == 1
+  expect parse("{header}12,Ann,{"g".repeat(201)},,,,yes") fails BadRow {
+    line: 2,
+    problem: :long_cell,
+  }
+}
+
+test "nobody is listed unless the file says yes" {
+  expect parse("{header}12,Ann,Ng,,,,{each("", "n", "maybe")}") fails csv.RecordError { .. }
+  expect parse(
+    "extension,given,surname,nicknames,department,site\n12,Ann,Ng,,,"
+  ) fails csv.RecordError { .. }
+}
+
+test "an unlisted row needs no extension" {
+  expect parse("{header},Ann,Ng,,,,no").map(employee => employee.listed) == [:no]
+}
