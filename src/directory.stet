@@ -1,10 +1,80 @@
 // The people whom a phone may find. Unlisted staff are left out as it's built, so no later step
 // can show them, count them or be influenced by them.
+import ./keypad { Spellings }
+import ./names { Name }
 import ./staff { Employee }
 
-pub type Directory { pub readonly people: List<Employee> }
+pub data Person {
+  extension: Text,
+  given: Name,
+  surname: Name,  // Someone who has only one name has it here.
+  department: Name,
+  site: Name,
+  spellings: Spellings,
+}
+
+pub fn Person.new(employee: Employee) -> Person {
+  var given = Name(employee.given), surname = Name(employee.surname)
+  if surname.key.is_empty() { swap(edit given, edit surname) }
+  Person {
+    extension: employee.extension,
+    given,
+    surname,
+    department: Name(employee.department),
+    site: Name(employee.site),
+    spellings: Spellings(employee.given, employee.nicknames.split(';').list(), employee.surname),
+  }
+}
+
+// `people` is in order of surname, then of given name, and then as in the staff file.
+pub type Directory { pub readonly people: List<Person> }
 
 pub fn Directory.new(employees: [Employee]) -> Directory {
-  listed = employees.filter(employee => employee.listed is :yes)
-  Directory { people: listed.sorted_by(person => (person.surname[..], person.given[..])) }
+  directory_of(employees.filter(employee => employee.listed is :yes))
+}
+
+fn directory_of(listed: [Employee]) -> Directory {
+  var people = listed.map(employee => Person(employee))
+  people.sort_by(person => (person.surname.key[..], person.given.key[..]))
+  Directory { people }
+}
+
+// Returns the positions in `people` of those who match the keys that were pressed.
+pub fn Directory.search(self, pressed: [u8]) -> List<Size> {
+  // The result has everyone who matches, once each, and nobody else.
+  claim every at in result { at < @people.size }
+  claim result.all_distinct(at => at)
+  claim every at, person in @people {
+    result.has(at) == person.spellings.matches(keypad.letter_keys(pressed))
+  }
+
+  digits = keypad.letter_keys(pressed)
+  var found = List<Size>()
+  for at, person in @people {
+    if person.spellings.matches(digits) { found.push(at) }
+  }
+
+  found
+}
+
+// Typing another digit never adds a person to the matches.
+pub proof fn typing_never_adds_a_match(directory: Directory, earlier: [u8], later: [u8]) {
+  require later.starts_with(earlier)
+
+  claim every at in directory.search(later) { directory.search(earlier).has(at) }
+
+  prove every person in directory.people {
+    if person.spellings.matches(keypad.letter_keys(later)) {
+      person.spellings.matches(keypad.letter_keys(earlier))
+    }
+  } by {
+    keypad.more_keys_only_narrow(person.spellings, earlier, later)
+  }
+}
+
+// The directory is just what it would be if an unlisted employee didn't exist.
+pub proof fn unlisted_staff_leave_no_trace(employees: [Employee], at: Size) {
+  require at < employees.size and employees[at].listed is :no
+
+  claim identical(Directory(employees), Directory(employees.without(at)))
 }

@@ -5,7 +5,7 @@ pub type Columns = Int where 8 <= it <= 80
 pub type Rows = Int where 1 <= it <= 32
 
 // `offset` is how many matches come before the page.
-pub data Query { columns: Columns, rows: Rows, offset: Size }
+pub data Query { pressed: List<u8>, columns: Columns, rows: Rows, offset: Size }
 
 pub data Entry { extension: Text, label: Text }
 pub data Page { total: Size, entries: List<Entry> }
@@ -15,10 +15,10 @@ fn window(matches: [Size], offset: Size, rows: Rows) -> [Size] {
 }
 
 pub fn page(directory: Directory, query: Query) -> Page {
-  matches = List.filled_by(directory.people.size, at => Size(at))
+  matches = directory.search(query.pressed)
   entries = window(matches, query.offset, query.rows).map(at => {
     person = directory.people[at]
-    Entry { extension: person.extension, label: "{person.given} {person.surname}" }
+    Entry { extension: person.extension, label: "{person.given.text} {person.surname.text}" }
   })
 
   Page { total: matches.size, entries }

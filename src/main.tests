@@ -35,6 +35,19 @@ test "a phone pages through the listed staff" {
   })
 }
 
+test "each key narrows the matches" {
+  with_server(() => {
+    expect ask("FIND 1 20 4 0 56") == "PAGE 1 0 2\n104 Robert Jones\n101 John Smith\n"
+    expect ask("FIND 2 20 4 0 564") == "PAGE 2 0 1\n101 John Smith\n"
+    expect ask("FIND 3 20 4 0 5642") == "PAGE 3 0 0\n"
+    expect ask("FIND 4 20 4 0 26205") == "PAGE 4 0 1\n104 Robert Jones\n"
+  })
+}
+
+test "an unlisted person can't be found" {
+  with_server(() => { expect ask("FIND 1 20 4 0 732738") == "PAGE 1 0 0\n" })
+}
+
 test "a bad request is refused with its reason" {
   with_server(() => {
     expect ask("FIND 1 20 2") == "ERROR 1 bad_request\n"
@@ -44,6 +57,8 @@ test "a bad request is refused with its reason" {
     expect ask("FIND 5 20 33 0") == "ERROR 5 bad_rows\n"
     expect ask("FIND 6 20 2 -1") == "ERROR 6 bad_offset\n"
     expect ask("FIND 7 20 2 99999999999999999999") == "ERROR 7 bad_offset\n"
+    expect ask("FIND 8 20 2 0 56a") == "ERROR 8 bad_digits\n"
+    expect ask("FIND 9 20 2 0 56 4") == "ERROR 9 bad_request\n"
   })
 }
 

@@ -1,16 +1,21 @@
 // The datagrams that phones send and receive. README.md describes them.
+import ./keypad
 import ./lookup { Columns, Page, Query, Rows }
 
 // The phone chooses this and the reply repeats it, so that a late reply can be told from the
 // latest.
 pub type RequestId = u32
 
-pub type Refusal = bad_request | bad_columns | bad_rows | bad_offset
+pub type Refusal = bad_request | bad_columns | bad_rows | bad_offset | bad_digits
 pub type Request = find(RequestId, Query) | refused(RequestId, Refusal)
 
 fn parse_query(words: [[u8]]) -> Query fails Refusal {
-  [columns, rows, offset] = words else fail :bad_request
+  [columns, rows, offset, ..] = words else fail :bad_request
+  if words.size > 4 { fail :bad_request }
+  pressed = words.get(3) else []
+  if not pressed.all(keypad.is_key) { fail :bad_digits }
   Query {
+    pressed,
     columns: Columns.of(columns.parse_digits(10) else fail :bad_columns) else fail :bad_columns,
     rows: Rows.of(rows.parse_digits(10) else fail :bad_rows) else fail :bad_rows,
     offset: Size.of(offset.parse_digits(10) else fail :bad_offset) else fail :bad_offset,

@@ -1,6 +1,6 @@
 // Reads the administrator's staff file, which is CSV with a row for each person.
 import csv
-import unicode
+import ./names
 
 pub const max_listed = 100_000
 pub const max_cell_bytes = 200
@@ -41,7 +41,7 @@ fn is_extension(text: Str) -> Bool {
 
 fn Employee.problem(self) -> Problem? {
   if not is_extension(@extension) { return :bad_extension }
-  if unicode.trim(@given).is_empty() and unicode.trim(@surname).is_empty() { return :no_name }
+  if names.key_of(@given).is_empty() and names.key_of(@surname).is_empty() { return :no_name }
   for cell in [@given, @surname, @nicknames, @department, @site] {
     if cell.size > max_cell_bytes { return :long_cell }
     if cell.char_list().any(c => c.is_unsafe_to_print()) { return :unprintable }

@@ -1,0 +1,24 @@
+import ./samples { employee }
+
+fn Directory.extensions(self, pressed: Str) -> List<Text> {
+  @search(pressed).map(at => @people[at].extension)
+}
+
+test "people are in order of surname and given name, whatever their case and accents" {
+  directory = Directory([
+    employee(4, "Al", "Zed"),
+    employee(3, "Flo", "Éluard"),
+    employee(2, "émile", "Eluard"),
+    employee(1, "Cher", ""),
+  ])
+  expect directory.extensions("") == ["1", "2", "3", "4"]
+}
+
+test "someone who matches in several ways is found once" {
+  directory = Directory([
+    Employee { ..employee(1, "John", "Johnson"), nicknames: "Johnny; Jack" },
+    employee(2, "Ann", "Ng"),
+  ])
+  expect directory.extensions("5646") == ["1"]
+  expect directory.extensions("5225") == ["1"]
+}

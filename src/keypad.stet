@@ -1,0 +1,77 @@
+// Spelling names on the number keys.
+import unicode
+import ./names
+
+// The keys that spell something, each of which is '2' to '9'.
+pub type Digits = List<u8>
+
+// The standard layout (ITU-T E.161). A digit in a name is on its own key.
+table key_for(letter: u8) -> u8? {
+  '2' or 'a'..='c' => '2'
+  '3' or 'd'..='f' => '3'
+  '4' or 'g'..='i' => '4'
+  '5' or 'j'..='l' => '5'
+  '6' or 'm'..='o' => '6'
+  '7' or 'p'..='s' => '7'
+  '8' or 't'..='v' => '8'
+  '9' or 'w'..='z' => '9'
+  else             => none
+}
+
+pub fn is_key(c: u8) -> Bool { c is '0'..='9' | '*' | '#' }
+
+// Skips 0, 1, * and #, which people press for the spaces and punctuation that spellings leave out.
+pub fn letter_keys(pressed: [u8]) -> Digits { pressed.filter(key => '2' <= key <= '9') }
+
+fn spell(word: Str) -> Digits {
+  names.key_of(word).bytes.filter_map(letter => key_for(letter))
+}
+
+fn is_word_break(c: Char) -> Bool {
+  c.is_space() or c is '.' | '/' or unicode.category(c) is :dash_punctuation
+}
+
+// A name of several words can be spelled by any one of them, or from any one to the end. So "van
+// der Berg" is also "Berg", and "García Márquez" is also "García".
+fn ways_to_spell(name: Str) -> List<Digits> {
+  words = unicode.split_where(name, is_word_break).map(word => spell(word))
+  var ways = List<Digits>(), to_the_end = Digits()
+  for word in reverse words {
+    if word.is_empty() { continue }
+    to_the_end = word + to_the_end
+    ways.push_unique(word)
+    ways.push_unique(to_the_end)
+  }
+
+  ways
+}
+
+// All the ways to spell one person. `given` covers the nicknames too.
+pub type Spellings { given: List<Digits>, surname: List<Digits> }
+
+pub fn Spellings.new(given: Str, nicknames: [Str], surname: Str) -> Spellings {
+  Spellings {
+    given: ways_to_spell(given) + nicknames.flat_map(nickname => ways_to_spell(nickname)),
+    surname: ways_to_spell(surname),
+  }
+}
+
+// Whether the digits begin `first`, or spell all of it and then begin one of `seconds`.
+fn begin(digits: [u8], first: [u8], seconds: [Digits]) -> Bool {
+  first.starts_with(digits)
+    or (digits.starts_with(first)
+      and seconds.any(second => second.starts_with(digits[first.size..])))
+}
+
+pub fn Spellings.matches(self, digits: [u8]) -> Bool {
+  digits.is_empty()
+    or @given.any(first => begin(digits, first, @surname))
+    or @surname.any(first => begin(digits, first, @given))
+}
+
+// Whoever matches after more keys are pressed also matched before.
+pub proof fn more_keys_only_narrow(spellings: Spellings, earlier: [u8], later: [u8]) {
+  require later.starts_with(earlier)
+
+  claim if spellings.matches(letter_keys(later)) { spellings.matches(letter_keys(earlier)) }
+}

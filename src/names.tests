@@ -1,0 +1,6 @@
+expect Name(" Mary \u{a0} Ann ").text == "Mary Ann"
+expect Name("Jose\u{301}").text == "José"
+expect key_of("O’Brien-Müller") == "obrienmuller"
+expect key_of("Þór Łęcki Strauß") == "thorleckistrauss"
+expect key_of("Ｊo\u{200b}hn 3") == "john3"
+expect key_of("王") == "王"
