@@ -26,6 +26,10 @@ pub fn Person.new(employee: Employee) -> Person {
   }
 }
 
+pub fn Person.works_at(self, office: Name) -> Bool {
+  not office.key.is_empty() and @site.key == office.key
+}
+
 // `people` is in order of surname, then of given name, and then as in the staff file.
 pub type Directory { pub readonly people: List<Person> }
 
@@ -40,7 +44,7 @@ fn directory_of(listed: [Employee]) -> Directory {
 }
 
 // Returns the positions in `people` of those who match the keys that were pressed.
-pub fn Directory.search(self, pressed: [u8]) -> List<Size> {
+pub fn Directory.search(self, pressed: [u8], office: Name) -> List<Size> {
   // The result has everyone who matches, once each, and nobody else.
   claim every at in result { at < @people.size }
   claim result.all_distinct(at => at)
@@ -48,20 +52,33 @@ pub fn Directory.search(self, pressed: [u8]) -> List<Size> {
     result.has(at) == person.spellings.matches(keypad.letter_keys(pressed))
   }
 
-  digits = keypad.letter_keys(pressed)
-  var found = List<Size>()
-  for at, person in @people {
-    if person.spellings.matches(digits) { found.push(at) }
+  // Nobody from elsewhere comes before someone in the caller's office.
+  claim every later in 0..result.size {
+    every earlier in 0..later {
+      if @people[result[later]].works_at(office) { @people[result[earlier]].works_at(office) }
+    }
   }
 
-  found
+  digits = keypad.letter_keys(pressed)
+  var nearby = List<Size>(), elsewhere = List<Size>()
+  for at, person in @people {
+    if not person.spellings.matches(digits) { continue }
+    if person.works_at(office) { nearby.push(at) } else { elsewhere.push(at) }
+  }
+
+  nearby + elsewhere
 }
 
 // Typing another digit never adds a person to the matches.
-pub proof fn typing_never_adds_a_match(directory: Directory, earlier: [u8], later: [u8]) {
+pub proof fn typing_never_adds_a_match(
+  directory: Directory,
+  office: Name,
+  earlier: [u8],
+  later: [u8],
+) {
   require later.starts_with(earlier)
 
-  claim every at in directory.search(later) { directory.search(earlier).has(at) }
+  claim every at in directory.search(later, office) { directory.search(earlier, office).has(at) }
 
   prove every person in directory.people {
     if person.spellings.matches(keypad.letter_keys(later)) {

@@ -1,7 +1,7 @@
 import ./samples { employee }
 
-fn Directory.extensions(self, pressed: Str) -> List<Text> {
-  @search(pressed).map(at => @people[at].extension)
+fn Directory.extensions(self, pressed: Str, office: Str = "") -> List<Text> {
+  @search(pressed, Name(office)).map(at => @people[at].extension)
 }
 
 test "people are in order of surname and given name, whatever their case and accents" {
@@ -21,4 +21,14 @@ test "someone who matches in several ways is found once" {
   ])
   expect directory.extensions("5646") == ["1"]
   expect directory.extensions("5225") == ["1"]
+}
+
+test "the caller's office comes first, and a caller with no office favors nobody" {
+  directory = Directory([
+    employee(1, "Al", "Abel", site: "Oslo"),
+    employee(2, "Bo", "Berg"),
+    employee(3, "Cy", "Cole", site: "Zürich"),
+  ])
+  expect directory.extensions("2", office: "ZURICH") == ["3", "1", "2"]
+  expect directory.extensions("2", office: "") == ["1", "2", "3"]
 }

@@ -8,6 +8,7 @@ import system
 import tasks
 import ./directory { Directory }
 import ./lookup
+import ./offices { Offices }
 import ./protocol
 import ./staff
 
@@ -16,22 +17,33 @@ const max_request_bytes = 1024
 data Options is cli.Cli {
   listen: net.Address,  // where phones send their requests
   staff: cli.File,      // the CSV file of people
+  offices: cli.File,    // the CSV file of the networks that phones are on
 }
 
 data Datagram { sender: net.Peer, bytes: List<u8> }
 
-fn load(options: Options) -> Directory fails settings.Invalid {
+data Company { directory: Directory, offices: Offices }
+
+fn load(options: Options) -> Company fails settings.Invalid {
   employees = staff.parse(io.read_text(options.staff.path())) catch e {
     fail settings.invalid("--staff", system.unquoted_line("{e}"))
   }
 
-  Directory(employees)
+  networks = offices.parse(io.read_text(options.offices.path())) catch e {
+    fail settings.invalid("--offices", system.unquoted_line("{e}"))
+  }
+
+  Company { directory: Directory(employees), offices: networks }
 }
 
-fn answer(socket: net.Socket, directory: Directory, datagram: Datagram) {
+fn answer(socket: net.Socket, company: Company, datagram: Datagram) {
+  // A stranger gets no reply at all, so a forged address can't aim replies outside the company.
+  sender = datagram.sender.endpoint() else return
+  office = company.offices.site_of(sender.address) else return
   request = protocol.parse_request(datagram.bytes) else return
   reply = match request {
-    :find(id, query) => protocol.page_reply(id, query.offset, lookup.page(directory, query))
+    :find(id, query) =>
+      protocol.page_reply(id, query.offset, lookup.page(company.directory, office, query))
     :refused(id, refusal) => protocol.error_reply(id, refusal)
   }
 
@@ -49,11 +61,11 @@ fn next_datagram(socket: net.Socket) -> tasks.Next<Datagram> {
 }
 
 // Returns true if it was canceled, and false if the socket failed.
-fn serve(socket: net.Socket, directory: Directory) -> Bool {
+fn serve(socket: net.Socket, company: Company) -> Bool {
   tasks.workers<Datagram>(
     limits: tasks.request_limits,
     () => next_datagram(socket),
-    datagram => answer(socket, directory, datagram),
+    datagram => answer(socket, company, datagram),
   )
   tasks.is_canceled()
 }
@@ -61,7 +73,7 @@ fn serve(socket: net.Socket, directory: Directory) -> Bool {
 // The exit code is 2 for a bad option or file, and 1 for any other failure.
 fn main() -> u8 {
   options = cli.read<Options>("dial-by-name") catch e { return cli.report(e) }
-  directory = load(options) catch e { return io.report(2, "{e}") }
+  company = load(options) catch e { return io.report(2, "{e}") }
   _serving = serving.begin()
   address = options.listen
   socket = net.listen_udp(address.host, address.port) catch e { return io.report(1, "{e}") }
@@ -69,6 +81,6 @@ fn main() -> u8 {
   Console.line("listening on {address.line_with_port(port)}")
 
   was_stopped =
-    tasks.cancel_when(() => serve(socket, directory), () => { _ = Signal.wait_for_term() })
+    tasks.cancel_when(() => serve(socket, company), () => { _ = Signal.wait_for_term() })
   if was_stopped { 0 } else { io.report(1, "the socket failed") }
 }

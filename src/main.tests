@@ -12,11 +12,13 @@ const staff_file = """
 
   """
 
-fn with_server(scenario: fn()) {
+const arguments = "--listen 127.0.0.1:8090 --staff staff.csv --offices offices.csv"
+
+fn with_server(networks: Str = "127.0.0.0/8,Paris", scenario: fn()) {
   scenarios.run(
     main,
-    settings: ["--listen", "127.0.0.1:8090", "--staff", "staff.csv"],
-    files: [("staff.csv", staff_file)],
+    settings: arguments.words().list(),
+    files: [("staff.csv", staff_file), ("offices.csv", "network,site\n{networks}\n")],
     scenario,
   )
 }
@@ -41,6 +43,19 @@ test "each key narrows the matches" {
     expect ask("FIND 2 20 4 0 564") == "PAGE 2 0 1\n101 John Smith\n"
     expect ask("FIND 3 20 4 0 5642") == "PAGE 3 0 0\n"
     expect ask("FIND 4 20 4 0 26205") == "PAGE 4 0 1\n104 Robert Jones\n"
+  })
+}
+
+test "people in the phone's own office come first" {
+  with_server(networks: "127.0.0.0/8,London", () => {
+    expect ask("FIND 1 20 4 0 56") == "PAGE 1 0 2\n101 John Smith\n104 Robert Jones\n"
+  })
+}
+
+test "a stranger gets no reply" {
+  with_server(networks: "10.0.0.0/8,London", () => {
+    expect ask("FIND 1 20 4 0") == ""
+    expect ask("FIND 2 bad") == ""
   })
 }
 
@@ -76,7 +91,7 @@ test "a datagram that isn't a request gets no reply" {
 
 test "the server doesn't start with a bad staff file" {
   scenarios.run(main, autostart: false, files: [("staff.csv", "{staff_file}x,A,B,,,,yes")], () => {
-    outcome = run_command("--listen 127.0.0.1:8090 --staff staff.csv")
+    outcome = run_command(arguments)
     expect outcome.exit_code == 2
     expect outcome.stderr.contains("--staff: line 6: an extension is")
   })

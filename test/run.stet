@@ -20,7 +20,15 @@ fn main() {
   program = Env.get("PROGRAM") else panic("PROGRAM isn't set")
   port = settings.port("PORT") else panic("PORT isn't set")
   io.save("staff.csv", "{header}101,Ann,Ng,,,,yes\n")
-  command = exec.any_program(program, ["--listen", "127.0.0.1:{port}", "--staff", "staff.csv"])
+  io.save("offices.csv", "network,site\n127.0.0.0/8,Oslo\n")
+  command = exec.any_program(program, [
+    "--listen",
+    "127.0.0.1:{port}",
+    "--staff",
+    "staff.csv",
+    "--offices",
+    "offices.csv",
+  ])
   :started(server) = exec.start(command, exec.Start { output: :pipe, error: :inherit })
     else panic("the server didn't start")
   if Exec.stream(server, :output)?.next() is none { panic("the server didn't start") }
