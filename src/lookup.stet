@@ -11,11 +11,26 @@ pub data Query { pressed: List<u8>, columns: Columns, rows: Rows, offset: Size }
 pub data Entry { extension: Text, label: Text }
 pub data Page { total: Size, entries: List<Entry> }
 
+// The matches that belong on the page at `offset`.
+spec fn share(matches: [Size], offset: Int, rows: Rows) -> [Size] {
+  if 0 <= offset < matches.size { matches[offset..min(offset + rows, matches.size)] } else { [] }
+}
+
 fn window(matches: [Size], offset: Size, rows: Rows) -> [Size] {
   if offset >= matches.size { [] } else { matches[offset..].first_items(rows) }
 }
 
 pub fn page(directory: Directory, office: Name, query: Query) -> Page {
+  spec found = directory.search(query.pressed, office)
+  spec shown = share(found, query.offset, query.rows)
+
+  // The page is its share of the matches, each with that person's own extension.
+  claim result.total == found.size
+  claim result.entries.size == shown.size <= query.rows
+  claim every row, at in shown {
+    result.entries[row].extension == directory.people[at].extension
+  }
+
   matches = directory.search(query.pressed, office)
   entries = window(matches, query.offset, query.rows).map(at => {
     person = directory.people[at]
@@ -23,4 +38,36 @@ pub fn page(directory: Directory, office: Name, query: Query) -> Page {
   })
 
   Page { total: matches.size, entries }
+}
+
+// What a phone sees if it starts at `offset`, and moves past each page until one is empty.
+spec fn paged_from(matches: [Size], offset: Int, rows: Rows) -> [Size] {
+  decreases matches.size - offset
+
+  shown = share(matches, offset, rows)
+  if shown.is_empty() { [] } else { shown + paged_from(matches, offset + shown.size, rows) }
+}
+
+// Paging shows every match exactly once, and nobody else.
+pub proof fn paging_shows_each_match_once(
+  directory: Directory,
+  office: Name,
+  pressed: [u8],
+  rows: Rows,
+) {
+  spec seen = paged_from(directory.search(pressed, office), 0, rows)
+  claim seen == directory.search(pressed, office)
+  claim seen.all_distinct(at => at)
+
+  paging_shows_the_rest(directory.search(pressed, office), 0, rows)
+}
+
+proof fn paging_shows_the_rest(matches: [Size], offset: Int, rows: Rows) {
+  require 0 <= offset <= matches.size
+  decreases matches.size - offset
+  claim paged_from(matches, offset, rows) == matches[offset..]
+
+  if offset < matches.size {
+    paging_shows_the_rest(matches, min(offset + rows, matches.size), rows)
+  }
 }
