@@ -1,8 +1,8 @@
 // Answers a phone's query with one page of the directory.
 import ./directory { Directory }
+import ./labels { Columns }
 import ./names { Name }
 
-pub type Columns = Int where 8 <= it <= 80
 pub type Rows = Int where 1 <= it <= 32
 
 // `offset` is how many matches come before the page.
@@ -31,10 +31,14 @@ pub fn page(directory: Directory, office: Name, query: Query) -> Page {
     result.entries[row].extension == directory.people[at].extension
   }
 
+  // No two labels on a page are identical.
+  claim result.entries.all_distinct(entry => entry.label)
+
   matches = directory.search(query.pressed, office)
-  entries = window(matches, query.offset, query.rows).map(at => {
-    person = directory.people[at]
-    Entry { extension: person.extension, label: "{person.given.text} {person.surname.text}" }
+  on_page = window(matches, query.offset, query.rows)
+  texts = labels.for_page(directory, on_page, query.offset, query.columns)
+  entries = List.filled_by(on_page.size, row => {
+    Entry { extension: directory.people[on_page[row]].extension, label: texts[row] }
   })
 
   Page { total: matches.size, entries }

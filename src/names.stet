@@ -27,3 +27,25 @@ pub fn key_of(text: Str) -> Text {
 fn is_significant(c: Char) -> Bool {
   not (c.is_space() or unicode.is_punctuation_or_symbol(c) or unicode.is_default_ignorable(c))
 }
+
+// One way to show a name, and the number of columns that it takes.
+pub data Form { text: Text, width: Int }
+
+fn Form.new(take text: Text) -> Form { Form { width: unicode.display_width(text), text } }
+
+// Returns the whole name, and then each abbreviation that saves room, from longest to shortest. An
+// abbreviation ends with a letter and a period.
+pub fn Name.forms(self) -> List<Form> {
+  whole = Form(@text)
+  var forms = List<Form>(), start = ""
+  for grapheme in unicode.graphemes(@text) {
+    start.add(grapheme)
+    if key_of(grapheme).is_empty() { continue }
+    form = Form("{start}.")
+    if form.width < whole.width { forms.push(form) }
+  }
+
+  forms.push(whole)
+  forms.reverse()
+  forms
+}

@@ -4,3 +4,9 @@ expect key_of("O’Brien-Müller") == "obrienmuller"
 expect key_of("Þór Łęcki Strauß") == "thorleckistrauss"
 expect key_of("Ｊo\u{200b}hn 3") == "john3"
 expect key_of("王") == "王"
+
+fn forms_of(name: Str) -> List<Text> { Name(name).forms().map(form => form.text) }
+
+expect forms_of("Jo-Anne") == ["Jo-Anne", "Jo-An.", "Jo-A.", "Jo.", "J."]
+expect forms_of("Al") == ["Al"]
+expect forms_of("Q\u{301}uy") == ["Q\u{301}uy", "Q\u{301}."]

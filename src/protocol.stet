@@ -1,6 +1,7 @@
 // The datagrams that phones send and receive. README.md describes them.
 import ./keypad
-import ./lookup { Columns, Page, Query, Rows }
+import ./labels { Columns }
+import ./lookup { Page, Query, Rows }
 
 // The phone chooses this and the reply repeats it, so that a late reply can be told from the
 // latest.
