@@ -10,6 +10,8 @@ pub data Person {
   surname: Name,  // Someone who has only one name has it here.
   department: Name,
   site: Name,
+  initials: (Char?, Char?),
+  full_key: Text,  // the keys of both names, run together
   spellings: Spellings,
 }
 
@@ -22,6 +24,8 @@ pub fn Person.new(employee: Employee) -> Person {
     surname,
     department: Name(employee.department),
     site: Name(employee.site),
+    initials: (given.initial(), surname.initial()),
+    full_key: given.key + surname.key,
     spellings: Spellings(employee.given, employee.nicknames.split(';').list(), employee.surname),
   }
 }

@@ -1,9 +1,58 @@
 // Shortens the people on a page to labels that fit the screen and differ from each other.
 import ./directory { Directory, Person }
-import ./names { Form }
+import ./look_alikes { Detail, LookAlikes }
+import ./names { Form, Name }
 
 // The narrowest screen has room for the number of any match.
 pub type Columns = Int where 8 <= it <= 80
+
+// A form this wide, such as "Smi.", can still be recognized.
+const legible_width = 4
+
+// What a label may add to a name, in the order that they're tried.
+type Addition = nothing | department | site | department_and_site | extension
+
+// One way to show an addition.
+data Suffix { text: Text = "", width: Int = 0, legibility: Int = 0, detail: Detail = Detail {} }
+
+fn legibility(form: Form) -> Int { min(form.width, legible_width) }
+
+fn Suffix.followed_by(self, form: Form, detail: Detail) -> Suffix {
+  Suffix {
+    text: "{@text}/{form.text}",
+    width: @width + 1 + form.width,
+    legibility: @legibility + legibility(form),
+    detail,
+  }
+}
+
+fn forms_unless_blank(name: Name) -> List<Form> {
+  if name.key.is_empty() { [] } else { name.forms() }
+}
+
+fn Suffix.with_department(self, person: Person) -> List<Suffix> {
+  forms_unless_blank(person.department)
+    .map(form => @followed_by(form, Detail { ..@detail, department: form.reveals }))
+}
+
+fn Suffix.with_site(self, person: Person) -> List<Suffix> {
+  forms_unless_blank(person.site)
+    .map(form => @followed_by(form, Detail { ..@detail, site: form.reveals }))
+}
+
+fn suffixes(person: Person, addition: Addition) -> List<Suffix> {
+  empty = Suffix {}
+  match addition {
+    :nothing => [empty]
+    :department => empty.with_department(person)
+    :site => empty.with_site(person)
+    :department_and_site => empty.with_department(person).flat_map(start => start.with_site(person))
+    :extension => {
+      text = " x{person.extension}"
+      [Suffix { width: text.size, text, detail: Detail { extension: true } }]
+    }
+  }
+}
 
 fn join(first: Str, second: Str) -> Text {
   if first.is_empty() { second } else { "{first} {second}" }
@@ -13,12 +62,31 @@ fn joined_width(given: Form, surname: Form) -> Int {
   if given.text.is_empty() { surname.width } else { given.width + 1 + surname.width }
 }
 
-// The given name gives way first, down to its initial, and then the surname.
-fn fit(person: Person, columns: Int) -> Text? {
+// Returns the fullest label with this addition that fits, and can't be taken for a look-alike. The
+// addition gives way first, as far as it stays legible, then the given name, and then the surname.
+fn fit(person: Person, addition: Addition, others: LookAlikes, columns: Int) -> Text? {
   givens = person.given.forms()
-  for surname in person.surname.forms() {
-    given = givens.first_where(given => joined_width(given, surname) <= columns) else continue
-    return join(given.text, surname.text)
+  surnames = person.surname.forms()
+  var best: Text? = none, best_rank = (0, 0, 0, 0)
+  for suffix in suffixes(person, addition) {
+    room = columns - suffix.width
+    for surname in surnames {
+      given = givens.first_where(given => joined_width(given, surname) <= room) else continue
+      rank = (legibility(surname) + suffix.legibility, surname.width, given.width, suffix.width)
+      detail = Detail { ..suffix.detail, given: given.reveals, surname: surname.reveals }
+      if (best is none or rank > best_rank) and others.are_ruled_out_by(detail) {
+        best = join(given.text, surname.text) + suffix.text
+        best_rank = rank
+      }
+    }
+  }
+
+  best
+}
+
+fn propose(person: Person, others: LookAlikes, columns: Columns) -> Text? {
+  for addition in Addition.all {
+    if fit(person, addition, others, columns) is some(label) { return label }
   }
 
   none
@@ -34,7 +102,7 @@ fn numbered_label(person: Person, number: Int, columns: Columns) -> Text {
   claim ends_in_number(result, number)
 
   tag = "#{number}"
-  join(fit(person, columns - tag.size - 1) else "", tag)
+  join(fit(person, :nothing, LookAlikes.nobody(), columns - tag.size - 1) else "", tag)
 }
 
 proof fn a_label_has_one_number(label: [u8], a: Int, b: Int) {
@@ -59,12 +127,20 @@ fn settle(proposals: [Text?], fallbacks: [Text]) -> List<Text> {
   labels
 }
 
-// Returns a label for each of `shown`, which is the part of the matches that begins at `offset`.
-pub fn for_page(directory: Directory, shown: [Size], offset: Size, columns: Columns) -> List<Text> {
+// Returns a label for each of `shown`, which is the part of `matches` that begins at `offset`.
+pub fn for_page(
+  directory: Directory,
+  matches: [Size],
+  shown: [Size],
+  offset: Size,
+  columns: Columns,
+) -> List<Text> {
   claim result.size == shown.size
   claim result.all_distinct(label => label)
 
-  proposals = shown.map(at => fit(directory.people[at], columns))
+  others = look_alikes.for_page(directory, matches, shown)
+  proposals =
+    List.filled_by(shown.size, row => propose(directory.people[shown[row]], others[row], columns))
   var fallbacks = List<Text>()
   for row, at in shown {
     invariant fallbacks.size == row

@@ -3,8 +3,8 @@ import ./staff { Employee }
 
 fn labels_of(employees: [Employee], columns: Columns) -> List<Text> {
   directory = Directory(employees)
-  matches = directory.search("", names.Name(""))
-  for_page(directory, matches, 0, columns)
+  matches = directory.search("", Name(""))
+  for_page(directory, matches, matches, 0, columns)
 }
 
 fn label_of(given: Str, surname: Str, columns: Columns) -> Text {
@@ -25,8 +25,69 @@ test "width is counted in columns, and not in bytes" {
   expect label_of("健太郎", "山田", 10) == "健太. 山田"
 }
 
+fn john_smith(extension: Int, department: Str, site: Str) -> Employee {
+  employee(extension, "John", "Smith", department, site)
+}
+
+test "the letters that tell two people apart are kept" {
+  pair = [employee(1, "Joanna", "Featherstone"), employee(2, "Jonathan", "Featherstone")]
+  expect labels_of(pair[..1], 15) == ["J. Featherstone"]
+  expect labels_of(pair, 15) == ["Joa. Featherst.", "Jon. Featherst."]
+}
+
+test "namesakes get a department, or else a site, or else both" {
+  people = [
+    john_smith(1, "Legal", "Oslo"),
+    john_smith(2, "IT", "Paris"),
+    john_smith(3, "IT", "Oslo"),
+    employee(4, "John", "Smithson", "IT", "Oslo"),
+  ]
+  expect labels_of(people, 20)
+    == ["John Smith/Legal", "John Smith/Paris", "John Smith/IT/Oslo", "John Smithson"]
+}
+
+test "a department is shortened too, but never until it looks like the other" {
+  pair = [john_smith(1, "Engineering", ""), john_smith(2, "Marketing", "")]
+  expect labels_of(pair, 16) == ["John Smith/Engi.", "John Smith/Mark."]
+  expect labels_of(pair, 13) == ["J. Smith/Eng.", "J. Smith/Mar."]
+  expect labels_of(pair, 8) == ["J. S./E.", "J. S./M."]
+
+  similar = [john_smith(1, "Sales North", ""), john_smith(2, "Sales South", "")]
+  expect labels_of(similar, 17) == ["J. Smith/Sales N.", "J. Smith/Sales S."]
+}
+
+test "names that differ only in accents, punctuation or where they're split look alike" {
+  pair = [employee(1, "José", "O'Neil", "IT"), employee(2, "Jose", "ONEIL", "HR")]
+  expect labels_of(pair, 20) == ["José O'Neil/IT", "Jose ONEIL/HR"]
+
+  split = [employee(1, "Mary", "Ann Lee", "IT"), employee(2, "Mary Ann", "Lee", "HR")]
+  expect labels_of(split, 20) == ["Mary Ann Lee/IT", "Mary Ann Lee/HR"]
+}
+
+test "a look-alike counts on any page, but only if it's a match" {
+  directory = Directory([john_smith(1, "IT", ""), john_smith(2, "HR", "")])
+  expect for_page(directory, [0, 1], [0], 0, 20) == ["John Smith/IT"]
+  expect for_page(directory, [0], [0], 0, 20) == ["John Smith"]
+}
+
+test "if department and site don't help, the extension does, and failing that a number" {
+  pair = [john_smith(11, "IT", "Oslo"), john_smith(12, "IT", "Oslo")]
+  expect labels_of(pair, 16) == ["John Smith x11", "John Smith x12"]
+  expect labels_of(pair, 8) == ["J. S. #1", "J. S. #2"]
+  expect labels_of([pair[0], john_smith(12, "", "")], 16) == ["John Smith/IT", "John Smith x12"]
+}
+
+test "the largest number fits the narrowest screen" {
+  expect numbered_label(Person(john_smith(1, "", "")), staff.max_listed, 8) == "#100000"
+}
+
 test "a label that would repeat another is numbered" {
-  expect labels_of([employee(1, "Al", "Ng"), employee(2, "Al", "Ng")], 16) == ["Al Ng", "Al Ng #2"]
+  people = [
+    employee(1, "Al", "Ng", "HR"),
+    employee(2, "Al", "Ng", "IT"),
+    employee(3, "Al", "Ng/IT"),
+  ]
+  expect labels_of(people, 16) == ["Al Ng/HR", "Al Ng/IT", "Al Ng/IT #3"]
 }
 
 test "a name can't pass for someone else's numbered label" {

@@ -36,7 +36,7 @@ pub fn page(directory: Directory, office: Name, query: Query) -> Page {
 
   matches = directory.search(query.pressed, office)
   on_page = window(matches, query.offset, query.rows)
-  texts = labels.for_page(directory, on_page, query.offset, query.columns)
+  texts = labels.for_page(directory, matches, on_page, query.offset, query.columns)
   entries = List.filled_by(on_page.size, row => {
     Entry { extension: directory.people[on_page[row]].extension, label: texts[row] }
   })

@@ -28,20 +28,36 @@ fn is_significant(c: Char) -> Bool {
   not (c.is_space() or unicode.is_punctuation_or_symbol(c) or unicode.is_default_ignorable(c))
 }
 
-// One way to show a name, and the number of columns that it takes.
-pub data Form { text: Text, width: Int }
+// One way to show a name.
+pub data Form {
+  text: Text,
+  width: Int,  // in columns
+  // how many bytes of the key it shows, plus one if it shows that the name ends there
+  reveals: Int,
+}
 
-fn Form.new(take text: Text) -> Form { Form { width: unicode.display_width(text), text } }
+fn Form.new(take text: Text, reveals: Int) -> Form {
+  Form { width: unicode.display_width(text), text, reveals }
+}
+
+// The most that a form of this name can reveal and still be taken for `other`.
+pub fn Name.overlap(self, other: Name) -> Int {
+  var size = 0
+  while size < @key.size and size < other.key.size and @key[size] == other.key[size] { size += 1 }
+  if size == @key.size and size == other.key.size { size + 1 } else { size }
+}
+
+pub fn Name.initial(self) -> Char? { @key.char_list().first() }
 
 // Returns the whole name, and then each abbreviation that saves room, from longest to shortest. An
 // abbreviation ends with a letter and a period.
 pub fn Name.forms(self) -> List<Form> {
-  whole = Form(@text)
+  whole = Form(@text, @key.size + 1)
   var forms = List<Form>(), start = ""
   for grapheme in unicode.graphemes(@text) {
     start.add(grapheme)
     if key_of(grapheme).is_empty() { continue }
-    form = Form("{start}.")
+    form = Form("{start}.", key_of(start).size)
     if form.width < whole.width { forms.push(form) }
   }
 
