@@ -1,5 +1,7 @@
 // The people whom a phone may find. Unlisted staff are left out as it's built, so no later step
 // can show them, count them or be influenced by them.
+import codec
+import sha256
 import ./keypad { Spellings }
 import ./names { Name }
 import ./staff { Employee }
@@ -35,7 +37,7 @@ pub fn Person.works_at(self, office: Name) -> Bool {
 }
 
 // `people` is in order of surname, then of given name, and then as in the staff file.
-pub type Directory { pub readonly people: List<Person> }
+pub type Directory { pub readonly people: List<Person>, digest: [u8; 32] }
 
 pub fn Directory.new(employees: [Employee]) -> Directory {
   directory_of(employees.filter(employee => employee.listed is :yes))
@@ -44,7 +46,18 @@ pub fn Directory.new(employees: [Employee]) -> Directory {
 fn directory_of(listed: [Employee]) -> Directory {
   var people = listed.map(employee => Person(employee))
   people.sort_by(person => (person.surname.key[..], person.given.key[..]))
-  Directory { people }
+  Directory { people, digest: digest_of(listed) }
+}
+
+fn digest_of(listed: [Employee]) -> [u8; 32] {
+  var hash = sha256.Sha256.new()
+  for employee in listed { hash.add("{employee}\n") }
+  hash.digest()
+}
+
+// Changes whenever this office's pages may have, so that a phone knows to start paging again.
+pub fn Directory.edition(self, office: Name) -> Text {
+  codec.hex(sha256.sha256(concat([@digest, office.key]))[..4])
 }
 
 // Returns the positions in `people` of those who match the keys that were pressed.

@@ -9,7 +9,7 @@ pub type Rows = Int where 1 <= it <= 32
 pub data Query { pressed: List<u8>, columns: Columns, rows: Rows, offset: Size }
 
 pub data Entry { extension: Text, label: Text }
-pub data Page { total: Size, entries: List<Entry> }
+pub data Page { edition: Text, total: Size, entries: List<Entry> }
 
 // The matches that belong on the page at `offset`.
 spec fn share(matches: [Size], offset: Int, rows: Rows) -> [Size] {
@@ -41,7 +41,7 @@ pub fn page(directory: Directory, office: Name, query: Query) -> Page {
     Entry { extension: directory.people[on_page[row]].extension, label: texts[row] }
   })
 
-  Page { total: matches.size, entries }
+  Page { edition: directory.edition(office), total: matches.size, entries }
 }
 
 // What a phone sees if it starts at `offset`, and moves past each page until one is empty.

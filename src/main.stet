@@ -3,14 +3,10 @@ import cli
 import io
 import net
 import serving
-import settings
-import system
 import tasks
-import ./directory { Directory }
+import ./company { Current, Files, Latest }
 import ./lookup
-import ./offices { Offices }
 import ./protocol
-import ./staff
 
 const max_request_bytes = 1024
 
@@ -22,28 +18,16 @@ data Options is cli.Cli {
 
 data Datagram { sender: net.Peer, bytes: List<u8> }
 
-data Company { directory: Directory, offices: Offices }
+fn answer(socket: net.Socket, datagram: Datagram) {
+  current = Current.get()
 
-fn load(options: Options) -> Company fails settings.Invalid {
-  employees = staff.parse(io.read_text(options.staff.path())) catch e {
-    fail settings.invalid("--staff", system.unquoted_line("{e}"))
-  }
-
-  networks = offices.parse(io.read_text(options.offices.path())) catch e {
-    fail settings.invalid("--offices", system.unquoted_line("{e}"))
-  }
-
-  Company { directory: Directory(employees), offices: networks }
-}
-
-fn answer(socket: net.Socket, company: Company, datagram: Datagram) {
   // A stranger gets no reply at all, so a forged address can't aim replies outside the company.
   sender = datagram.sender.endpoint() else return
-  office = company.offices.site_of(sender.address) else return
+  office = current.offices.site_of(sender.address) else return
   request = protocol.parse_request(datagram.bytes) else return
   reply = match request {
     :find(id, query) =>
-      protocol.page_reply(id, query.offset, lookup.page(company.directory, office, query))
+      protocol.page_reply(id, query.offset, lookup.page(current.directory, office, query))
     :refused(id, refusal) => protocol.error_reply(id, refusal)
   }
 
@@ -61,11 +45,11 @@ fn next_datagram(socket: net.Socket) -> tasks.Next<Datagram> {
 }
 
 // Returns true if it was canceled, and false if the socket failed.
-fn serve(socket: net.Socket, company: Company) -> Bool {
+fn serve(socket: net.Socket) -> Bool {
   tasks.workers<Datagram>(
     limits: tasks.request_limits,
     () => next_datagram(socket),
-    datagram => answer(socket, company, datagram),
+    datagram => answer(socket, datagram),
   )
   tasks.is_canceled()
 }
@@ -73,14 +57,19 @@ fn serve(socket: net.Socket, company: Company) -> Bool {
 // The exit code is 2 for a bad option or file, and 1 for any other failure.
 fn main() -> u8 {
   options = cli.read<Options>("dial-by-name") catch e { return cli.report(e) }
-  company = load(options) catch e { return io.report(2, "{e}") }
+  files = Files { staff: options.staff.path(), offices: options.offices.path() }
+  loaded = files.load() catch e { return io.report(2, "{e}") }
   _serving = serving.begin()
   address = options.listen
   socket = net.listen_udp(address.host, address.port) catch e { return io.report(1, "{e}") }
   port = net.LocalPort.of_socket(socket) else return io.report(1, "the socket has no port")
   Console.line("listening on {address.line_with_port(port)}")
 
-  was_stopped =
-    tasks.cancel_when(() => serve(socket, company), () => { _ = Signal.wait_for_term() })
-  if was_stopped { 0 } else { io.report(1, "the socket failed") }
+  with Current = Latest { company: loaded } {
+    was_stopped = tasks.cancel_when(
+      () => serve(socket),
+      () => tasks.cancel_when(() => files.follow(), () => { _ = Signal.wait_for_term() }),
+    )
+    if was_stopped { 0 } else { io.report(1, "the socket failed") }
+  }
 }

@@ -1,5 +1,9 @@
 // These tests run the real main on a simulated network and clock.
-import server/scenarios { checkpoint, run_command, send_sigterm, udp_connect_to, write_bytes }
+import tasks
+import server/scenarios {
+  checkpoint, run_command, send_sigterm, udp_connect_to, write_bytes, write_file, wait,
+  reload_config, start,
+}
 
 with scenarios
 
@@ -24,9 +28,17 @@ fn with_server(networks: Str = "127.0.0.0/8,Paris", scenario: fn()) {
 }
 
 // Sends a datagram, and returns the reply, which is empty if none came.
-fn ask(request: [u8], phone: Str = "phone") -> Text {
+fn send(request: [u8], phone: Str = "phone") -> Text {
   udp_connect_to(phone, 8090)
   write_bytes(phone, request, 100ms).bytes().utf8_lossy()
+}
+
+fn edition_in(reply: Str) -> Text { reply.words().get(4) else panic("a page has an edition") }
+
+// Like `send`, but leaves out a page's edition.
+fn ask(request: [u8], phone: Str = "phone") -> Text {
+  reply = send(request, phone)
+  if reply.starts_with("PAGE ") { reply.replace(" {edition_in(reply)}\n", "\n") } else { reply }
 }
 
 test "a phone pages through the listed staff" {
@@ -90,7 +102,9 @@ test "a datagram that isn't a request gets no reply" {
 }
 
 test "the server doesn't start with a bad staff file" {
-  scenarios.run(main, autostart: false, files: [("staff.csv", "{staff_file}x,A,B,,,,yes")], () => {
+  scenarios.run(main, autostart: false, () => {
+    write_file("staff.csv", "{staff_file}x,A,B,,,,yes")
+    write_file("offices.csv", "network,site\n")
     outcome = run_command(arguments)
     expect outcome.exit_code == 2
     expect outcome.stderr.contains("--staff: line 6: an extension is")
@@ -102,5 +116,66 @@ test "the server stops cleanly when it's told to" {
     since = checkpoint()
     send_sigterm()
     expect since.exit_codes() == [0]
+  })
+}
+
+test "someone who becomes unlisted disappears, and the edition changes" {
+  with_server(() => {
+    edition = edition_in(send("FIND 1 20 4 0"))
+    write_file("staff.csv", staff_file.replace("London,yes", "London,no"))
+    wait(5s)
+    expect ask("FIND 2 20 4 0") == "PAGE 2 0 2\n104 Robert Jones\n102 Ann Ng\n"
+    expect edition_in(send("FIND 3 20 4 0")) != edition
+  })
+}
+
+test "an unlisted namesake changes no byte of a reply, even after a restart" {
+  with_server(() => {
+    reply = send("FIND 1 20 4 0")
+    reload_config([("staff.csv", "{staff_file}105,John,Smith,,Legal,Paris,no\n")])
+    wait(5s)
+    expect send("FIND 1 20 4 0") == reply
+
+    send_sigterm()
+    start([])
+    expect send("FIND 1 20 4 0") == reply
+  })
+}
+
+test "a phone that moves to another office sees a new edition" {
+  with_server(() => {
+    edition = edition_in(send("FIND 1 20 1 0"))
+    write_file("offices.csv", "network,site\n127.0.0.0/8,London\n")
+    wait(5s)
+    expect ask("FIND 2 20 1 0") == "PAGE 2 0 3\n101 John Smith\n"
+    expect edition_in(send("FIND 3 20 1 0")) != edition
+  })
+}
+
+test "a bad edit is logged, and the last good directory stays in use" {
+  with_server(() => {
+    reply = send("FIND 1 20 4 0")
+    since = checkpoint()
+    write_file("staff.csv", "{staff_file}x,A,B,,,,yes")
+    wait(5s)
+    expect since.was_logged("line 6: an extension is")
+    expect send("FIND 1 20 4 0") == reply
+  })
+}
+
+test "phones that ask during a reload each get the old page or the new one" {
+  with_server(() => {
+    earlier = send("FIND 1 20 4 0")
+    (replies, _) = simulate(
+      only: [],
+      () => tasks.all(
+        () => tasks.map_index(3, phone => send("FIND 1 20 4 0", "phone-{phone}")),
+        () => reload_config([("staff.csv", "{staff_file}105,Ann,Ng,,IT,Paris,yes\n")]),
+      ),
+    )
+    wait(5s)
+    later = send("FIND 1 20 4 0")
+    expect later.contains("102 Ann Ng/Legal\n105 Ann Ng/IT\n")
+    expect replies.all(reply => reply == earlier or reply == later)
   })
 }

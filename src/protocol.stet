@@ -34,7 +34,7 @@ pub fn parse_request(datagram: [u8]) -> Request? {
 }
 
 pub fn page_reply(id: RequestId, offset: Size, page: Page) -> Text {
-  var reply = "PAGE {id} {offset} {page.total}\n"
+  var reply = "PAGE {id} {offset} {page.total} {page.edition}\n"
   for entry in page.entries { reply.add("{entry.extension} {entry.label}\n") }
   reply
 }
