@@ -4,11 +4,16 @@ import io
 import net
 import serving
 import tasks
+import server/rate
 import ./company { Current, Files, Latest }
 import ./lookup
 import ./protocol
 
 const max_request_bytes = 1024
+
+// Far more than fingers can press. It keeps a faulty phone from crowding out the others, and limits
+// the replies that forged requests can aim at one address.
+const requests_per_address = rate.Rate { name: "requests", n: 50, per: 1s, burst: 200 }
 
 data Options is cli.Cli {
   listen: net.Address,  // where phones send their requests
@@ -25,6 +30,8 @@ fn answer(socket: net.Socket, datagram: Datagram) {
   sender = datagram.sender.endpoint() else return
   office = current.offices.site_of(sender.address) else return
   request = protocol.parse_request(datagram.bytes) else return
+  if not rate.spend(requests_per_address, "{sender.address}", 1) { return }
+
   reply = match request {
     :find(id, query) =>
       protocol.page_reply(id, query.offset, lookup.page(current.directory, office, query))

@@ -179,3 +179,12 @@ test "phones that ask during a reload each get the old page or the new one" {
     expect replies.all(reply => reply == earlier or reply == later)
   })
 }
+
+test "an address that floods the server is ignored until it slows down" {
+  with_server(() => {
+    replies = tasks.map_index(250, port => ask("FIND {port} 20 1 0", "port-{port}"))
+    expect replies.count(reply => not reply.is_empty()) == 200
+    wait(1s)
+    expect ask("FIND 1 20 1 0") == "PAGE 1 0 3\n104 Robert Jones\n"
+  })
+}
