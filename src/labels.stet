@@ -26,27 +26,31 @@ fn Suffix.followed_by(self, form: Form, detail: Detail) -> Suffix {
   }
 }
 
-fn forms_unless_blank(name: Name) -> List<Form> {
-  if name.key.is_empty() { [] } else { name.forms() }
+// The forms of a name that there's room for after this suffix. A blank name has none.
+fn Suffix.next_forms(self, name: Name, columns: Int) -> List<Form> {
+  if name.key.is_empty() { return [] }
+  name.forms(columns - @width - 1)
 }
 
-fn Suffix.with_department(self, person: Person) -> List<Suffix> {
-  forms_unless_blank(person.department)
+fn Suffix.with_department(self, person: Person, columns: Int) -> List<Suffix> {
+  @next_forms(person.department, columns)
     .map(form => @followed_by(form, Detail { ..@detail, department: form.reveals }))
 }
 
-fn Suffix.with_site(self, person: Person) -> List<Suffix> {
-  forms_unless_blank(person.site)
+fn Suffix.with_site(self, person: Person, columns: Int) -> List<Suffix> {
+  @next_forms(person.site, columns)
     .map(form => @followed_by(form, Detail { ..@detail, site: form.reveals }))
 }
 
-fn suffixes(person: Person, addition: Addition) -> List<Suffix> {
+fn suffixes(person: Person, addition: Addition, columns: Int) -> List<Suffix> {
   empty = Suffix {}
   match addition {
     :nothing => [empty]
-    :department => empty.with_department(person)
-    :site => empty.with_site(person)
-    :department_and_site => empty.with_department(person).flat_map(start => start.with_site(person))
+    :department => empty.with_department(person, columns)
+    :site => empty.with_site(person, columns)
+    :department_and_site => {
+      empty.with_department(person, columns).flat_map(start => start.with_site(person, columns))
+    }
     :extension => {
       text = " x{person.extension}"
       [Suffix { width: text.size, text, detail: Detail { extension: true } }]
@@ -65,13 +69,15 @@ fn joined_width(given: Form, surname: Form) -> Int {
 // Returns the fullest label with this addition that fits, and can't be taken for a look-alike. The
 // addition gives way first, as far as it stays legible, then the given name, and then the surname.
 fn fit(person: Person, addition: Addition, others: LookAlikes, columns: Int) -> Text? {
-  givens = person.given.forms()
-  surnames = person.surname.forms()
+  givens = person.given.forms(columns)
+  surnames = person.surname.forms(columns)
   var best: Text? = none, best_rank = (0, 0, 0, 0)
-  for suffix in suffixes(person, addition) {
+  for suffix in suffixes(person, addition, columns) {
     room = columns - suffix.width
     for surname in surnames {
-      given = givens.first_where(given => joined_width(given, surname) <= room) else continue
+      if surname.width > room { continue }
+      too_wide = givens.partition_point(given => joined_width(given, surname) > room)
+      given = givens.get(too_wide) else continue
       rank = (legibility(surname) + suffix.legibility, surname.width, given.width, suffix.width)
       detail = Detail { ..suffix.detail, given: given.reveals, surname: surname.reveals }
       if (best is none or rank > best_rank) and others.are_ruled_out_by(detail) {

@@ -49,19 +49,20 @@ pub fn Name.overlap(self, other: Name) -> Int {
 
 pub fn Name.initial(self) -> Char? { @key.char_list().first() }
 
-// Returns the whole name, and then each abbreviation that saves room, from longest to shortest. An
-// abbreviation ends with a letter and a period.
-pub fn Name.forms(self) -> List<Form> {
+// Returns the forms that fit in `columns`, from longest to shortest: the whole name, and then each
+// abbreviation that saves room. An abbreviation ends with a letter and a period.
+pub fn Name.forms(self, columns: Int) -> List<Form> {
   whole = Form(@text, @key.size + 1)
   var forms = List<Form>(), start = ""
   for grapheme in unicode.graphemes(@text) {
     start.add(grapheme)
     if key_of(grapheme).is_empty() { continue }
     form = Form("{start}.", key_of(start).size)
-    if form.width < whole.width { forms.push(form) }
+    if form.width > columns or form.width >= whole.width { break }
+    forms.push(form)
   }
 
-  forms.push(whole)
+  if whole.width <= columns { forms.push(whole) }
   forms.reverse()
   forms
 }

@@ -5,7 +5,7 @@ expect key_of("Þór Łęcki Strauß") == "thorleckistrauss"
 expect key_of("Ｊo\u{200b}hn 3") == "john3"
 expect key_of("王") == "王"
 
-fn forms_of(name: Str) -> List<Text> { Name(name).forms().map(form => form.text) }
+fn forms_of(name: Str) -> List<Text> { Name(name).forms(80).map(form => form.text) }
 
 expect forms_of("Jo-Anne") == ["Jo-Anne", "Jo-An.", "Jo-A.", "Jo.", "J."]
 expect forms_of("Al") == ["Al"]

@@ -1,5 +1,5 @@
-// Tries the built server on a real socket. It runs in an empty folder, with the program's path in
-// PROGRAM and a free port in PORT.
+// Tries the built server on real sockets, with as many people as it allows. It runs in an empty
+// folder, with the program's path in PROGRAM and a free port in PORT.
 import exec
 import io
 import net
@@ -7,6 +7,52 @@ import settings
 import tasks
 
 const header = "extension,given,surname,nicknames,department,site,listed\n"
+
+const people = 100_000
+const long_names = 200
+
+// The costliest labels are those of namesakes whose long departments and sites differ only at the
+// end, since every abbreviation is tried and none will do. Their names are on the 9 key.
+fn staff_file() -> Text {
+  long = "w".repeat(197)
+  var text: Text = header
+  for n in 0..people {
+    if n < long_names {
+      text.add("{n},{long}www,{long}www,,{long}{n / 10},{long}{n % 10},yes\n")
+    } else {
+      text.add("{n},John,Smith,Jack,Team {n / 100},Site {n % 100},yes\n")
+    }
+  }
+
+  text + ",Will,West,,,,no\n"
+}
+
+fn check_paging(phone: net.Socket) {
+  var extensions = Set<Text>(), labels = Set<Text>()
+  for offset in 0..long_names by 32 {
+    reply = ask(phone, "FIND {offset} 80 32 {offset} 9")
+    if not reply.starts_with("PAGE {offset} {offset} {long_names} ") { panic("wrong count") }
+    for line in reply.lines()[1..] {
+      (extension, rest) = line.cut(' ')
+      label = rest else panic("a line has no label")
+      if label.size > 80 { panic("a label is too wide") }
+      if not extensions.add(extension) or not labels.add(label) { panic("an entry is repeated") }
+    }
+  }
+
+  if extensions.size != long_names { panic("someone is missing") }
+}
+
+fn check_lookup(phone: net.Socket, id: Int) {
+  reply = ask(phone, "FIND {id} 40 4 0 522576484")
+  if not reply.starts_with("PAGE {id} 0 {people - long_names} ") { panic("wrong count") }
+  if reply.lines()[1] != "207 John Smith/Team 2/Site 7" { panic("wrong first entry") }
+}
+
+fn new_phone(port: net.Port) -> net.Socket {
+  :ok(phone) = Udp.connect("127.0.0.1", port) else panic("there's no socket for the phone")
+  phone
+}
 
 fn ask(phone: net.Socket, request: Str) -> Text {
   if Udp.write(phone, request) is not :sent { panic("the request wasn't sent") }
@@ -19,8 +65,8 @@ fn ask(phone: net.Socket, request: Str) -> Text {
 fn main() {
   program = Env.get("PROGRAM") else panic("PROGRAM isn't set")
   port = settings.port("PORT") else panic("PORT isn't set")
-  io.save("staff.csv", "{header}101,Ann,Ng,,,,yes\n")
-  io.save("offices.csv", "network,site\n127.0.0.0/8,Oslo\n")
+  io.save("staff.csv", staff_file())
+  io.save("offices.csv", "network,site\n127.0.0.0/8,Site 7\n")
   command = exec.any_program(program, [
     "--listen",
     "127.0.0.1:{port}",
@@ -33,8 +79,8 @@ fn main() {
     else panic("the server didn't start")
   if Exec.stream(server, :output)?.next() is none { panic("the server didn't start") }
 
-  :ok(phone) = Udp.connect("127.0.0.1", port) else panic("there's no socket for the phone")
-  if not ask(phone, "FIND 1 16 4 0").ends_with("\n101 Ann Ng\n") { panic("wrong page") }
+  check_paging(new_phone(port))
+  _ = tasks.map_index(50, id => check_lookup(new_phone(port), id))
 
   if exec.stop(server, :term, 10s) is not :exited(0) { panic("the server didn't stop cleanly") }
 }
