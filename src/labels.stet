@@ -1,4 +1,5 @@
 // Shortens the people on a page to labels that fit the screen and differ from each other.
+import unicode
 import ./directory { Directory, Person }
 import ./look_alikes { Detail, LookAlikes }
 import ./names { Form, Name }
@@ -9,7 +10,7 @@ pub type Columns = Int where 8 <= it <= 80
 // A form this wide, such as "Smi.", can still be recognized.
 const legible_width = 4
 
-// What a label may add to a name, in the order that they're tried.
+// What a label may add to a name.
 type Addition = nothing | department | site | department_and_site | extension
 
 // One way to show an addition.
@@ -66,12 +67,14 @@ fn joined_width(given: Form, surname: Form) -> Int {
   if given.text.is_empty() { surname.width } else { given.width + 1 + surname.width }
 }
 
+data Fitted { label: Text, surname_legibility: Int }
+
 // Returns the fullest label with this addition that fits, and can't be taken for a look-alike. The
 // addition gives way first, as far as it stays legible, then the given name, and then the surname.
-fn fit(person: Person, addition: Addition, others: LookAlikes, columns: Int) -> Text? {
+fn fit(person: Person, addition: Addition, others: LookAlikes, columns: Int) -> Fitted? {
   givens = person.given.forms(columns)
   surnames = person.surname.forms(columns)
-  var best: Text? = none, best_rank = (0, 0, 0, 0)
+  var best: Fitted? = none, best_rank = (0, 0, 0, 0)
   for suffix in suffixes(person, addition, columns) {
     room = columns - suffix.width
     for surname in surnames {
@@ -81,7 +84,8 @@ fn fit(person: Person, addition: Addition, others: LookAlikes, columns: Int) -> 
       rank = (legibility(surname) + suffix.legibility, surname.width, given.width, suffix.width)
       detail = Detail { ..suffix.detail, given: given.reveals, surname: surname.reveals }
       if (best is none or rank > best_rank) and others.are_ruled_out_by(detail) {
-        best = join(given.text, surname.text) + suffix.text
+        label = join(given.text, surname.text) + suffix.text
+        best = Fitted { label, surname_legibility: legibility(surname) }
         best_rank = rank
       }
     }
@@ -90,12 +94,23 @@ fn fit(person: Person, addition: Addition, others: LookAlikes, columns: Int) -> 
   best
 }
 
+// Uses the first addition that works, unless a later one leaves the surname more legible. Callers
+// seldom know an extension, so that's only used if nothing else works.
 fn propose(person: Person, others: LookAlikes, columns: Columns) -> Text? {
-  for addition in Addition.all {
-    if fit(person, addition, others, columns) is some(label) { return label }
+  fully_legible = min(unicode.display_width(person.surname.text), legible_width)
+  var best: Fitted? = none
+  for addition in [Addition.nothing, :department, :site, :department_and_site] {
+    fitted = fit(person, addition, others, columns) else continue
+    if fitted.surname_legibility == fully_legible { return fitted.label }
+    if best is some(earlier) and earlier.surname_legibility >= fitted.surname_legibility {
+      continue
+    }
+
+    best = fitted
   }
 
-  none
+  chosen = try (best else fit(person, :extension, others, columns))
+  chosen.label
 }
 
 spec fn ends_in_number(label: [u8], number: Int) -> Bool {
@@ -108,7 +123,7 @@ fn numbered_label(person: Person, number: Int, columns: Columns) -> Text {
   claim ends_in_number(result, number)
 
   tag = "#{number}"
-  join(fit(person, :nothing, LookAlikes.nobody(), columns - tag.size - 1) else "", tag)
+  join(fit(person, :nothing, LookAlikes.nobody(), columns - tag.size - 1)?.label else "", tag)
 }
 
 proof fn a_label_has_one_number(label: [u8], a: Int, b: Int) {

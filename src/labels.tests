@@ -56,6 +56,11 @@ test "a department is shortened too, but never until it looks like the other" {
   expect labels_of(similar, 17) == ["J. Smith/Sales N.", "J. Smith/Sales S."]
 }
 
+test "a site is used if the department would squeeze out the surname" {
+  pair = [john_smith(1, "Customer Support", "Oslo"), john_smith(2, "Customer Success", "Paris")]
+  expect labels_of(pair, 20) == ["John Smith/Oslo", "John Smith/Paris"]
+}
+
 test "names that differ only in accents, punctuation or where they're split look alike" {
   pair = [employee(1, "José", "O'Neil", "IT"), employee(2, "Jose", "ONEIL", "HR")]
   expect labels_of(pair, 20) == ["José O'Neil/IT", "Jose ONEIL/HR"]
