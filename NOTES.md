@@ -17,3 +17,19 @@
    office come first.
 6. A page fits my screen, and a name is shortened only as far as it has to be.
 7. The extension beside a label is that person's.
+
+## Other rules
+- Digits match from the start of a name, and the first name has to be complete before the second
+  begins. So SMITHJ finds John Smith, and JSMITH doesn't.
+- A name of several words is found by any one word, or from any word to the end.
+- Case, accents, spaces and punctuation don't count when names are spelled, sorted or compared. That
+  goes for departments and sites too.
+- Only Latin letters and the digits 2 to 9 are on the keypad. A name in another script is shown as
+  it's written, and needs a Latin nickname to be spelled.
+- The caller's office, and then the rest, are each in order of surname, given name and row in the file.
+- A label shows the given name and then the surname, even if a nickname was typed. A wide character
+  takes two columns.
+- People may share an extension, which is 1 to 32 of the characters `0-9 * # +`.
+- The staff file is refused if a listed row repeats another, has a cell of over 200 bytes or has a
+  control character. Unlisted rows only have to be valid CSV.
+- `listed` applies to its own row. Someone with two rows has to be unlisted in both.
