@@ -20,6 +20,7 @@ pub data Person {
 pub fn Person.new(employee: Employee) -> Person {
   var given = Name(employee.given), surname = Name(employee.surname)
   if surname.key.is_empty() { swap(edit given, edit surname) }
+  if given.key.is_empty() { given = Name("") }  // It may be a placeholder, such as "-".
   Person {
     extension: employee.extension,
     given,

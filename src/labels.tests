@@ -20,6 +20,11 @@ test "a name is shortened just enough, starting with the given name" {
   expect label_of("Sukarnoputri", "", 8) == "Sukarno."
 }
 
+test "a placeholder for a missing name isn't shown" {
+  expect label_of("Cher", "-", 16) == "Cher"
+  expect label_of(".", "Cher", 16) == "Cher"
+}
+
 test "width is counted in columns, and not in bytes" {
   expect label_of("Zoë", "Löwé", 8) == "Zoë Löwé"
   expect label_of("健太郎", "山田", 10) == "健太. 山田"
