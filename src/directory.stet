@@ -18,6 +18,8 @@ pub data Person {
 }
 
 pub fn Person.new(employee: Employee) -> Person {
+  claim result.extension == employee.extension
+
   var given = Name(employee.given), surname = Name(employee.surname)
   if surname.key.is_empty() { swap(edit given, edit surname) }
   if given.key.is_empty() { given = Name("") }  // It may be a placeholder, such as "-".
@@ -41,6 +43,12 @@ pub fn Person.works_at(self, office: Name) -> Bool {
 pub type Directory { pub readonly people: List<Person>, digest: [u8; 32] }
 
 pub fn Directory.new(employees: [Employee]) -> Directory {
+  // It has each listed employee once, and nobody else.
+  claim is_permutation(
+    result.people,
+    employees.filter(employee => employee.listed is :yes).map(employee => Person(employee)),
+  )
+
   directory_of(employees.filter(employee => employee.listed is :yes))
 }
 
