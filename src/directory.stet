@@ -106,6 +106,7 @@ pub proof fn typing_never_adds_a_match(
 
   claim every at in directory.search(later, office) { directory.search(earlier, office).has(at) }
 
+  // It holds for the directory because it holds for each person.
   prove every person in directory.people {
     if person.spellings.matches(keypad.letter_keys(later)) {
       person.spellings.matches(keypad.letter_keys(earlier))

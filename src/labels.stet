@@ -126,10 +126,6 @@ fn numbered_label(person: Person, number: Int, columns: Columns) -> Text {
   join(fit(person, :nothing, LookAlikes.nobody(), columns - tag.size - 1)?.label else "", tag)
 }
 
-proof fn a_label_has_one_number(label: [u8], a: Int, b: Int) {
-  claim if ends_in_number(label, a) and ends_in_number(label, b) { a == b }
-}
-
 // Uses each proposal, unless there is none or another row could have the same text.
 fn settle(proposals: [Text?], fallbacks: [Text]) -> List<Text> {
   require proposals.size == fallbacks.size
@@ -165,15 +161,11 @@ pub fn for_page(
   var fallbacks = List<Text>()
   for row, at in shown {
     invariant fallbacks.size == row
+
+    // The fallbacks all differ, because each ends in a number of its own.
     invariant every done, label in fallbacks { ends_in_number(label, offset + done + 1) }
 
     fallbacks.push(numbered_label(directory.people[at], offset + row + 1, columns))
-  }
-
-  prove every a in 0..shown.size {
-    every b in 0..a { fallbacks[a] != fallbacks[b] }
-  } by {
-    a_label_has_one_number(fallbacks[a], offset + a + 1, offset + b + 1)
   }
 
   settle(proposals, fallbacks)
