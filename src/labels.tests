@@ -51,6 +51,30 @@ test "namesakes get a department, or else a site, or else both" {
     == ["John Smith/Legal", "John Smith/Paris", "John Smith/IT/Oslo", "John Smithson"]
 }
 
+// Gives each person a page of their own, so that nothing but the look-alike rule separates them.
+fn labels_page_by_page(employees: [Employee], columns: Columns) -> List<Text> {
+  directory = Directory(employees)
+  matches = directory.search("", Name(""))
+  List.filled_by(matches.size, at => for_page(directory, matches, [matches[at]], at, columns)[0])
+}
+
+test "one person's department can't be taken for another's site" {
+  alike = [
+    john_smith(1, "Legal", "Oslo"),
+    john_smith(2, "Sales", "London"),
+    john_smith(3, "Sales", "Paris"),
+  ]
+  expect labels_page_by_page(alike, 8) == ["J. S./O.", "J. S. x2", "J. S./P."]
+
+  same = [
+    john_smith(1, "Paris", "Oslo"),
+    john_smith(2, "Sales", "Paris"),
+    john_smith(3, "Sales", "London"),
+  ]
+  expect labels_page_by_page(same, 20)
+    == ["John Smith/Oslo", "John Smith/Sal./Par.", "John Smith/London"]
+}
+
 test "a department is shortened too, but never until it looks like the other" {
   pair = [john_smith(1, "Engineering", ""), john_smith(2, "Marketing", "")]
   expect labels_of(pair, 16) == ["John Smith/Engi.", "John Smith/Mark."]

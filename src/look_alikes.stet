@@ -1,8 +1,7 @@
 // Works out whether a label could be taken for another of the matches.
 import ./directory { Directory, Person }
 
-// An amount of each part of an entry, measured as `names.Form.reveals` is. It says either how much
-// a label shows, or how much two people have in common.
+// How much of each part of an entry a label shows, measured as `names.Form.reveals` is.
 pub data Detail {
   given: Int = 0,
   surname: Int = 0,
@@ -11,30 +10,52 @@ pub data Detail {
   extension: Bool = false,
 }
 
-fn Detail.exceeds(self, common: Detail) -> Bool {
+// The most of each part that a label can show and still be taken for one other person.
+data Overlap {
+  given: Int,
+  surname: Int,
+  department: Int,
+  site: Int,
+  department_with_site: Int,  // this person's department, against the other's site
+  site_with_department: Int,
+  extension: Bool,
+}
+
+fn Detail.exceeds(self, common: Overlap) -> Bool {
   @given > common.given
     or @surname > common.surname
-    or @department > common.department
-    or @site > common.site
+    or @place_exceeds(common)
     or (@extension and not common.extension)
 }
 
+// A label that adds a department or a site doesn't say which, so it has to differ from both.
+fn Detail.place_exceeds(self, common: Overlap) -> Bool {
+  if @site == 0 {
+    return @department > max(common.department, common.department_with_site)
+  }
+
+  if @department == 0 { return @site > max(common.site, common.site_with_department) }
+  @department > common.department or @site > common.site
+}
+
 // Returns none if their initials already tell them apart, since no label shows less than those.
-fn in_common(person: Person, other: Person) -> Detail? {
+fn in_common(person: Person, other: Person) -> Overlap? {
   // "Mary Ann" Lee reads just as Mary "Ann Lee" does.
   is_namesake = person.full_key == other.full_key
   if not is_namesake and person.initials != other.initials { return none }
-  Detail {
+  Overlap {
     given: person.given.overlap(if is_namesake { person.given } else { other.given }),
     surname: person.surname.overlap(if is_namesake { person.surname } else { other.surname }),
     department: person.department.overlap(other.department),
     site: person.site.overlap(other.site),
+    department_with_site: person.department.overlap(other.site),
+    site_with_department: person.site.overlap(other.department),
     extension: person.extension == other.extension,
   }
 }
 
 // What one person has in common with the others. Thousands of them come down to a few amounts.
-pub type LookAlikes { overlaps: Set<Detail> = Set() }
+pub type LookAlikes { overlaps: Set<Overlap> = Set() }
 
 pub fn LookAlikes.nobody() -> LookAlikes { LookAlikes {} }
 

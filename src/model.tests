@@ -9,8 +9,8 @@ import ./staff { Employee, Listed }
 // These are few and alike, so that generated people often clash.
 type Given = jo | john | joanna | jonathan | lee
 type Surname = lee | smith | smithson | smyth | john
-type Department = it | sales | salaries
-type Site = oslo | osaka | paris
+type Department = it | sales | salaries | operations | paris
+type Site = oslo | osaka | paris | salem
 
 data Colleague {
   given: Given,
