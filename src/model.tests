@@ -7,18 +7,72 @@ import ./names { Name }
 import ./staff { Employee, Listed }
 
 // These are few and alike, so that generated people often clash.
-type Given = jo | john | joanna | jonathan | lee
-type Surname = lee | smith | smithson | smyth | john
-type Department = it | sales | salaries | operations | paris
-type Site = oslo | osaka | paris | salem
+table Given  | text: Str {
+  jo         | "Jo"
+  john       | "John"
+  joanna     | "Joanna"
+  jonathan   | "Jonathan"
+  jose       | "José"
+  upper_jose | "JOSE"
+  john_lee   | "John-Lee"
+  lee        | "Lee"
+  blank      | ""
+}
 
+table Surname  | text: Str {
+  lee          | "Lee"
+  smith        | "Smith"
+  smithson     | "Smithson"
+  smyth        | "Smyth"
+  accent_smyth | "Smýth"
+  john         | "John"
+  st_john      | "St John"
+  van_der_lee  | "van der Lee"
+  blank        | ""
+}
+
+table Department | text: Str {
+  it             | "IT"
+  sales          | "Sales"
+  salaries       | "Salaries"
+  sales_ops      | "Sales Ops"
+  operations     | "Opérations"
+  paris          | "Paris"
+  blank          | ""
+}
+
+table Site   | text: Str {
+  oslo       | "Oslo"
+  upper_oslo | "OSLO"
+  osaka      | "Osaka"
+  paris      | "Paris"
+  salem      | "Salem"
+  blank      | ""
+}
+
+// The staff file is refused if a listed person has no name.
 data Colleague {
   given: Given,
-  nickname: Given?,
+  nicknames: (Given, Given),
   surname: Surname,
   department: Department,
   site: Site,
   listed: Listed,
+} where given != :blank or surname != :blank
+
+// Someone, and the places where their listed namesakes work.
+data Namesakes { first: Colleague, others: List<(Department, Site)> }
+
+fn everyone(groups: [Namesakes]) -> List<Colleague> {
+  var colleagues = List<Colleague>()
+  for group in groups {
+    colleagues.push(group.first)
+    for (department, site) in group.others {
+      colleagues.push(Colleague { ..group.first, department, site, listed: :yes })
+    }
+  }
+
+  colleagues
 }
 
 type Narrow = Int where 8 <= it <= 28
@@ -30,11 +84,11 @@ fn directory_of(colleagues: [Colleague]) -> Directory {
     colleague = colleagues[at]
     Employee {
       extension: "{at}",
-      given: colleague.given.name,
-      surname: colleague.surname.name,
-      nicknames: colleague.nickname?.name else "",
-      department: colleague.department.name,
-      site: colleague.site.name,
+      given: colleague.given.text,
+      surname: colleague.surname.text,
+      nicknames: "{colleague.nicknames.0.text}; {colleague.nicknames.1.text}",
+      department: colleague.department.text,
+      site: colleague.site.text,
       listed: colleague.listed,
     }
   }))
@@ -64,106 +118,226 @@ fn all_pages(
   entries
 }
 
-fn keys(letters: Str) -> List<u8> {
-  letters.bytes.map(c => "22233344455566677778889999"[c - 'a'])
+const word_breaks = ascii_set(" -")
+
+// What's left of a text when case, accents and the breaks between words don't count.
+fn plain(text: Str) -> Text {
+  text.split_in(word_breaks).list().join("").replace("é", "e").replace("ý", "y").lower_ascii()
 }
 
-fn Colleague.is_match(self, pressed: [u8]) -> Bool {
-  @listed is :yes and [@given, @nickname else @given].any(first => {
-    keys(first.name + @surname.name).starts_with(pressed)
-      or keys(@surname.name + first.name).starts_with(pressed)
-  })
+fn keys(text: Str) -> List<u8> {
+  plain(text).bytes.map(c => "22233344455566677778889999"[c - 'a'])
+}
+
+// Any one word, or from any word to the end.
+fn spellings(name: Str) -> List<List<u8>> {
+  words = name.split_in(word_breaks).list()
+  words.map(word => keys(word)) + List.filled_by(words.size, at => keys(words[at..].join("")))
+}
+
+fn Colleague.full_spellings(self) -> List<List<u8>> {
+  firsts = [@given, @nicknames.0, @nicknames.1].flat_map(name => spellings(name.text))
+  firsts.flat_map(first => spellings(@surname.text).flat_map(last => [first + last, last + first]))
+}
+
+// Someone who has only one name is sorted and shown as if it were their surname.
+fn Colleague.names(self) -> (Text, Text) {
+  if @surname is :blank { ("", @given.text) } else { (@given.text, @surname.text) }
+}
+
+// The keys that spell a colleague in one of the ways that should find them.
+fn Colleague.typed(self, way: Size) -> List<u8> {
+  ways = @full_spellings()
+  ways[way % ways.size]
+}
+
+table SkippedKey | key: u8 {
+  zero           | '0'
+  one            | '1'
+  star           | '*'
+  pound          | '#'
+}
+
+fn with_skipped_keys(digits: [u8], skipped: [(Size, SkippedKey)]) -> List<u8> {
+  var pressed = copy digits
+  for (at, extra) in skipped { pressed.insert(at % (pressed.size + 1), extra.key) }
+  pressed
 }
 
 test "after each key, the pages hold just the matches, in order" (
-  colleagues: List<Colleague>,
+  others: List<Colleague>,
   sought: Colleague,
-  surname_first: Bool,
+  way: Size,
+  skipped: List<(Size, SkippedKey)>,
+  office: Site,
   rows: Short,
 ) {
+  colleagues = others + [sought]
   directory = directory_of(colleagues)
-  (given, surname) = (sought.given.name, sought.surname.name)
-  spelled = keys(if surname_first { surname + given } else { given + surname })
+  ways = colleagues.map(colleague => colleague.full_spellings())
+  spelled = sought.typed(way)
   for size in 0..=spelled.size {
-    pressed = spelled[..size]
+    digits = spelled[..size]
     var expected = List.filled_by(colleagues.size, at => at)
-    expected.retain(at => colleagues[at].is_match(pressed))
+    expected.retain(at => colleagues[at].listed is :yes)
+    expected.retain(at => ways[at].any(spelling => spelling.starts_with(digits)))
     expected.sort_by(at => {
-      colleague = colleagues[at]
-      (colleague.site != sought.site, colleague.surname.name, colleague.given.name)
+      (given, surname) = colleagues[at].names()
+      is_nearby = office is not :blank and plain(colleagues[at].site.text) == plain(office.text)
+      (not is_nearby, plain(surname), plain(given))
     })
 
-    expect all_pages(directory, sought.site.name, pressed, 16, rows).map(entry => entry.position())
-      == expected
+    entries = all_pages(directory, office.text, with_skipped_keys(digits, skipped), 16, rows)
+    expect entries.map(entry => entry.position()) == expected
   }
 }
 
-fn stands_for(part: Str, word: Str) -> Bool {
-  if part.strip_suffix(".") is some(start) { word.starts_with(start) } else { part == word }
+// The ways to write one part of a label.
+type Part = List<Text>
+
+// A name is written whole, or up to one of its letters and then a period.
+fn part(separator: Str, name: Str) -> Part {
+  var ways: Part = [separator + name], start: Text = separator
+  for c in name.chars {
+    start.push_char(c)
+    if c is not ' ' | '-' | '.' { ways.push("{start}.") }
+  }
+
+  ways
 }
 
-// Reads a label as a person would, and returns the whole word for each of its parts. Returns none
-// if it can't mean this colleague.
-fn Colleague.read_label(self, label: Str, extension: Str, number: Int) -> List<Text>? {
-  var words: List<Text> = [@given.name, @surname.name]
-  parts = parts_of(label)
-  match parts[2..] {
-    [] => {}
-    [one] => {
-      choices: List<Text> = [@department.name, @site.name, "x{extension}", "#{number}"]
-      words.push(try choices.first_where(word => stands_for(one, word)))
+fn Colleague.name_parts(self) -> List<Part> {
+  (given, surname) = @names()
+  if given.is_empty() { [part("", surname)] } else { [part("", given), part(" ", surname)] }
+}
+
+// The parts of each kind of label that has no number.
+fn Colleague.layouts(self, extension: Str) -> List<List<Part>> {
+  name = @name_parts()
+  (department, site) = (part("/", @department.text), part("/", @site.text))
+  var layouts: List<List<Part>> = [name, name + [[" x{extension}"]]]
+  if @department is not :blank { layouts.push(name + [department]) }
+  if @site is not :blank { layouts.push(name + [site]) }
+  if @department is not :blank and @site is not :blank { layouts.push(name + [department, site]) }
+  layouts
+}
+
+// Returns how each part is written in the label, or none if it isn't made of these parts.
+fn read(label: Str, parts: [Part]) -> List<Text>? {
+  first = parts.first() else return if label.is_empty() { [] } else { none }
+  for way in first {
+    if label.strip_prefix(way) is some(rest) and read(rest, parts[1..]) is some(ways) {
+      return [way] + ways
     }
-    else => words += [@department.name, @site.name]
   }
 
-  for at, part in parts {
-    if not stands_for(part, words[at]) { return none }
-  }
-
-  words
+  none
 }
 
-const separators = ascii_set(" /")
+// One of the matches, with its label and all that a reader might expect to see there instead.
+data Row {
+  colleague: Colleague,
+  number: Int,
+  label: Text,
+  layouts: List<List<Part>>,
+  plain_layouts: List<List<Part>>,
+}
 
-fn parts_of(label: Str) -> List<Str> { label.split_in(separators).list() }
+// The matches after the first few keys of someone's name.
+fn rows_of(groups: [Namesakes], typed: Typed, columns: Columns, rows: Rows) -> List<Row> {
+  colleagues = everyone(groups)
+  sought = colleagues.first() else return []
+  pressed = sought.typed(typed.way).first_items(typed.keys)
+  entries = all_pages(directory_of(colleagues), "Oslo", pressed, columns, rows)
+  List.filled_by(entries.size, at => {
+    entry = entries[at]
+    colleague = colleagues[entry.position()]
+    layouts = colleague.layouts(entry.extension) + [colleague.name_parts() + [[" #{at + 1}"]]]
+    plain_layouts = layouts.map(parts => parts.map(ways => ways.map(way => plain(way))))
+    Row { colleague, number: at + 1, label: entry.label, layouts, plain_layouts }
+  })
+}
+
+type FewKeys = Int where 0 <= it <= 3
+data Typed { way: Size, keys: FewKeys }
+
+// Whether someone who overlooks case, accents and spacing could take the label to mean this row.
+fn Row.could_be(self, label: Str) -> Bool {
+  text = plain(label)
+  @plain_layouts.any(parts => read(text, parts) is not none)
+}
+
+fn Row.is_alone_in(self, rows: [Row], label: Str) -> Bool {
+  rows.all(other => other.number == @number or not other.could_be(label))
+}
+
+// Whether the label is made of these parts, and more of any one of them would be too wide.
+fn is_fullest(label: Str, parts: [Part], columns: Int) -> Bool {
+  written = read(label, parts) else return false
+  spare = columns - label.char_count()
+  for at, ways in parts {
+    if written[at] == ways[0] { continue }
+    start = written[at].trim_suffix(".")
+    longer = ways.filter(way => way != written[at] and way.starts_with(start))
+    if longer.any(way => way.char_count() <= written[at].char_count() + spare) { return false }
+  }
+
+  true
+}
 
 test "a label fits, means one match, and has no room for more of any part" (
-  colleagues: List<Colleague>,
+  groups: List<Namesakes>,
+  typed: Typed,
   columns: Narrow,
-  rows: Short,
+  page_size: Short,
 ) {
-  entries = all_pages(directory_of(colleagues), "oslo", "", columns, rows)
-  for at, entry in entries {
-    spare = columns - entry.label.size
+  rows = rows_of(groups, typed, columns, page_size)
+  for row in rows {
+    spare = columns - row.label.char_count()
     expect spare >= 0
-    if entry.label == "#{at + 1}" {
+    if row.label == "#{row.number}" {
       expect spare < "j. s. ".size
       continue
     }
 
-    for other_at, other in entries {
-      reading = colleagues[other.position()].read_label(entry.label, other.extension, other_at + 1)
-      expect (reading is not none) == (other_at == at)
-      if reading is some(words) and spare > 0 {
-        expect parts_of(entry.label).join(" ") == words.join(" ")
-      }
-    }
+    expect row.layouts.any(parts => is_fullest(row.label, parts, columns))
+    expect row.is_alone_in(rows, row.label)
   }
 }
 
-test "a name that fits and that no other match has is shown as it is" (
-  colleagues: List<Colleague>,
+test "a name that fits and that means no other match is shown as it is" (
+  groups: List<Namesakes>,
+  typed: Typed,
   columns: Narrow,
 ) {
-  entries = all_pages(directory_of(colleagues), "oslo", "", columns, 4)
-  full_names = entries.map(entry => {
-    colleague = colleagues[entry.position()]
-    "{colleague.given.name} {colleague.surname.name}"
-  })
+  rows = rows_of(groups, typed, columns, 4)
+  for row in rows {
+    name = row.colleague.name_parts().map(ways => ways[0]).join("")
+    expect (row.label == name) == (row.is_alone_in(rows, name) and name.char_count() <= columns)
+  }
+}
 
-  for at, name in full_names {
-    is_unique = full_names.count(other => other == name) == 1
-    expect (entries[at].label == name) == (is_unique and name.size <= columns)
+// Every way to write these parts in so many columns.
+fn writings(parts: [Part], columns: Int) -> List<Text> {
+  var texts: List<Text> = [""]
+  for ways in parts {
+    texts = texts.flat_map(start => ways.map(way => start + way))
+    texts.retain(text => text.char_count() <= columns)
+  }
+
+  texts
+}
+
+test "a label is numbered only if nothing else that fits would mean just one match" (
+  groups: List<Namesakes>,
+  typed: Typed,
+  columns: Narrow,
+) {
+  rows = rows_of(groups, typed, columns, 4)
+  for row in rows {
+    if not row.label.contains("#") { continue }
+    labels = row.layouts.flat_map(parts => writings(parts, columns))
+    expect labels.filter(label => not label.contains("#") and row.is_alone_in(rows, label)) == []
   }
 }
 
