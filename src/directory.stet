@@ -35,6 +35,8 @@ pub fn Person.new(employee: Employee) -> Person {
   }
 }
 
+pub fn Person.first_letter(self) -> Char? { @initials.0 else @initials.1 }
+
 pub fn Person.works_at(self, office: Name) -> Bool {
   not office.key.is_empty() and @site.key == office.key
 }

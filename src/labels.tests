@@ -98,6 +98,17 @@ test "names that differ only in accents, punctuation or where they're split look
   expect labels_of(split, 20) == ["Mary Ann Lee/IT", "Mary Ann Lee/HR"]
 }
 
+test "names that are split differently can't be shortened until they look alike" {
+  pair = [employee(1, "Jo", "Ann Lewis"), employee(2, "Jo Ann", "Lee")]
+  expect labels_page_by_page(pair, 11) == ["Jo Ann Lew.", "Jo Ann Lee"]
+  expect labels_page_by_page(pair, 10) == ["Jo Ann. x1", "Jo Ann Lee"]
+}
+
+test "a name that's written as an initial could be anyone's" {
+  pair = [employee(1, "J.", "Smith", "IT"), john_smith(2, "HR", "")]
+  expect labels_page_by_page(pair, 16) == ["J. Smith/IT", "John Smith"]
+}
+
 test "a look-alike counts on any page, but only if it's a match" {
   directory = Directory([john_smith(1, "IT", ""), john_smith(2, "HR", "")])
   expect for_page(directory, [0, 1], [0], 0, 20) == ["John Smith/IT"]

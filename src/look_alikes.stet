@@ -1,5 +1,6 @@
 // Works out whether a label could be taken for another of the matches.
 import ./directory { Directory, Person }
+import ./names
 
 // How much of each part of an entry a label shows, measured as `names.Form.reveals` is.
 pub data Detail {
@@ -14,6 +15,7 @@ pub data Detail {
 data Overlap {
   given: Int,
   surname: Int,
+  run_together: Int,  // of the surname, if the names are read without the break between them
   department: Int,
   site: Int,
   department_with_site: Int,  // this person's department, against the other's site
@@ -22,10 +24,11 @@ data Overlap {
 }
 
 fn Detail.exceeds(self, common: Overlap) -> Bool {
-  @given > common.given
-    or @surname > common.surname
-    or @place_exceeds(common)
-    or (@extension and not common.extension)
+  @name_exceeds(common) or @place_exceeds(common) or (@extension and not common.extension)
+}
+
+fn Detail.name_exceeds(self, common: Overlap) -> Bool {
+  (@given > common.given or @surname > common.surname) and @surname > common.run_together
 }
 
 // A label that adds a department or a site doesn't say which, so it has to differ from both.
@@ -38,14 +41,24 @@ fn Detail.place_exceeds(self, common: Overlap) -> Bool {
   @department > common.department or @site > common.site
 }
 
+// "Mary Ann" Lee reads just as Mary "Ann Lee" does, and begins as Mary "Ann Lewis" does.
+fn overlap_run_together(person: Person, other: Person) -> Int {
+  if person.first_letter() != other.first_letter() { return 0 }
+  common = names.key_overlap(person.full_key, other.full_key)
+
+  // A label always shows some of the surname.
+  if common <= max(person.given.key.size, other.given.key.size) { return 0 }
+  common - person.given.key.size
+}
+
 // Returns none if their initials already tell them apart, since no label shows less than those.
 fn in_common(person: Person, other: Person) -> Overlap? {
-  // "Mary Ann" Lee reads just as Mary "Ann Lee" does.
-  is_namesake = person.full_key == other.full_key
-  if not is_namesake and person.initials != other.initials { return none }
+  run_together = overlap_run_together(person, other)
+  if run_together == 0 and person.initials != other.initials { return none }
   Overlap {
-    given: person.given.overlap(if is_namesake { person.given } else { other.given }),
-    surname: person.surname.overlap(if is_namesake { person.surname } else { other.surname }),
+    given: person.given.overlap(other.given),
+    surname: person.surname.overlap(other.surname),
+    run_together,
     department: person.department.overlap(other.department),
     site: person.site.overlap(other.site),
     department_with_site: person.department.overlap(other.site),

@@ -15,6 +15,7 @@ table Given  | text: Str {
   jose       | "José"
   upper_jose | "JOSE"
   john_lee   | "John-Lee"
+  initial    | "J."
   lee        | "Lee"
   blank      | ""
 }
@@ -28,6 +29,7 @@ table Surname  | text: Str {
   john         | "John"
   st_john      | "St John"
   van_der_lee  | "van der Lee"
+  lee_smythe   | "Lee Smythe"
   blank        | ""
 }
 
@@ -125,8 +127,10 @@ fn plain(text: Str) -> Text {
   text.split_in(word_breaks).list().join("").replace("é", "e").replace("ý", "y").lower_ascii()
 }
 
+fn letters(name: Str) -> Text { plain(name).replace(".", "") }
+
 fn keys(text: Str) -> List<u8> {
-  plain(text).bytes.map(c => "22233344455566677778889999"[c - 'a'])
+  letters(text).bytes.map(c => "22233344455566677778889999"[c - 'a'])
 }
 
 // Any one word, or from any word to the end.
@@ -184,7 +188,7 @@ test "after each key, the pages hold just the matches, in order" (
     expected.sort_by(at => {
       (given, surname) = colleagues[at].names()
       is_nearby = office is not :blank and plain(colleagues[at].site.text) == plain(office.text)
-      (not is_nearby, plain(surname), plain(given))
+      (not is_nearby, letters(surname), letters(given))
     })
 
     entries = all_pages(directory, office.text, with_skipped_keys(digits, skipped), 16, rows)
@@ -328,6 +332,13 @@ fn writings(parts: [Part], columns: Int) -> List<Text> {
   texts
 }
 
+// The label with its given name written out. "J. Lee" for John Lee could be John-Lee too.
+fn Row.in_full(self, label: Str, parts: [Part]) -> Text {
+  if @colleague.name_parts().size == 1 { return label }
+  written = read(label, parts) else panic("the label is made of these parts")
+  parts[0][0] + written[1..].join("")
+}
+
 test "a label is numbered only if nothing else that fits would mean just one match" (
   groups: List<Namesakes>,
   typed: Typed,
@@ -336,8 +347,12 @@ test "a label is numbered only if nothing else that fits would mean just one mat
   rows = rows_of(groups, typed, columns, 4)
   for row in rows {
     if not row.label.contains("#") { continue }
-    labels = row.layouts.flat_map(parts => writings(parts, columns))
-    expect labels.filter(label => not label.contains("#") and row.is_alone_in(rows, label)) == []
+    for parts in row.layouts {
+      for label in writings(parts, columns).filter(label => not label.contains("#")) {
+        expect not row.is_alone_in(rows, label)
+          or not row.is_alone_in(rows, row.in_full(label, parts))
+      }
+    }
   }
 }
 

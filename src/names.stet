@@ -40,19 +40,21 @@ fn Form.new(take text: Text, reveals: Int) -> Form {
   Form { width: unicode.display_width(text), text, reveals }
 }
 
-// The most that a form of this name can reveal and still be taken for `other`.
-pub fn Name.overlap(self, other: Name) -> Int {
-  var size = 0
-  while size < @key.size and size < other.key.size and @key[size] == other.key[size] { size += 1 }
-  if size == @key.size and size == other.key.size { size + 1 } else { size }
+// The most that a form can reveal of one key and still be taken for the other.
+pub fn key_overlap(key: [u8], other: [u8]) -> Int {
+  size = key.common_prefix(other).size
+  if size == key.size and size == other.size { size + 1 } else { size }
 }
+
+pub fn Name.overlap(self, other: Name) -> Int { key_overlap(@key, other.key) }
 
 pub fn Name.initial(self) -> Char? { @key.char_list().first() }
 
 // Returns the forms that fit in `columns`, from longest to shortest: the whole name, and then each
 // abbreviation that saves room. An abbreviation ends with a letter and a period.
 pub fn Name.forms(self, columns: Int) -> List<Form> {
-  whole = Form(@text, @key.size + 1)
+  // A name that ends with a period, as "J." does, reads as the start of a longer one.
+  whole = Form(@text, if @text.ends_with(".") { @key.size } else { @key.size + 1 })
   var forms = List<Form>(), start = ""
   for grapheme in unicode.graphemes(@text) {
     start.add(grapheme)
