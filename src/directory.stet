@@ -43,8 +43,12 @@ pub fn Person.works_at(self, office: Name) -> Bool {
 
 // `people` is in order of surname, then of given name, and then as in the staff file.
 pub type Directory { pub readonly people: List<Person>, digest: [u8; 32] }
+  claim @people.size <= staff.max_listed
+  claim every person in @people { staff.is_extension(person.extension) }
 
 pub fn Directory.new(employees: [Employee]) -> Directory {
+  proved require staff.is_publishable(employees)
+
   // It has each listed employee once, and nobody else.
   claim is_permutation(
     result.people,
@@ -55,6 +59,9 @@ pub fn Directory.new(employees: [Employee]) -> Directory {
 }
 
 fn directory_of(listed: [Employee]) -> Directory {
+  proved require listed.size <= staff.max_listed
+  proved require every employee in listed { staff.is_extension(employee.extension) }
+
   var people = listed.map(employee => Person(employee))
   people.sort_by(person => (person.surname.key[..], person.given.key[..]))
   Directory { people, digest: digest_of(listed) }
@@ -120,7 +127,13 @@ pub proof fn typing_never_adds_a_match(
 
 // The directory is just what it would be if an unlisted employee didn't exist.
 pub proof fn unlisted_staff_leave_no_trace(employees: [Employee], at: Size) {
+  require staff.is_publishable(employees)
   require at < employees.size and employees[at].listed is :no
 
   claim identical(Directory(employees), Directory(employees.without(at)))
+
+  prove identical(
+    employees.filter(employee => employee.listed is :yes),
+    employees.without(at).filter(employee => employee.listed is :yes),
+  )
 }

@@ -35,7 +35,7 @@ pub BadRow is Shown {
   fn text(self) -> Text { "line {@line}: {@problem.message}" }
 }
 
-fn is_extension(text: Str) -> Bool {
+pub fn is_extension(text: Str) -> Bool {
   1 <= text.size <= max_extension_bytes and text.bytes.all(c => c is '0'..='9' | '*' | '#' | '+')
 }
 
@@ -50,11 +50,26 @@ fn Employee.problem(self) -> Problem? {
   none
 }
 
+// What a reply relies on: that an extension is one word, and that any match's number is short.
+pub spec fn is_publishable(employees: [Employee]) -> Bool {
+  employees.count(employee => employee.listed is :yes) <= max_listed
+    and every employee in employees {
+      if employee.listed is :yes { is_extension(employee.extension) }
+    }
+}
+
 // Only listed rows are checked, so that a gap in an unlisted one can't hold up the directory.
 pub fn parse(text: Str) -> List<Employee> {
+  claim if succeeds { is_publishable(result) }
+
   var reader = csv.named_reader(text, ',')
   var employees = List<Employee>(), listed = Set<Employee>()
   while reader.next() {
+    invariant employees.count(employee => employee.listed is :yes) == listed.size <= max_listed
+    invariant every employee in employees {
+      if employee.listed is :yes { is_extension(employee.extension) }
+    }
+
     employee = reader.decode<Employee>(csv.RecordOptions { trim_cells: true })
     if employee.listed is :yes {
       line = reader.line

@@ -43,3 +43,8 @@ test "nobody is listed unless the file says yes" {
 test "an unlisted row needs no extension" {
   expect parse("{header},Ann,Ng,,,,no").map(employee => employee.listed) == [:no]
 }
+
+test "nothing in an unlisted row can get the file refused" {
+  row = each("1 2,,,,,,no", "11,Bo,Li,,,,no", "12,\"A\nB\",{"g".repeat(201)},,,,no")
+  expect parse("{header}{row}\n11,Bo,Li,,,,yes\n{row}\n").size == 3
+}
