@@ -82,7 +82,7 @@ pub fn Directory.edition(self, office: Name) -> Text {
 pub fn Directory.search(self, pressed: [u8], office: Name) -> List<Size> {
   // The result has everyone who matches, once each, and nobody else.
   claim every at in result { at < @people.size }
-  claim result.all_distinct(at => at)
+  claim result.all_distinct(at => at) and result.size <= @people.size
   claim every at, person in @people {
     result.has(at) == person.spellings.matches(keypad.letter_keys(pressed))
   }

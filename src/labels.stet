@@ -3,6 +3,8 @@ import unicode
 import ./directory { Directory, Person }
 import ./look_alikes { Detail, LookAlikes }
 import ./names { Form, Name }
+import ./staff
+import ./wording { describes, fits, is_addition }
 
 // The narrowest screen has room for the number of any match.
 pub type Columns = Int where 8 <= it <= 80
@@ -11,7 +13,7 @@ pub type Columns = Int where 8 <= it <= 80
 const legible_width = 4
 
 // What a label may add to a name.
-type Addition = nothing | department | site | department_and_site | extension
+type Addition = nothing | department | site | department_and_site | extension | number
 
 // One way to show an addition.
 data Suffix { text: Text = "", width: Int = 0, legibility: Int = 0, detail: Detail = Detail {} }
@@ -43,7 +45,9 @@ fn Suffix.with_site(self, person: Person, columns: Int) -> List<Suffix> {
     .map(form => @followed_by(form, Detail { ..@detail, site: form.reveals }))
 }
 
-fn suffixes(person: Person, addition: Addition, columns: Int) -> List<Suffix> {
+fn suffixes(person: Person, number: Int, addition: Addition, columns: Int) -> List<Suffix> {
+  claim every suffix in result { is_addition(suffix.text, person, number) }
+
   empty = Suffix {}
   match addition {
     :nothing => [empty]
@@ -56,11 +60,19 @@ fn suffixes(person: Person, addition: Addition, columns: Int) -> List<Suffix> {
       text = " x{person.extension}"
       [Suffix { width: text.size, text, detail: Detail { extension: true } }]
     }
+    :number => {
+      text = " #{number}"
+      [Suffix { width: text.size, text }]
+    }
   }
 }
 
-fn join(first: Str, second: Str) -> Text {
-  if first.is_empty() { second } else { "{first} {second}" }
+fn compose(given: Form, surname: Form, suffix: Suffix) -> Text {
+  if given.text.is_empty() {
+    "{surname.text}{suffix.text}"
+  } else {
+    "{given.text} {surname.text}{suffix.text}"
+  }
 }
 
 fn joined_width(given: Form, surname: Form) -> Int {
@@ -71,11 +83,22 @@ data Fitted { label: Text, surname_legibility: Int }
 
 // Returns the fullest label with this addition that fits, and can't be taken for a look-alike. The
 // addition gives way first, as far as it stays legible, then the given name, and then the surname.
-fn fit(person: Person, addition: Addition, others: LookAlikes, columns: Int) -> Fitted? {
+fn fit(
+  person: Person,
+  number: Int,
+  addition: Addition,
+  others: LookAlikes,
+  columns: Int,
+) -> Fitted? {
+  claim if result is some(fitted) {
+    wording.is_name_onward(fitted.label, person, number)
+      and unicode.display_width(fitted.label) <= columns
+  }
+
   givens = person.given.forms(columns)
   surnames = person.surname.forms(columns)
   var best: Fitted? = none, best_rank = (0, 0, 0, 0)
-  for suffix in suffixes(person, addition, columns) {
+  for suffix in suffixes(person, number, addition, columns) {
     room = columns - suffix.width
     for surname in surnames {
       if surname.width > room { continue }
@@ -84,7 +107,10 @@ fn fit(person: Person, addition: Addition, others: LookAlikes, columns: Int) -> 
       rank = (legibility(surname) + suffix.legibility, surname.width, given.width, suffix.width)
       detail = Detail { ..suffix.detail, given: given.reveals, surname: surname.reveals }
       if (best is none or rank > best_rank) and others.are_ruled_out_by(detail) {
-        label = join(given.text, surname.text) + suffix.text
+        label = compose(given, surname, suffix)
+
+        // Characters can combine, so the parts' widths are no guarantee of the label's.
+        if unicode.display_width(label) > columns { continue }
         best = Fitted { label, surname_legibility: legibility(surname) }
         best_rank = rank
       }
@@ -96,11 +122,15 @@ fn fit(person: Person, addition: Addition, others: LookAlikes, columns: Int) -> 
 
 // Uses the first addition that works, unless a later one leaves the surname more legible. Callers
 // seldom know an extension, so that's only used if nothing else works.
-fn propose(person: Person, others: LookAlikes, columns: Columns) -> Text? {
+fn propose(person: Person, number: Int, others: LookAlikes, columns: Columns) -> Text? {
+  claim if result is some(label) {
+    describes(label, person, number) and fits(label, number, columns)
+  }
+
   fully_legible = min(unicode.display_width(person.surname.text), legible_width)
   var best: Fitted? = none
   for addition in [Addition.nothing, :department, :site, :department_and_site] {
-    fitted = fit(person, addition, others, columns) else continue
+    fitted = fit(person, number, addition, others, columns) else continue
     if fitted.surname_legibility == fully_legible { return fitted.label }
     if best is some(earlier) and earlier.surname_legibility >= fitted.surname_legibility {
       continue
@@ -109,27 +139,29 @@ fn propose(person: Person, others: LookAlikes, columns: Columns) -> Text? {
     best = fitted
   }
 
-  chosen = try (best else fit(person, :extension, others, columns))
+  chosen = try (best else fit(person, number, :extension, others, columns))
   chosen.label
 }
 
 spec fn ends_in_number(label: [u8], number: Int) -> Bool {
-  tag = ['#'] + signed_decimal(number)
+  tag = wording.tag(number)
   label.size >= tag.size and label[label.size - tag.size..] == tag
 }
 
 // The last resort is as much of the name as fits, and the person's place among the matches.
 fn numbered_label(person: Person, number: Int, columns: Columns) -> Text {
   claim ends_in_number(result, number)
+  claim describes(result, person, number)
+  claim if 1 <= number <= staff.max_listed { fits(result, number, columns) }
 
-  tag = "#{number}"
-  join(fit(person, :nothing, LookAlikes.nobody(), columns - tag.size - 1)?.label else "", tag)
+  fit(person, number, :number, LookAlikes.nobody(), columns)?.label else "#{number}"
 }
 
 // Uses each proposal, unless there is none or another row could have the same text.
 fn settle(proposals: [Text?], fallbacks: [Text]) -> List<Text> {
   require proposals.size == fallbacks.size
   claim result.size == proposals.size
+  claim every row, label in result { label == fallbacks[row] or proposals[row] == label }
   claim if fallbacks.all_distinct(label => label) { result.all_distinct(label => label) }
 
   var labels = List<Text>()
@@ -154,16 +186,29 @@ pub fn for_page(
 ) -> List<Text> {
   claim result.size == shown.size
   claim result.all_distinct(label => label)
+  claim every row, at in shown {
+    describes(result[row], directory.people[at], offset + row + 1)
+  }
+
+  claim if offset + shown.size <= staff.max_listed {
+    every row, label in result { fits(label, offset + row + 1, columns) }
+  }
 
   others = look_alikes.for_page(directory, matches, shown)
-  proposals =
-    List.filled_by(shown.size, row => propose(directory.people[shown[row]], others[row], columns))
+  proposals = List.filled_by(
+    shown.size,
+    row => propose(directory.people[shown[row]], offset + row + 1, others[row], columns),
+  )
   var fallbacks = List<Text>()
   for row, at in shown {
     invariant fallbacks.size == row
 
     // The fallbacks all differ, because each ends in a number of its own.
     invariant every done, label in fallbacks { ends_in_number(label, offset + done + 1) }
+    invariant every done, label in fallbacks {
+      describes(label, directory.people[shown[done]], offset + done + 1)
+        and if offset + shown.size <= staff.max_listed { fits(label, offset + done + 1, columns) }
+    }
 
     fallbacks.push(numbered_label(directory.people[at], offset + row + 1, columns))
   }

@@ -2,6 +2,7 @@
 import ./directory { Directory }
 import ./labels { Columns }
 import ./names { Name }
+import ./wording
 
 pub type Rows = Int where 1 <= it <= 32
 
@@ -29,6 +30,15 @@ pub fn page(directory: Directory, office: Name, query: Query) -> Page {
   claim result.entries.size == shown.size <= query.rows
   claim every row, at in shown {
     result.entries[row].extension == directory.people[at].extension
+  }
+
+  // Each label fits the screen, and describes the person whose extension is beside it.
+  claim every row, at in shown {
+    wording.describes(result.entries[row].label, directory.people[at], query.offset + row + 1)
+  }
+
+  claim every row, entry in result.entries {
+    wording.fits(entry.label, query.offset + row + 1, query.columns)
   }
 
   // No two labels on a page are identical.

@@ -50,15 +50,24 @@ pub fn Name.overlap(self, other: Name) -> Int { key_overlap(@key, other.key) }
 
 pub fn Name.initial(self) -> Char? { @key.char_list().first() }
 
+// Whether the text is the whole name, or else some of its start and then a period.
+pub spec fn is_form(text: [u8], name: [u8]) -> Bool {
+  text == name
+    or (text.size >= 2 and text[text.size - 1] == '.' and name.starts_with(text[..text.size - 1]))
+}
+
 // Returns the forms that fit in `columns`, from longest to shortest: the whole name, and then each
 // abbreviation that saves room. An abbreviation ends with a letter and a period.
 pub fn Name.forms(self, columns: Int) -> List<Form> {
+  claim every form in result { is_form(form.text, @text) }
+
   // A name that ends with a period, as "J." does, reads as the start of a longer one.
   whole = Form(@text, if @text.ends_with(".") { @key.size } else { @key.size + 1 })
-  var forms = List<Form>(), start = ""
+  var forms = List<Form>(), end = 0
   for grapheme in unicode.graphemes(@text) {
-    start.add(grapheme)
+    end += grapheme.size
     if key_of(grapheme).is_empty() { continue }
+    start = @text[..end]
     form = Form("{start}.", key_of(start).size)
     if form.width > columns or form.width >= whole.width { break }
     forms.push(form)
