@@ -12,7 +12,6 @@ pub data Person {
   surname: Name,  // Someone who has only one name has it here.
   department: Name,
   site: Name,
-  initials: (Char?, Char?),
   full_key: Text,  // the keys of both names, run together
   spellings: Spellings,
 }
@@ -29,20 +28,42 @@ pub fn Person.new(employee: Employee) -> Person {
     surname,
     department: Name(employee.department),
     site: Name(employee.site),
-    initials: (given.initial(), surname.initial()),
     full_key: given.key + surname.key,
     spellings: Spellings(employee.given, employee.nicknames.split(';').list(), employee.surname),
   }
 }
 
-pub fn Person.first_letter(self) -> Char? { @initials.0 else @initials.1 }
+// How someone's names begin, which is enough to rule out most people as look-alikes. A 0 stands
+// for a letter that the name doesn't have.
+pub data Outline {
+  initials: (u32, u32),
+  opening: u32,    // the first four bytes of `full_key`, lowest first
+  given_size: u8,  // how many of those are from the given name
+  given_byte: u8,  // the first byte of each name, as it's shown
+  surname_byte: u8,
+}
+
+pub fn Person.outline(self) -> Outline {
+  Outline {
+    initials: (@given.initial(), @surname.initial()),
+    opening: concat([@full_key.bytes.first_items(4), [0; 4]]).le32(0) else panic("it's padded"),
+    given_size: u8(min(@given.key.size, 4)),
+    given_byte: @given.text.get(0) else 0,
+    surname_byte: @surname.text.get(0) else 0,
+  }
+}
 
 pub fn Person.works_at(self, office: Name) -> Bool {
   not office.key.is_empty() and @site.key == office.key
 }
 
 // `people` is in order of surname, then of given name, and then as in the staff file.
-pub type Directory { pub readonly people: List<Person>, digest: [u8; 32] }
+pub type Directory {
+  pub readonly people: List<Person>,
+  pub readonly outlines: List<Outline>,  // A scan of these is far faster than one of `people`.
+  digest: [u8; 32],
+}
+  claim @outlines == @people.map(person => person.outline())
   claim @people.size <= staff.max_listed
   claim every person in @people { staff.is_extension(person.extension) }
 
@@ -64,7 +85,7 @@ fn directory_of(listed: [Employee]) -> Directory {
 
   var people = listed.map(employee => Person(employee))
   people.sort_by(person => (person.surname.key[..], person.given.key[..]))
-  Directory { people, digest: digest_of(listed) }
+  Directory { outlines: people.map(person => person.outline()), people, digest: digest_of(listed) }
 }
 
 fn digest_of(listed: [Employee]) -> [u8; 32] {

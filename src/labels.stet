@@ -143,7 +143,7 @@ fn propose(person: Person, number: Int, others: LookAlikes, columns: Columns) ->
   chosen.label
 }
 
-spec fn ends_in_number(label: [u8], number: Int) -> Bool {
+pub spec fn ends_in_number(label: [u8], number: Int) -> Bool {
   tag = wording.tag(number)
   label.size >= tag.size and label[label.size - tag.size..] == tag
 }
@@ -157,23 +157,47 @@ fn numbered_label(person: Person, number: Int, columns: Columns) -> Text {
   fit(person, number, :number, LookAlikes.nobody(), columns)?.label else "#{number}"
 }
 
-// Uses each proposal, unless there is none or another row could have the same text.
-fn settle(proposals: [Text?], fallbacks: [Text]) -> List<Text> {
-  require proposals.size == fallbacks.size
-  claim result.size == proposals.size
-  claim every row, label in result { label == fallbacks[row] or proposals[row] == label }
-  claim if fallbacks.all_distinct(label => label) { result.all_distinct(label => label) }
-
-  var labels = List<Text>()
-  for row, proposal in proposals {
-    if proposal is some(label) and not labels.has(label) and not fallbacks.has(label) {
-      labels.push(label)
-    } else {
-      labels.push(fallbacks[row])
+// Withdraws each proposal that could also be the label of another match. `look_alikes` compares
+// names part by part, so it misses a name that's written like a label, as "Ng/IT" is.
+fn withdraw_ambiguous(
+  edit proposals: [Text?],
+  directory: Directory,
+  matches: [Size],
+  offset: Size,
+) {
+  claim every row, proposal in proposals {
+    if proposal is some(label) {
+      (old proposals)[row] == label and means_no_other(label, directory, matches, offset + row)
     }
   }
 
-  labels
+  first_bytes = proposals.map(proposal => proposal?.get(0) else 0)
+  for place, at in matches {
+    outline = directory.outlines[at]
+    for row, first_byte in first_bytes {
+      if wording.could_begin(first_byte, outline)
+          and place != offset + row
+          and proposals[row] is some(label)
+          and wording.could_hold(label, outline)
+          and wording.could_mean(label, directory.people[at], place + 1) {
+        proposals[row] = none
+      }
+    }
+  }
+}
+
+// Whether the label describes none of the matches, apart from the one at `own_place`.
+pub spec fn means_no_other(
+  label: [u8],
+  directory: Directory,
+  matches: [Size],
+  own_place: Int,
+) -> Bool {
+  every place, at in matches {
+    if place != own_place and at < directory.people.size {
+      not describes(label, directory.people[at], place + 1)
+    }
+  }
 }
 
 // Returns a label for each of `shown`, which is the part of `matches` that begins at `offset`.
@@ -185,9 +209,13 @@ pub fn for_page(
   columns: Columns,
 ) -> List<Text> {
   claim result.size == shown.size
-  claim result.all_distinct(label => label)
   claim every row, at in shown {
     describes(result[row], directory.people[at], offset + row + 1)
+  }
+
+  claim every row, label in result {
+    means_no_other(label, directory, matches, offset + row)
+      or ends_in_number(label, offset + row + 1)
   }
 
   claim if offset + shown.size <= staff.max_listed {
@@ -195,23 +223,12 @@ pub fn for_page(
   }
 
   others = look_alikes.for_page(directory, matches, shown)
-  proposals = List.filled_by(
-    shown.size,
-    row => propose(directory.people[shown[row]], offset + row + 1, others[row], columns),
-  )
-  var fallbacks = List<Text>()
-  for row, at in shown {
-    invariant fallbacks.size == row
+  var proposals = List.filled_by(shown.size, row => {
+    propose(directory.people[shown[row]], offset + row + 1, others[row], columns)
+  })
 
-    // The fallbacks all differ, because each ends in a number of its own.
-    invariant every done, label in fallbacks { ends_in_number(label, offset + done + 1) }
-    invariant every done, label in fallbacks {
-      describes(label, directory.people[shown[done]], offset + done + 1)
-        and if offset + shown.size <= staff.max_listed { fits(label, offset + done + 1, columns) }
-    }
-
-    fallbacks.push(numbered_label(directory.people[at], offset + row + 1, columns))
-  }
-
-  settle(proposals, fallbacks)
+  withdraw_ambiguous(edit proposals, directory, matches, offset)
+  List.filled_by(shown.size, row => {
+    proposals[row] else numbered_label(directory.people[shown[row]], offset + row + 1, columns)
+  })
 }

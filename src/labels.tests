@@ -132,7 +132,18 @@ test "a label that would repeat another is numbered" {
     employee(2, "Al", "Ng", "IT"),
     employee(3, "Al", "Ng/IT"),
   ]
-  expect labels_of(people, 16) == ["Al Ng/HR", "Al Ng/IT", "Al Ng/IT #3"]
+  expect labels_of(people, 16) == ["Al Ng/HR", "Al Ng #2", "Al Ng/IT #3"]
+  expect labels_page_by_page(people, 16) == labels_of(people, 16)
+}
+
+test "a department with a slash can't pass for a department and a site" {
+  people = [
+    john_smith(1, "Sales/Marketing", "Oslo"),
+    john_smith(2, "Sales", "Madrid"),
+    john_smith(3, "Sales", "Oslo"),
+  ]
+  expect labels_page_by_page(people, 20)
+    == ["John Smith #1", "John Smith/Madrid", "Jo. Smith/Sales/Oslo"]
 }
 
 test "a name can't pass for someone else's numbered label" {

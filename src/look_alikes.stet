@@ -1,5 +1,5 @@
 // Works out whether a label could be taken for another of the matches.
-import ./directory { Directory, Person }
+import ./directory { Directory, Outline, Person }
 import ./names
 
 // How much of each part of an entry a label shows, measured as `names.Form.reveals` is.
@@ -43,7 +43,6 @@ fn Detail.place_exceeds(self, common: Overlap) -> Bool {
 
 // "Mary Ann" Lee reads just as Mary "Ann Lee" does, and begins as Mary "Ann Lewis" does.
 fn overlap_run_together(person: Person, other: Person) -> Int {
-  if person.first_letter() != other.first_letter() { return 0 }
   common = names.key_overlap(person.full_key, other.full_key)
 
   // A label always shows some of the surname.
@@ -51,14 +50,17 @@ fn overlap_run_together(person: Person, other: Person) -> Int {
   common - person.given.key.size
 }
 
-// Returns none if their initials already tell them apart, since no label shows less than those.
-fn in_common(person: Person, other: Person) -> Overlap? {
-  run_together = overlap_run_together(person, other)
-  if run_together == 0 and person.initials != other.initials { return none }
+// No label shows less than the initials, and names that run together agree past both given names.
+fn could_look_alike(one: Outline, other: Outline) -> Bool {
+  common = (one.opening ^ other.opening).trailing_zeros() / 8
+  one.initials == other.initials or common == 4 or common > max(one.given_size, other.given_size)
+}
+
+fn in_common(person: Person, other: Person) -> Overlap {
   Overlap {
     given: person.given.overlap(other.given),
     surname: person.surname.overlap(other.surname),
-    run_together,
+    run_together: overlap_run_together(person, other),
     department: person.department.overlap(other.department),
     site: person.site.overlap(other.site),
     department_with_site: person.department.overlap(other.site),
@@ -79,11 +81,12 @@ pub fn LookAlikes.are_ruled_out_by(self, shown: Detail) -> Bool {
 // Compares each person on the page with all the other matches, including those on other pages.
 pub fn for_page(directory: Directory, matches: [Size], shown: [Size]) -> List<LookAlikes> {
   var rows = List.filled(shown.size, LookAlikes.nobody())
+  outlines = shown.map(at => directory.outlines[at])
   for other_at in matches {
-    other = directory.people[other_at]
-    for row, at in shown {
-      if at != other_at and in_common(directory.people[at], other) is some(common) {
-        rows[row].overlaps.add(common)
+    other_outline = directory.outlines[other_at]
+    for row, outline in outlines {
+      if could_look_alike(outline, other_outline) and shown[row] != other_at {
+        rows[row].overlaps.add(in_common(directory.people[shown[row]], directory.people[other_at]))
       }
     }
   }

@@ -41,6 +41,12 @@ pub fn page(directory: Directory, office: Name, query: Query) -> Page {
     wording.fits(entry.label, query.offset + row + 1, query.columns)
   }
 
+  // It could mean no other match, on this page or any other, unless it ends in its own number.
+  claim every row, entry in result.entries {
+    labels.means_no_other(entry.label, directory, found, query.offset + row)
+      or labels.ends_in_number(entry.label, query.offset + row + 1)
+  }
+
   // No two labels on a page are identical.
   claim result.entries.all_distinct(entry => entry.label)
 
@@ -52,6 +58,25 @@ pub fn page(directory: Directory, office: Name, query: Query) -> Page {
   })
 
   Page { edition: directory.edition(office), total: matches.size, entries }
+}
+
+// Two matches never get the same label, even on different pages.
+pub proof fn labels_differ_across_pages(
+  directory: Directory,
+  office: Name,
+  one: Query,
+  other: Query,
+) {
+  require one.pressed == other.pressed
+
+  claim if page(directory, office, one) returns first
+      and page(directory, office, other) returns second {
+    every row, entry in first.entries {
+      every other_row, other_entry in second.entries {
+        if entry.label == other_entry.label { one.offset + row == other.offset + other_row }
+      }
+    }
+  }
 }
 
 // What a phone sees if it starts at `offset`, and moves past each page until one is empty.

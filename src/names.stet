@@ -48,7 +48,8 @@ pub fn key_overlap(key: [u8], other: [u8]) -> Int {
 
 pub fn Name.overlap(self, other: Name) -> Int { key_overlap(@key, other.key) }
 
-pub fn Name.initial(self) -> Char? { @key.char_list().first() }
+// The code of the key's first character, or 0 if it's blank.
+pub fn Name.initial(self) -> u32 { @key.char_list().first().map(c => u32(Int(c))) else 0 }
 
 // Whether the text is the whole name, or else some of its start and then a period.
 pub spec fn is_form(text: [u8], name: [u8]) -> Bool {

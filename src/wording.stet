@@ -1,6 +1,6 @@
 // What a label says: whom someone who reads it could take it to mean.
 import unicode
-import ./directory { Person }
+import ./directory { Outline, Person }
 import ./names { is_form }
 
 // `number` is the person's place among the matches, counting from 1.
@@ -42,6 +42,73 @@ pub spec fn is_place(text: [u8], person: Person) -> Bool {
         and text[end] == '/'
         and is_form(text[end + 1..], person.site.text)
     }
+}
+
+// Whether the text begins with a form of the name, and what follows that is accepted.
+inline fn after_form(text: [u8], name: [u8], accepts: fn([u8]) -> Bool) -> Bool {
+  for at, byte in name {
+    invariant at <= text.size and text[..at] == name[..at]
+
+    if text.get(at) != byte { return false }
+    if text.get(at + 1) == '.' and accepts(text[at + 2..]) { return true }
+  }
+
+  accepts(text[name.size..])
+}
+
+inline fn reads_as_tag(text: [u8], number: Int) -> Bool {
+  claim result == (text == tag(number))
+
+  text.starts_with("#") and text == "#{number}"
+}
+
+fn reads_as_form(text: [u8], name: [u8]) -> Bool {
+  claim result == is_form(text, name)
+
+  after_form(text, name, rest => rest.is_empty())
+}
+
+fn reads_as_place(text: [u8], person: Person) -> Bool {
+  claim result == is_place(text, person)
+
+  reads_as_form(text, person.site.text) or after_form(text, person.department.text, rest => {
+    rest.is_empty() or (rest[0] == '/' and reads_as_form(rest[1..], person.site.text))
+  })
+}
+
+fn reads_as_addition(text: [u8], person: Person, number: Int) -> Bool {
+  claim result == is_addition(text, person, number)
+
+  if text.is_empty() { return true }
+  if text[0] == '/' { return reads_as_place(text[1..], person) }
+  if text.starts_with(" x") { return text[2..] == person.extension }
+  text[0] == ' ' and reads_as_tag(text[1..], number)
+}
+
+fn reads_from_surname(text: [u8], person: Person, number: Int) -> Bool {
+  claim result == is_surname_onward(text, person, number)
+
+  after_form(text, person.surname.text, rest => reads_as_addition(rest, person, number))
+}
+
+// A quick test, which rules out most people without reading their names.
+pub inline fn could_begin(first_byte: u8, outline: Outline) -> Bool {
+  first_byte == outline.given_byte or outline.given_byte == 0 or first_byte == '#'
+}
+
+// Another, for those who pass the first.
+pub inline fn could_hold(label: [u8], outline: Outline) -> Bool {
+  label.has(outline.surname_byte) or outline.surname_byte == 0 or label.has('#')
+}
+
+pub fn could_mean(label: [u8], person: Person, number: Int) -> Bool {
+  claim result == describes(label, person, number)
+
+  if reads_as_tag(label, number) { return true }
+  if person.given.text.is_empty() { return reads_from_surname(label, person, number) }
+  after_form(label, person.given.text, rest => {
+    rest.starts_with(" ") and reads_from_surname(rest[1..], person, number)
+  })
 }
 
 // A number by itself is ASCII, which takes a column for each byte.
