@@ -12,6 +12,15 @@ pub data Query { pressed: List<u8>, columns: Columns, rows: Rows, offset: Size }
 pub data Entry { extension: Text, label: Text }
 pub data Page { edition: Text, total: Size, entries: List<Entry> }
 
+// Whether each field can be written into a reply without running into the next.
+pub spec fn Page.is_printable(self) -> Bool {
+  is_one_word(@edition) and every entry in @entries {
+    is_one_word(entry.extension) and names.is_one_line(entry.label)
+  }
+}
+
+pub spec fn is_one_word(text: [u8]) -> Bool { names.is_one_line(text) and not text.has(' ') }
+
 // The matches that belong on the page at `offset`.
 spec fn share(matches: [Size], offset: Int, rows: Rows) -> [Size] {
   if 0 <= offset < matches.size { matches[offset..min(offset + rows, matches.size)] } else { [] }
@@ -50,9 +59,15 @@ pub fn page(directory: Directory, office: Name, query: Query) -> Page {
   // No two labels on a page are identical.
   claim result.entries.all_distinct(entry => entry.label)
 
+  claim result.edition == directory.edition(office) and result.is_printable()
+
   matches = directory.search(query.pressed, office)
   on_page = window(matches, query.offset, query.rows)
   texts = labels.for_page(directory, matches, on_page, query.offset, query.columns)
+  prove every row, label in texts { names.is_one_line(label) } by {
+    wording.a_label_is_one_line(label, directory.people[on_page[row]], query.offset + row + 1)
+  }
+
   entries = List.filled_by(on_page.size, row => {
     Entry { extension: directory.people[on_page[row]].extension, label: texts[row] }
   })

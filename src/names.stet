@@ -2,11 +2,15 @@
 import text_search
 import unicode
 
+pub spec fn is_one_line(text: [u8]) -> Bool { not text.has('\n') and not text.has('\r') }
+
 // Two names with the same key look alike at a glance, as O'Brien and Obrien do.
 pub type Name { pub readonly text: Text, pub readonly key: Text }
+  claim is_one_line(@text)
 
 pub fn Name.new(written: Str) -> Name {
-  text = unicode.nfc(unicode.words(written).join(" "))
+  spaced = unicode.split_where(written, c => c.is_space()).join(" ")
+  text = unicode.nfc(spaced).words().list().join(" ")
   Name { key: key_of(text), text }
 }
 

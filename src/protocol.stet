@@ -1,7 +1,8 @@
 // The datagrams that phones send and receive. README.md describes them.
 import ./keypad
 import ./labels { Columns }
-import ./lookup { Page, Query, Rows }
+import ./lookup { Entry, Page, Query, Rows, is_one_word }
+import ./names { is_one_line }
 
 // The phone chooses this and the reply repeats it, so that a late reply can be told from the
 // latest.
@@ -33,10 +34,73 @@ pub fn parse_request(datagram: [u8]) -> Request? {
   :find(id, query)
 }
 
+// Whether a phone that splits the reply at its line feeds gets just this page: a heading, a line
+// for each entry, and nothing more.
+pub spec fn reads_as_page(reply: [u8], id: Int, offset: Int, page: Page) -> Bool {
+  lines = reply.parts('\n')
+  lines.size == 1 + page.entries.size + 1
+    and reads_as_heading(lines[0], id, offset, page)
+    and (every row, entry in page.entries { reads_as_entry(lines[1 + row], entry) })
+    and lines[lines.size - 1].is_empty()
+    and not reply.has('\r')
+}
+
+spec fn reads_as_heading(line: [u8], id: Int, offset: Int, page: Page) -> Bool {
+  fields = line.parts(' ')
+  fields.size == 5
+    and fields[0] == "PAGE"
+    and parsed_int(fields[1]) == id
+    and parsed_int(fields[2]) == offset
+    and parsed_int(fields[3]) == page.total
+    and fields[4] == page.edition
+}
+
+spec fn reads_as_entry(line: [u8], entry: Entry) -> Bool {
+  (extension, rest) = line.cut(' ')
+  extension == entry.extension and rest is some(label) and label == entry.label
+}
+
+fn heading(id: RequestId, offset: Size, page: Page) -> Text {
+  proved require is_one_word(page.edition)
+  claim reads_as_heading(result, id, offset, page) and is_one_line(result)
+
+  spec first = "PAGE" + [' '] + signed_decimal(id)
+  spec second = first + [' '] + signed_decimal(offset)
+  spec third = second + [' '] + signed_decimal(page.total)
+  proof parts_join("PAGE", ' ', signed_decimal(id))
+  proof parts_join(first, ' ', signed_decimal(offset))
+  proof parts_join(second, ' ', signed_decimal(page.total))
+  proof parts_join(third, ' ', page.edition)
+  "PAGE {id} {offset} {page.total} {page.edition}"
+}
+
+fn entry_line(entry: Entry) -> Text {
+  proved require is_one_word(entry.extension) and is_one_line(entry.label)
+  claim reads_as_entry(result, entry) and is_one_line(result)
+
+  "{entry.extension} {entry.label}"
+}
+
 pub fn page_reply(id: RequestId, offset: Size, page: Page) -> Text {
-  var reply = "PAGE {id} {offset} {page.total} {page.edition}\n"
-  for entry in page.entries { reply.add("{entry.extension} {entry.label}\n") }
-  reply
+  proved require page.is_printable()
+  claim reads_as_page(result, id, offset, page)
+
+  var reply = heading(id, offset, page)
+  proof parts_one(reply, '\n')
+  for done, entry in page.entries {
+    invariant reply.parts('\n').size == 1 + done and not reply.has('\r')
+    invariant reads_as_heading(reply.parts('\n')[0], id, offset, page)
+    invariant every row in 0..done {
+      reads_as_entry(reply.parts('\n')[1 + row], page.entries[row])
+    }
+
+    line = entry_line(entry)
+    proof parts_join(reply, '\n', line)
+    reply.add("\n{line}")
+  }
+
+  proof parts_join(reply, '\n', "")
+  reply + "\n"
 }
 
 pub fn error_reply(id: RequestId, refusal: Refusal) -> Text { "ERROR {id} {refusal.name}\n" }

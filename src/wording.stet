@@ -2,6 +2,7 @@
 import unicode
 import ./directory { Outline, Person }
 import ./names { is_form }
+import ./staff
 
 // `number` is the person's place among the matches, counting from 1.
 pub spec fn tag(number: Int) -> [u8] { ['#'] + signed_decimal(number) }
@@ -42,6 +43,13 @@ pub spec fn is_place(text: [u8], person: Person) -> Bool {
         and text[end] == '/'
         and is_form(text[end + 1..], person.site.text)
     }
+}
+
+// No name can put a line break in a label.
+pub proof fn a_label_is_one_line(label: [u8], person: Person, number: Int) {
+  require describes(label, person, number), staff.is_extension(person.extension)
+
+  claim names.is_one_line(label)
 }
 
 // Whether the text begins with a form of the name, and what follows that is accepted.
