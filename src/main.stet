@@ -5,7 +5,7 @@ import net
 import serving
 import tasks
 import server/rate
-import ./company { Current, Files, Latest }
+import ./company { Company, Current, Files, Latest }
 import ./lookup
 import ./protocol
 
@@ -23,7 +23,31 @@ data Options is cli.Cli {
 
 data Datagram { sender: net.Peer, bytes: List<u8> }
 
+// Nothing is sent but by `answer`, so its claims cover all that leaves the server.
+claim never uses Udp except [Udp.listen, Udp.receive, answer]
+
+// Whether this is the reply that the company owes to the datagram. A stranger is owed none.
+spec fn is_owed(reply: [u8], datagram: Datagram, company: Company) -> Bool {
+  sender = datagram.sender.endpoint() else return false
+  office = company.offices.site_of(sender.address) else return false
+  request = protocol.parse_request(datagram.bytes) else return false
+  match request {
+    :find(id, query) =>
+      protocol.reads_as_page(reply, id, query.offset, lookup.page(company.directory, office, query))
+    :refused(id, refusal) => reply == protocol.error_reply(id, refusal)
+  }
+}
+
 fn answer(socket: net.Socket, datagram: Datagram) {
+  claim before Udp.reply(_, receiver, sent) {
+    receiver == datagram.sender
+      and last Current.get returned company
+      and is_owed(sent, datagram, company)
+  }
+
+  claim Udp.reply.calls.size <= 1
+  claim never uses Udp except [Udp.reply]
+
   current = Current.get()
 
   // A stranger gets no reply at all, so a forged address can't aim replies outside the company.
