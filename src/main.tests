@@ -2,7 +2,7 @@
 import tasks
 import server/scenarios {
   checkpoint, run_command, send_sigterm, udp_connect_to, write_bytes, write_file, wait,
-  reload_config, start,
+  reload_config, start, host, TestHost,
 }
 
 with scenarios
@@ -16,7 +16,7 @@ const staff_file = """
 
   """
 
-const arguments = "--listen 127.0.0.1:8090 --staff staff.csv --offices offices.csv"
+const arguments = "--listen 0.0.0.0:8090 --staff staff.csv --offices offices.csv"
 
 fn with_server(networks: Str = "127.0.0.0/8,Paris", scenario: fn()) {
   scenarios.run(
@@ -186,5 +186,72 @@ test "an address that floods the server is ignored until it slows down" {
     expect replies.count(reply => not reply.is_empty()) == 200
     wait(1s)
     expect ask("FIND 1 20 1 0") == "PAGE 1 0 3\n104 Robert Jones\n"
+  })
+}
+
+// Asks from another machine, and so from another address. The reply is empty if none came.
+fn send_from(machine: TestHost, request: Str) -> Text {
+  machine.run_function(() => {
+    :ok(socket) = Udp.connect("10.0.0.1", 8090) else panic("there's no socket for the phone")
+    expect Udp.write(socket, request) is :sent
+    var reply = List<u8>()
+    _ = tasks.limit_waits(100ms, () => Udp.receive(socket, edit reply, 65_535))
+    reply.utf8_lossy()
+  })
+}
+
+fn extensions_in(reply: Str) -> List<Text> { reply.lines()[1..].map(line => copy line.cut(' ').0) }
+
+// A scene's machines are 10.0.0.1 for the server, and then the next addresses as they're named.
+data Phones { london: TestHost, paris: TestHost, also_paris: TestHost, stranger: TestHost }
+
+fn with_two_offices(scenario: fn(Phones)) {
+  with_server(networks: "10.0.0.2/31,Paris\n10.0.0.4/32,London", () => {
+    (paris, also_paris, london) = (host("paris"), host("also-paris"), host("london"))
+    scenario(Phones { london, paris, also_paris, stranger: host("stranger") })
+  })
+}
+
+test "phones that ask at once each get their own office's order, and a stranger nothing" {
+  with_two_offices(phones => {
+    machines = [phones.london, phones.paris, phones.stranger, phones.also_paris, phones.london]
+    replies =
+      simulate(only: [], () => tasks.map(machines, machine => send_from(machine, "FIND 1 20 4 0")))
+    expect extensions_in(replies[0]) == ["101", "104", "102"]
+    expect extensions_in(replies[1]) == ["104", "102", "101"]
+    expect replies[2..] == ["", replies[1], replies[0]]
+    expect edition_in(replies[0]) != edition_in(replies[1])
+  })
+}
+
+test "a flood from one address leaves the others answered, even on its own network" {
+  with_two_offices(phones => {
+    (flooder, allowance) =
+      each((phones.london, 200), (phones.also_paris, 200), (phones.stranger, 0))
+    replies = tasks.map_index(500, id => {
+      // They go in waves, since the simulated socket drops whatever is past 256 unread datagrams.
+      _ = tasks.sleep(1ms * (id / 100))
+      send_from(if id % 5 == 4 { phones.paris } else { flooder }, "FIND {id} 20 1 0")
+    })
+
+    var answered = 0
+    for id, reply in replies {
+      if id % 5 == 4 {
+        expect reply.starts_with("PAGE {id} 0 3 ") and extensions_in(reply) == ["104"]
+      } else if not reply.is_empty() {
+        answered += 1
+      }
+    }
+
+    expect answered == allowance
+  })
+}
+
+test "after its burst, an address is answered 50 times a second" {
+  with_two_offices(phones => {
+    _ = tasks.map_index(200, id => send_from(phones.paris, "FIND {id} 20 1 0"))
+    wait(1s)
+    replies = tasks.map_index(100, id => send_from(phones.paris, "FIND {id} 20 1 0"))
+    expect replies.count(reply => not reply.is_empty()) == 50
   })
 }
