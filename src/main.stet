@@ -1,10 +1,12 @@
 // A UDP directory for desk phones. README.md describes its files and its protocol.
 import cli
+import cores
 import io
 import net
 import serving
 import tasks
 import server/rate
+import server/slots
 import ./company { Company, Current, Files, Latest }
 import ./lookup
 import ./protocol
@@ -14,6 +16,9 @@ const max_request_bytes = 1024
 // Far more than fingers can press. It keeps a faulty phone from crowding out the others, and limits
 // the replies that forged requests can aim at one address.
 const requests_per_address = rate.Rate { name: "requests", n: 50, per: 1s, burst: 200 }
+
+// By now the phone has given up on a request, or asked again.
+const max_wait = 10s
 
 data Options is cli.Cli {
   listen: net.Address,  // where phones send their requests
@@ -54,16 +59,29 @@ fn answer(socket: net.Socket, datagram: Datagram) {
   sender = datagram.sender.endpoint() else return
   office = current.offices.site_of(sender.address) else return
   request = protocol.parse_request(datagram.bytes) else return
-  if not rate.spend(requests_per_address, "{sender.address}", 1) { return }
-
   reply = match request {
-    :find(id, query) =>
-      protocol.page_reply(id, query.offset, lookup.page(current.directory, office, query))
+    :find(id, query) => {
+      // Datagrams go on being read during a long lookup, so that a flood can't fill the socket.
+      page = cores.compute(() => lookup.page(current.directory, office, query)) else return
+      protocol.page_reply(id, query.offset, page)
+    }
     :refused(id, refusal) => protocol.error_reply(id, refusal)
   }
 
   // If the reply is lost, the phone asks again.
   _ = Udp.reply(socket, datagram.sender, reply)
+}
+
+// Each address has one request answered at a time, so they take turns. In a large directory, one
+// that keeps within its rate could otherwise still take all of the server's time.
+fn answer_in_turn(socket: net.Socket, datagram: Datagram) {
+  sender = datagram.sender.endpoint() else return
+  if Current.get().offices.site_of(sender.address) is none { return }
+  if protocol.parse_request(datagram.bytes) is none { return }
+  address = "{sender.address}"
+  if not rate.spend(requests_per_address, address, 1) { return }
+
+  _ = slots.run_when_free(address, () => 1, max_wait, () => answer(socket, datagram))
 }
 
 fn next_datagram(socket: net.Socket) -> tasks.Next<Datagram> {
@@ -80,7 +98,7 @@ fn serve(socket: net.Socket) -> Bool {
   tasks.workers<Datagram>(
     limits: tasks.request_limits,
     () => next_datagram(socket),
-    datagram => answer(socket, datagram),
+    datagram => answer_in_turn(socket, datagram),
   )
   tasks.is_canceled()
 }

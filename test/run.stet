@@ -10,6 +10,7 @@ const header = "extension,given,surname,nicknames,department,site,listed\n"
 
 const people = 100_000
 const long_names = 200
+const flood_size = 100
 
 // The costliest labels are those of namesakes whose long departments and sites differ only at the
 // end, since every abbreviation is tried and none will do. Their names are on the 9 key.
@@ -27,7 +28,7 @@ fn staff_file() -> Text {
   text + ",Will,West,,,,no\n"
 }
 
-fn check_paging(phone: net.Socket) {
+fn check_paging(phone: Phone) {
   var extensions = Set<Text>(), labels = Set<Text>()
   for offset in 0..long_names by 32 {
     reply = ask(phone, "FIND {offset} 80 32 {offset} 9")
@@ -43,21 +44,39 @@ fn check_paging(phone: net.Socket) {
   if extensions.size != long_names { panic("someone is missing") }
 }
 
-fn check_lookup(phone: net.Socket, id: Int) {
+fn check_lookup(phone: Phone, id: Int) {
   reply = ask(phone, "FIND {id} 40 4 0 522576484")
   if not reply.starts_with("PAGE {id} 0 {people - long_names} ") { panic("wrong count") }
   if reply.lines()[1] != "207 John Smith/Team 2/Site 7" { panic("wrong first entry") }
 }
 
-fn new_phone(port: net.Port) -> net.Socket {
-  :ok(phone) = Udp.connect("127.0.0.1", port) else panic("there's no socket for the phone")
-  phone
+// The flood is within the rate limit, and is seconds of work. Another phone doesn't wait for it.
+fn check_flood(flooder: Phone, other: Phone) {
+  for id in 0..flood_size { send(flooder, "FIND {id} 40 4 0 5") }
+  check_lookup(other, 1)
+
+  var answered = 0, replies = List<u8>()
+  while Udp.receive_now(flooder.socket, edit replies, 65_535) is :ok(_, _) { answered += 1 }
+  if answered > flood_size / 2 { panic("a flood was answered ahead of another phone") }
 }
 
-fn ask(phone: net.Socket, request: Str) -> Text {
-  if Udp.write(phone, request) is not :sent { panic("the request wasn't sent") }
+data Phone { socket: net.Socket, server_port: net.Port }
+
+fn new_phone(address: net.Host, server_port: net.Port) -> Phone {
+  :ok(socket) = Udp.listen(address, 0) else panic("there's no socket for the phone")
+  Phone { socket, server_port }
+}
+
+fn send(phone: Phone, request: Str) {
+  if Udp.send(phone.socket, "127.0.0.1", phone.server_port, request) is not :sent {
+    panic("the request wasn't sent")
+  }
+}
+
+fn ask(phone: Phone, request: Str) -> Text {
+  send(phone, request)
   var reply = List<u8>()
-  outcome = tasks.limit_waits(20s, () => Udp.receive(phone, edit reply, 65_535))
+  outcome = tasks.limit_waits(20s, () => Udp.receive(phone.socket, edit reply, 65_535))
   if outcome is not :ok(_, _) { panic("the server didn't reply") }
   reply.into_text() else panic("the reply isn't UTF-8")
 }
@@ -79,8 +98,11 @@ fn main() {
     else panic("the server didn't start")
   if Exec.stream(server, :output)?.next() is none { panic("the server didn't start") }
 
-  check_paging(new_phone(port))
-  _ = tasks.map_index(50, id => check_lookup(new_phone(port), id))
+  check_paging(new_phone("127.0.0.1", port))
+  addresses: List<net.Host> = ["127.0.1.1", "127.0.1.2", "127.0.1.3", "127.0.1.4", "127.0.1.5"]
+  _ = tasks.map_index(50, id => check_lookup(new_phone(addresses[id % addresses.size], port), id))
+  check_flood(new_phone("127.0.0.2", port), new_phone("127.0.0.3", port))
 
+  // Most of the flood is still waiting.
   if exec.stop(server, :term, 10s) is not :exited(0) { panic("the server didn't stop cleanly") }
 }
