@@ -31,6 +31,12 @@ pub fn Files.load(self) -> Frozen<Company> fails settings.Invalid | io.Error {
 }
 
 fn parse(staff_text: Str, offices_text: Str) -> Company fails settings.Invalid {
+  // The staff file reaches the server only as a directory, which has no trace of the unlisted.
+  claim if succeeds {
+    identical(result.directory, Directory(staff.parse(staff_text)))
+      and identical(result.offices, offices.parse(offices_text))
+  }
+
   employees = staff.parse(staff_text) catch e {
     fail settings.invalid("--staff", system.unquoted_line("{e}"))
   }

@@ -64,6 +64,17 @@ fn begin(digits: [u8], first: [u8], seconds: [Digits]) -> Bool {
 }
 
 pub fn Spellings.matches(self, digits: [u8]) -> Bool {
+  // The digits begin one name, or a given name and a surname run together in either order.
+  claim result
+    == (digits.is_empty()
+      or (any name in @given { name.starts_with(digits) })
+      or (any name in @surname { name.starts_with(digits) })
+      or any given in @given {
+        any surname in @surname {
+          (given + surname).starts_with(digits) or (surname + given).starts_with(digits)
+        }
+      })
+
   digits.is_empty()
     or @given.any(first => begin(digits, first, @surname))
     or @surname.any(first => begin(digits, first, @given))

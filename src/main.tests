@@ -142,6 +142,32 @@ test "an unlisted namesake changes no byte of a reply, even after a restart" {
   })
 }
 
+test "no reply tells that there are unlisted staff, whatever is asked" {
+  // They come before and after the others, and would be look-alikes or share an extension.
+  crowded = staff_file.replace("listed\n", "listed\n100,Ann,Ng,,IT,Paris,no\n")
+    + "101,Jon,Smyth,Bob,Sales,London,no\n,,,,,,no\n"
+  bare = staff_file.replace("103,Sam,Secret,,Legal,London,no\n", "")
+  var requests: List<Text> = ["FIND 1 7 1 0 732738", "FIND 1 20 1 0 Secret"]
+  for digits in ["", "2", "266", "5", "566", "7", "726", "732738"] {
+    for screen in ["8 1 0", "8 1 1", "8 1 3", "20 32 0"] {
+      requests.push("FIND 1 {screen} {digits}")
+    }
+  }
+
+  with_server(() => {
+    worlds = [bare, crowded].map(file => {
+      since = checkpoint()
+      reload_config([("staff.csv", file)])
+      wait(5s)
+      expect not since.was_logged("failed")
+      requests.map(request => send(request))
+    })
+
+    expect not worlds[0].has("")
+    expect worlds[0] == worlds[1]
+  })
+}
+
 test "a phone that moves to another office sees a new edition" {
   with_server(() => {
     edition = edition_in(send("FIND 1 20 1 0"))
