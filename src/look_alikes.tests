@@ -1,0 +1,19 @@
+import ./samples { employee }
+
+// Every way to split these into a given name, which may be blank, and a surname.
+fn people_named(full_names: [Str]) -> List<Person> {
+  full_names.flat_map(name => {
+    List.filled_by(name.size, at => Person(employee(1, name[..at], name[at..])))
+  })
+}
+
+test "outlines only rule out people whom the shortest label tells apart" {
+  people = people_named(["a", "ab", "abc", "abcd", "abcde", "abcdef", "abcdf", "abd", "acb", "ba"])
+  shortest = Detail { given: 1, surname: 1 }
+  for person in people {
+    for other in people {
+      expect could_look_alike(person.outline(), other.outline())
+        or shortest.exceeds(in_common(person, other))
+    }
+  }
+}
