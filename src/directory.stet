@@ -118,6 +118,12 @@ pub fn Directory.search(self, pressed: [u8], office: Name) -> List<Size> {
   digits = keypad.letter_keys(pressed)
   var nearby = List<Size>(), elsewhere = List<Size>()
   for at, person in @people {
+    // Each match so far is in just one of the lists, once.
+    invariant nearby.all_distinct(found => found)
+      and elsewhere.all_distinct(found => found)
+      and (every found in nearby { found < at and @people[found].works_at(office) })
+      and (every found in elsewhere { found < at and not @people[found].works_at(office) })
+
     if not person.spellings.matches(digits) { continue }
     if person.works_at(office) { nearby.push(at) } else { elsewhere.push(at) }
   }
@@ -142,6 +148,7 @@ pub proof fn typing_never_adds_a_match(
       person.spellings.matches(keypad.letter_keys(earlier))
     }
   } by {
+    // This lemma says so of one person's spellings.
     keypad.more_keys_only_narrow(person.spellings, earlier, later)
   }
 }

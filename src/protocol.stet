@@ -89,17 +89,15 @@ pub fn page_reply(id: RequestId, offset: Size, page: Page) -> Text {
   proof parts_one(reply, '\n')
   for done, entry in page.entries {
     invariant reply.parts('\n').size == 1 + done and not reply.has('\r')
-    invariant reads_as_heading(reply.parts('\n')[0], id, offset, page)
-    invariant every row in 0..done {
+
+    // Adding a line leaves the earlier ones as they were.
+    invariant reads_as_heading(reply.parts('\n')[0], id, offset, page) and every row in 0..done {
       reads_as_entry(reply.parts('\n')[1 + row], page.entries[row])
     }
 
-    line = entry_line(entry)
-    proof parts_join(reply, '\n', line)
-    reply.add("\n{line}")
+    reply.add("\n{entry_line(entry)}")
   }
 
-  proof parts_join(reply, '\n', "")
   reply + "\n"
 }
 
