@@ -18,6 +18,13 @@ pub data Person {
 
 pub fn Person.new(employee: Employee) -> Person {
   claim result.extension == employee.extension
+  claim result.department == Name(employee.department) and result.site == Name(employee.site)
+
+  // Their names are the employee's, in the same order, unless they have only one.
+  spec first = Name(employee.given)
+  spec last = Name(employee.surname)
+  claim result.surname == if last.key.is_empty() { first } else { last }
+  claim result.given == if first.key.is_empty() or last.key.is_empty() { Name("") } else { first }
 
   var given = Name(employee.given), surname = Name(employee.surname)
   if surname.key.is_empty() { swap(edit given, edit surname) }
