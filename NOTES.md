@@ -11,12 +11,13 @@
 ## Rules that must always hold
 1. Typing another digit never adds a person to my matches.
 2. Paging through an unchanged directory shows me every match exactly once.
-3. No two labels on a page are identical.
+3. No two labels on a page are identical, and a label can't be taken for a match on any other page.
 4. Unlisted staff never appear, and never affect the count or anything else that a phone is sent.
 5. I can find a colleague by given name, nickname or surname, in either order, and those in my own
    office come first.
 6. A page fits my screen, and a name is shortened only as far as it has to be.
-7. The extension beside a label is that person's.
+7. The extension beside a label is that person's, and no name can add a line to a reply.
+8. A flood from one address doesn't keep my phone from being answered.
 
 ## Other rules
 - Digits match from the start of a name, and the first name has to be complete before the second
@@ -24,6 +25,10 @@
 - A name of several words is found by any one word, or from any word to the end.
 - Case, accents, spaces and punctuation don't count when names are spelled, sorted or compared. That
   goes for departments and sites too.
+- A name that ends with a period, as "J." does, looks like any name that it could be short for.
+- A name or a department can read like several parts of a label, as "Sales/Marketing" does. A label
+  that could then be another match's is numbered. That's judged letter for letter, so there case and
+  accents do count.
 - Only Latin letters and the digits 2 to 9 are on the keypad. A name in another script is shown as
   it's written, and needs a Latin nickname to be spelled.
 - The caller's office, and then the rest, are each in order of surname, given name and row in the file.
