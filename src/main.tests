@@ -189,6 +189,26 @@ test "a bad edit is logged, and the last good directory stays in use" {
   })
 }
 
+test "a failed export isn't taken for a company with no staff" {
+  with_server(() => {
+    reply = send("FIND 1 20 4 0")
+    since = checkpoint()
+    write_file("staff.csv", "export failed: timeout\n")
+    wait(5s)
+    expect send("FIND 1 20 4 0") == reply
+    expect since.was_logged("--staff: the first row doesn't name the column extension")
+  })
+}
+
+test "a staff file that has lost its first row puts no name in the log" {
+  with_server(() => {
+    since = checkpoint()
+    write_file("staff.csv", staff_file.lines()[3..].join("\n"))
+    wait(5s)
+    expect since.was_logged("--staff") and not since.was_logged("Secret")
+  })
+}
+
 test "phones that ask during a reload each get the old page or the new one" {
   with_server(() => {
     earlier = send("FIND 1 20 4 0")
