@@ -17,3 +17,9 @@ test "a mistyped or repeated network is refused" {
     line: 3,
   }
 }
+
+test "a file with no rows is accepted just when it has every column" {
+  cells = [each("network", " site", "10.0.0.0/8", ""), each("network", " site", "Oslo", "")]
+  is_accepted = (parse(cells.join(",")).site_at("10.0.0.1") is none) catch _ { false }
+  expect is_accepted == (cells.has("network") and cells.has(" site"))
+}

@@ -48,3 +48,14 @@ test "nothing in an unlisted row can get the file refused" {
   row = each("1 2,,,,,,no", "11,Bo,Li,,,,no", "12,\"A\nB\",{"g".repeat(201)},,,,no")
   expect parse("{header}{row}\n11,Bo,Li,,,,yes\n{row}\n").size == 3
 }
+
+test "a file with no rows is accepted just when it has every column" {
+  columns = header.trim().split(',').list()
+  var kept = List<Str>()
+  for column in columns {
+    if each(true, false) { kept.push(column) }
+  }
+
+  is_accepted = parse(kept.join(each(",", " , "))).is_empty() catch _ { false }
+  expect is_accepted == (kept == columns)
+}
