@@ -3,6 +3,7 @@
 import addr
 import csv
 import ./names { Name }
+import ./sheet
 
 data Row is csv.Csv { network: addr.Net, site: Text }
 
@@ -16,6 +17,7 @@ pub type Offices { sites: addr.Table<Name> }
 
 pub fn parse(text: Str) -> Offices {
   var reader = csv.named_reader(text, ','), sites = addr.Table.new<Name>()
+  sheet.check_header<Row>(reader.names)
   while reader.next() {
     row = reader.decode<Row>(csv.RecordOptions { trim_cells: true })
     if sites.put(row.network, Name(row.site)) is not none {

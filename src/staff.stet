@@ -1,6 +1,7 @@
 // Reads the administrator's staff file, which is CSV with a row for each person.
 import csv
 import ./names
+import ./sheet
 
 pub const max_listed = 100_000
 pub const max_cell_bytes = 200
@@ -63,6 +64,7 @@ pub fn parse(text: Str) -> List<Employee> {
   claim if succeeds { is_publishable(result) }
 
   var reader = csv.named_reader(text, ',')
+  sheet.check_header<Employee>(reader.names)
   var employees = List<Employee>(), listed = Set<Employee>()
   while reader.next() {
     invariant employees.count(employee => employee.listed is :yes) == listed.size <= max_listed

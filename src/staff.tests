@@ -37,7 +37,7 @@ test "nobody is listed unless the file says yes" {
   expect parse("{header}12,Ann,Ng,,,,{each("", "n", "maybe")}") fails csv.RecordError { .. }
   expect parse(
     "extension,given,surname,nicknames,department,site\n12,Ann,Ng,,,"
-  ) fails csv.RecordError { .. }
+  ) fails sheet.MissingColumn { name: "listed" }
 }
 
 test "an unlisted row needs no extension" {
