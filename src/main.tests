@@ -189,6 +189,14 @@ test "a bad edit is logged, and the last good directory stays in use" {
   })
 }
 
+test "a mistake elsewhere in an edit doesn't keep an unlisted person on the phones" {
+  with_server(() => {
+    write_file("staff.csv", staff_file.replace("London,yes", "London,no") + ",New,Hire,,,,yes\n")
+    wait(5s)
+    expect ask("FIND 1 20 4 0") == "PAGE 1 0 2\n104 Robert Jones\n102 Ann Ng\n"
+  })
+}
+
 test "a failed export isn't taken for a company with no staff" {
   with_server(() => {
     reply = send("FIND 1 20 4 0")
