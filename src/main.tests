@@ -2,7 +2,7 @@
 import tasks
 import server/scenarios {
   checkpoint, run_command, send_sigterm, udp_connect_to, write_bytes, write_file, wait,
-  reload_config, start, host, TestHost,
+  reload_config, remove_file, start, host, TestHost,
 }
 
 with scenarios
@@ -194,6 +194,64 @@ test "a mistake elsewhere in an edit doesn't keep an unlisted person on the phon
     write_file("staff.csv", staff_file.replace("London,yes", "London,no") + ",New,Hire,,,,yes\n")
     wait(5s)
     expect ask("FIND 1 20 4 0") == "PAGE 1 0 2\n104 Robert Jones\n102 Ann Ng\n"
+  })
+}
+
+// Each of these rows is bad.
+table Mistake    | row: Str {
+  no_extension   | ",New,Hire,,,,yes"
+  misspelled_no  | "101,John,Smith,Jack,Sales,London,No"
+  all_blank      | ",,,,,,"
+  too_few_cells  | "105,New,Hire,yes"
+  too_many_cells | "105,New,Hire,,,,yes,no"
+  bare_quote     | `105,New "Guy",Hire,,,,yes`
+  unclosed_quote | `105,"New,Hire,,,,yes`
+  in_latin_1     | "105,René,Hire,,,,yes"
+}
+
+type OfficesEdit = unchanged | mistyped | removed
+type Fate = stays | unlisted | deleted
+
+test "after any edit, phones are shown just the good rows that say yes" (
+  fates: [Fate; 3],
+  mistakes: List<(Size, Mistake)>,
+  offices_edit: OfficesEdit,
+) {
+  var rows = List<Text>(), expected = List<Text>()
+  for at, row in staff_file.lines().filter(line => line.ends_with("yes")) {
+    match fates[at] {
+      :stays => {
+        rows.push(row)
+        expected.push(row.cut(',').0)
+      }
+      :unlisted => rows.push(row.replace("yes", "no"))
+      :deleted => {}
+    }
+  }
+
+  for (at, mistake) in mistakes { rows.insert(at % (rows.size + 1), mistake.row) }
+  rows.insert(0, staff_file.lines()[0])
+  with_server(() => {
+    match offices_edit {
+      :unchanged => {}
+      :mistyped => write_file("offices.csv", "network,site\n127.0.0.1/8,Paris\n")
+      :removed => remove_file("offices.csv")
+    }
+
+    since = checkpoint()
+    write_file("staff.csv", rows.join("\n").bytes.replace("é", [0xe9]))
+    wait(5s)
+    expect extensions_in(send("FIND 1 20 32 0")).sorted() == expected
+    expect since.was_logged("--staff") == not mistakes.is_empty()
+  })
+}
+
+test "a network that's removed is shut out, however bad the staff file is" {
+  with_server(() => {
+    write_file("staff.csv", each("", "export failed", "{staff_file}x"))
+    write_file("offices.csv", "network,site\n10.0.0.0/8,Paris\n")
+    wait(5s)
+    expect send("FIND 1 20 4 0") == ""
   })
 }
 
