@@ -35,6 +35,6 @@
 - A label shows the given name and then the surname, even if a nickname was typed. A wide character
   takes two columns.
 - People may share an extension, which is 1 to 32 of the characters `0-9 * # +`.
-- The staff file is refused if a listed row repeats another, has a cell of over 200 bytes or has a
-  control character. Unlisted rows only have to be valid CSV.
+- A listed row is bad if it repeats another, has a cell of over 200 bytes or has a control
+  character. Unlisted rows only have to be valid CSV.
 - `listed` applies to its own row. Someone with two rows has to be unlisted in both.

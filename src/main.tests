@@ -159,7 +159,7 @@ test "no reply tells that there are unlisted staff, whatever is asked" {
       since = checkpoint()
       reload_config([("staff.csv", file)])
       wait(5s)
-      expect not since.was_logged("failed")
+      expect not since.was_logged("failed") and not since.was_logged("--staff")
       requests.map(request => send(request))
     })
 
@@ -178,7 +178,7 @@ test "a phone that moves to another office sees a new edition" {
   })
 }
 
-test "a bad edit is logged, and the last good directory stays in use" {
+test "a bad row is logged, and the rest of the directory stays in use" {
   with_server(() => {
     reply = send("FIND 1 20 4 0")
     since = checkpoint()

@@ -59,29 +59,62 @@ pub spec fn is_publishable(employees: [Employee]) -> Bool {
     }
 }
 
+// The rows that have been accepted so far.
+type Roster { employees: List<Employee> = [], listed: Set<Employee> = Set() }
+  claim @employees.count(employee => employee.listed is :yes) == @listed.size
+  claim is_publishable(@employees)
+
 // Only listed rows are checked, so that a gap in an unlisted one can't hold up the directory.
+fn Roster.add(edit self, take employee: Employee, line: Int) {
+  claim @employees == if succeeds { old @employees + [employee] } else { old @employees }
+
+  if employee.listed is :yes {
+    if employee.problem() is some(problem) { fail BadRow { line, problem } }
+    if @listed.size >= max_listed { fail BadRow { line, problem: :too_many } }
+    if not @listed.add(employee) { fail BadRow { line, problem: :repeated } }
+  }
+
+  @employees.push(employee)
+}
+
+// Fails at the first bad row.
 pub fn parse(text: Str) -> List<Employee> {
   claim if succeeds { is_publishable(result) }
 
-  var reader = csv.named_reader(text, ',')
+  var reader = csv.named_reader(text, ','), roster = Roster {}
   sheet.check_header<Employee>(reader.names)
-  var employees = List<Employee>(), listed = Set<Employee>()
   while reader.next() {
-    invariant employees.count(employee => employee.listed is :yes) == listed.size <= max_listed
-    invariant every employee in employees {
-      if employee.listed is :yes { is_extension(employee.extension) }
-    }
-
-    employee = reader.decode<Employee>(csv.RecordOptions { trim_cells: true })
-    if employee.listed is :yes {
-      line = reader.line
-      if employee.problem() is some(problem) { fail BadRow { line, problem } }
-      if not listed.add(employee) { fail BadRow { line, problem: :repeated } }
-      if listed.size > max_listed { fail BadRow { line, problem: :too_many } }
-    }
-
-    employees.push(employee)
+    roster.add(reader.decode<Employee>(csv.RecordOptions { trim_cells: true }), reader.line)
   }
 
-  employees
+  roster.employees
+}
+
+// Leaves out the rows that `parse` would fail at. It only fails if the header is bad.
+pub fn good_rows(file: [u8]) -> List<Employee> {
+  claim if succeeds { is_publishable(result) }
+
+  var lines = file.split('\n'), reader = csv.named_line_reader(','), roster = Roster {}
+
+  // A quote that's never closed then costs only its own line.
+  reader.reread_after_error = true
+  reader.max_row_bytes = file.size + 1
+  loop {
+    step = if reader.reread_next() is some(reread) {
+      reread
+    } else if lines.next() is some(line) {
+      reader.add_line(concat([line, "\n"]))
+    } else if reader.is_mid_row() {
+      reader.end()
+    } else {
+      break
+    }
+
+    if step is not :row { continue }
+    employee = reader.decode<Employee>(csv.RecordOptions { trim_cells: true }) catch _ { continue }
+    roster.add(employee, reader.line) catch _ { continue }
+  }
+
+  sheet.check_header<Employee>(reader.names)
+  roster.employees
 }

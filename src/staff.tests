@@ -37,7 +37,7 @@ test "nobody is listed unless the file says yes" {
   expect parse("{header}12,Ann,Ng,,,,{each("", "n", "maybe")}") fails csv.RecordError { .. }
   expect parse(
     "extension,given,surname,nicknames,department,site\n12,Ann,Ng,,,"
-  ) fails sheet.MissingColumn { name: "listed" }
+  ) fails sheet.BadColumn { name: "listed" }
 }
 
 test "an unlisted row needs no extension" {
@@ -58,4 +58,24 @@ test "a file with no rows is accepted just when it has every column" {
 
   is_accepted = parse(kept.join(each(",", " , "))).is_empty() catch _ { false }
   expect is_accepted == (kept == columns)
+}
+
+test "the good rows of a file are read just as they would be without the bad one" {
+  start = "\u{feff}notes, {header}".replace("\n", "\r\n")
+  rows =
+    "\"two\r\nlines\",1, Ann ,Ng,,\"Sales, North\",,yes\r\n\r\n,,Bo,Li,,,,no\n,3,Cy,Cole,,,,yes"
+  bad = each("x\n", "\"x\n", ",x,Di,Day,,,,yes\n")
+  expect good_rows(each("{start}{bad}{rows}", "{start}{rows}\n{bad}")) == parse("{start}{rows}")
+}
+
+test "a file with a bad header isn't taken for one with no good rows" {
+  start = each(
+    "",
+    "\"{header}",
+    "x\"y,{header}",
+    "site,{header}",
+    " site,{header}",
+    header.replace(",", ";"),
+  )
+  expect good_rows("{start}1,Ann,Ng,,,,yes\n") fails _
 }
