@@ -105,6 +105,7 @@ fn serve(socket: net.Socket) -> Bool {
 
 // The exit code is 2 for a bad option or file, and 1 for any other failure.
 fn main() -> u8 {
+  _ = Reload.wait(-1)  // This returns at once, and from then on SIGHUP doesn't end the server.
   options = cli.read<Options>("dial-by-name") catch e { return cli.report(e) }
   files = Files { staff: options.staff.path(), offices: options.offices.path() }
   loaded = files.load() catch e { return io.report(2, "{e}") }
