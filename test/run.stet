@@ -51,13 +51,40 @@ fn check_lookup(phone: Phone, id: Int) {
 }
 
 // The flood is within the rate limit, and is seconds of work. Another phone doesn't wait for it.
-fn check_flood(flooder: Phone, other: Phone) {
-  for id in 0..flood_size { send(flooder, "FIND {id} 40 4 0 5") }
+fn check_flood(flooders: [Phone], other: Phone) {
+  flood(flooders, flood_size, "40 4 0 5")
   check_lookup(other, 1)
 
   var answered = 0, replies = List<u8>()
-  while Udp.receive_now(flooder.socket, edit replies, 65_535) is :ok(_, _) { answered += 1 }
+  while Udp.receive_now(flooders[0].socket, edit replies, 65_535) is :ok(_, _) { answered += 1 }
   if answered > flood_size / 2 { panic("a flood was answered ahead of another phone") }
+}
+
+// Each address asks just once, but together that's over a minute's work. An edit doesn't wait for
+// it.
+fn check_unlisting_in_flood(flooders: [Phone], other: Phone) {
+  flood(flooders, 1, "40 32 0 5")
+  io.save("staff.csv", "{header}207,John,Smith,Jack,Team 2,Site 7,no\n")
+  for _ in 0..15 {
+    send(other, "FIND 1 40 4 0 5")
+    _ = tasks.sleep(1s)
+    var replies = List<u8>()
+    while Udp.receive_now(other.socket, edit replies, 65_535) is :ok(_, _) {}
+    if replies.contains("PAGE 1 0 0 ") { return }
+  }
+
+  panic("a flood held up an edit")
+}
+
+fn flood(flooders: [Phone], requests: Int, query: Str) {
+  for flooder in flooders {
+    for id in 0..requests { send(flooder, "FIND {id} {query}") }
+    _ = tasks.sleep(100us * requests)  // Otherwise the system may drop them before they're read.
+  }
+}
+
+fn many_phones(count: Size, server_port: net.Port) -> List<Phone> {
+  List.filled_by(count, n => new_phone(net.any_host("127.1.{n / 250}.{n % 250 + 1}"), server_port))
 }
 
 data Phone { socket: net.Socket, server_port: net.Port }
@@ -81,7 +108,8 @@ fn ask(phone: Phone, request: Str) -> Text {
   reply.into_text() else panic("the reply isn't UTF-8")
 }
 
-fn main() {
+// The server gets two cores, and a service's usual limit on open files, whatever this machine has.
+fn with_server(check: fn(net.Port) fails io.Error) {
   program = Env.get("PROGRAM") else panic("PROGRAM isn't set")
   port = settings.port("PORT") else panic("PORT isn't set")
   io.save("staff.csv", staff_file())
@@ -94,15 +122,31 @@ fn main() {
     "--offices",
     "offices.csv",
   ])
-  :started(server) = exec.start(command, exec.Start { output: :pipe, error: :inherit })
-    else panic("the server didn't start")
+  options = exec.Start {
+    output: :pipe,
+    error: :inherit,
+    limits: [exec.ResourceLimit { resource: :files, soft: 1024, hard: 1024 }],
+    settings: [exec.EnvVar { name: "STET_CORES", value: "2" }],
+  }
+
+  :started(server) = exec.start(command, options) else panic("the server didn't start")
   if Exec.stream(server, :output)?.next() is none { panic("the server didn't start") }
 
-  check_paging(new_phone("127.0.0.1", port))
-  addresses: List<net.Host> = ["127.0.1.1", "127.0.1.2", "127.0.1.3", "127.0.1.4", "127.0.1.5"]
-  _ = tasks.map_index(50, id => check_lookup(new_phone(addresses[id % addresses.size], port), id))
-  check_flood(new_phone("127.0.0.2", port), new_phone("127.0.0.3", port))
+  check(port)
 
-  // Most of the flood is still waiting.
+  // Most of a flood may still be waiting.
   if exec.stop(server, :term, 10s) is not :exited(0) { panic("the server didn't stop cleanly") }
+}
+
+fn main() {
+  with_server(port => {
+    check_paging(new_phone("127.0.0.1", port))
+    addresses: List<net.Host> = ["127.0.1.1", "127.0.1.2", "127.0.1.3", "127.0.1.4", "127.0.1.5"]
+    _ = tasks.map_index(50, id => check_lookup(new_phone(addresses[id % addresses.size], port), id))
+    check_flood(many_phones(1, port), new_phone("127.0.0.3", port))
+  })
+
+  with_server(
+    port => check_unlisting_in_flood(many_phones(800, port), new_phone("127.0.0.3", port))
+  )
 }
