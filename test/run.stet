@@ -143,8 +143,12 @@ fn main() {
     check_paging(new_phone("127.0.0.1", port))
     addresses: List<net.Host> = ["127.0.1.1", "127.0.1.2", "127.0.1.3", "127.0.1.4", "127.0.1.5"]
     _ = tasks.map_index(50, id => check_lookup(new_phone(addresses[id % addresses.size], port), id))
-    check_flood(many_phones(1, port), new_phone("127.0.0.3", port))
   })
+
+  // The largest flood has more requests than the server will hold.
+  for addresses in [1, 10, 60] {
+    with_server(port => check_flood(many_phones(addresses, port), new_phone("127.0.0.3", port)))
+  }
 
   with_server(
     port => check_unlisting_in_flood(many_phones(800, port), new_phone("127.0.0.3", port))
