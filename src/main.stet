@@ -20,6 +20,11 @@ const requests_per_address = rate.Rate { name: "requests", n: 50, per: 1s, burst
 // By now the phone has given up on a request, or asked again.
 const max_wait = 10s
 
+// No datagram is read while this many requests are held. Only half of them may be waiting behind
+// another from their own address, so a flood leaves room for other phones.
+const max_requests = 4096
+const backlog = slots.Limit { name: "backlog", max_per_key: max_requests / 2 }
+
 data Options is cli.Cli {
   listen: net.Address,  // where phones send their requests
   staff: cli.File,      // the CSV file of people
@@ -81,7 +86,21 @@ fn answer_in_turn(socket: net.Socket, datagram: Datagram) {
   address = "{sender.address}"
   if not rate.spend(requests_per_address, address, 1) { return }
 
-  _ = slots.run_when_free(address, () => 1, max_wait, () => answer(socket, datagram))
+  deadline = Clock.monotonic() + max_wait
+  if take_turn(address, 0s, deadline, () => answer(socket, datagram)) { return }
+  _ = slots.try_run(backlog, "", () => {
+    take_turn(address, max_wait, deadline, () => answer(socket, datagram))
+  })
+}
+
+// Returns false if the address is still busy after `patience`. The wait for a core is here and not
+// in `cores.compute`, where it would hold up a reload and end in a page of an old directory.
+fn take_turn(address: Str, patience: Duration, deadline: MonotonicTime, work: fn()) -> Bool {
+  turn = slots.run_when_free(address, () => 1, patience, () => {
+    _ = slots.run_when_free("cores", () => cores.count(), deadline - Clock.monotonic(), work)
+  })
+
+  turn is not none
 }
 
 fn next_datagram(socket: net.Socket) -> tasks.Next<Datagram> {
@@ -96,6 +115,7 @@ fn next_datagram(socket: net.Socket) -> tasks.Next<Datagram> {
 // Returns true if it was canceled, and false if the socket failed.
 fn serve(socket: net.Socket) -> Bool {
   tasks.workers<Datagram>(
+    max_tasks: max_requests,
     limits: tasks.request_limits,
     () => next_datagram(socket),
     datagram => answer_in_turn(socket, datagram),
