@@ -146,6 +146,21 @@ test "a department with a slash can't pass for a department and a site" {
     == ["John Smith #1", "John Smith/Madrid", "Jo. Smith/Sales/Oslo"]
 }
 
+test "a namesake whose department has a slash gets their site, and not a number" {
+  pair = [john_smith(1, "Sales/Marketing", "Oslo"), john_smith(2, "Sales", "Madrid")]
+  expect labels_of(pair, 16) == ["John Smith/Oslo", "John Smith/Sales"]
+}
+
+test "two labels never differ just in case, an accent or something invisible" {
+  people = [
+    john_smith(1, each("Sales/MALAGA", "Sales/Málaga", "Sales/\u{200b}Malaga"), "Oslo"),
+    john_smith(2, "Sales", "Malaga"),
+    john_smith(3, "Sales", "Paris"),
+    john_smith(4, "IT", "Malaga"),
+  ]
+  expect labels_of(people, 30)[..2] == ["John Smith/Oslo", "John Smith x2"]
+}
+
 test "a name can't pass for someone else's numbered label" {
   twin = employee(1, "Al", "Ng")
   labels = labels_of([twin, twin, employee(2, "Al", "Ng #2")], 16)
