@@ -29,6 +29,8 @@ table Surname  | text: Str {
   john         | "John"
   st_john      | "St John"
   van_der_lee  | "van der Lee"
+  l_smith      | "L. Smith"
+  lee_it       | "Lee/it"
   lee_smythe   | "Lee Smythe"
   blank        | ""
 }
@@ -38,6 +40,8 @@ table Department | text: Str {
   sales          | "Sales"
   salaries       | "Salaries"
   sales_ops      | "Sales Ops"
+  sales_slash    | "Sales/Opérations"
+  sales_oslo     | "SALES / Oslo"
   operations     | "Opérations"
   paris          | "Paris"
   blank          | ""
@@ -48,6 +52,7 @@ table Site   | text: Str {
   upper_oslo | "OSLO"
   osaka      | "Osaka"
   paris      | "Paris"
+  paris_oslo | "Paris/Oslo"
   salem      | "Salem"
   blank      | ""
 }
@@ -127,7 +132,7 @@ fn plain(text: Str) -> Text {
   text.split_in(word_breaks).list().join("").replace("é", "e").replace("ý", "y").lower_ascii()
 }
 
-fn letters(name: Str) -> Text { plain(name).replace(".", "") }
+fn letters(name: Str) -> Text { plain(name).replace(".", "").replace("/", "") }
 
 fn keys(text: Str) -> List<u8> {
   letters(text).bytes.map(c => "22233344455566677778889999"[c - 'a'])
@@ -135,7 +140,7 @@ fn keys(text: Str) -> List<u8> {
 
 // Any one word, or from any word to the end.
 fn spellings(name: Str) -> List<List<u8>> {
-  words = name.split_in(word_breaks).list()
+  words = name.replace("/", " ").split_in(word_breaks).list()
   words.map(word => keys(word)) + List.filled_by(words.size, at => keys(words[at..].join("")))
 }
 
@@ -204,7 +209,7 @@ fn part(separator: Str, name: Str) -> Part {
   var ways: Part = [separator + name], start: Text = separator
   for c in name.chars {
     start.push_char(c)
-    if c is not ' ' | '-' | '.' { ways.push("{start}.") }
+    if c is not ' ' | '-' | '.' | '/' { ways.push("{start}.") }
   }
 
   ways
@@ -224,6 +229,22 @@ fn Colleague.layouts(self, extension: Str) -> List<List<Part>> {
   if @site is not :blank { layouts.push(name + [site]) }
   if @department is not :blank and @site is not :blank { layouts.push(name + [department, site]) }
   layouts
+}
+
+// A reader can't tell which slashes come between parts, so to them any piece may be shortened.
+fn as_read(ways: Part) -> Part {
+  var starts: Part = [""], readings = Part()
+  for piece in plain(ways[0]).split('/') {
+    written = starts.flat_map(start => part(start, piece))
+    readings += written.filter(way => way.ends_with("."))
+    starts = written.map(way => "{way}/")
+  }
+
+  if ways.size == 1 {
+    [plain(ways[0])]
+  } else {
+    readings + starts.map(way => copy way.trim_suffix("/"))
+  }
 }
 
 // Returns how each part is written in the label, or none if it isn't made of these parts.
@@ -257,7 +278,7 @@ fn rows_of(groups: [Namesakes], typed: Typed, columns: Columns, rows: Rows) -> L
     entry = entries[at]
     colleague = colleagues[entry.position()]
     layouts = colleague.layouts(entry.extension) + [colleague.name_parts() + [[" #{at + 1}"]]]
-    plain_layouts = layouts.map(parts => parts.map(ways => ways.map(way => plain(way))))
+    plain_layouts = layouts.map(parts => parts.map(ways => as_read(ways)))
     Row { colleague, number: at + 1, label: entry.label, layouts, plain_layouts }
   })
 }
