@@ -27,8 +27,8 @@
   goes for departments and sites too.
 - A name that ends with a period, as "J." does, looks like any name that it could be short for.
 - A name or a department can read like several parts of a label, as "Sales/Marketing" does. A label
-  that could then be another match's is numbered. That's judged letter for letter, so there case and
-  accents do count.
+  that could then be taken for another match's is passed over for the next best, and after eight such
+  labels the person is numbered.
 - Only Latin letters and the digits 2 to 9 are on the keypad. A name in another script is shown as
   it's written, and needs a Latin nickname to be spelled.
 - The caller's office, and then the rest, are each in order of surname, given name and row in the file.

@@ -48,16 +48,28 @@ pub data Outline {
   given_size: u8,  // how many of those are from the given name
   given_byte: u8,  // the first byte of each name, as it's shown
   surname_byte: u8,
+  plain_bytes: (u8, u8),  // the first byte of the whole name and of the surname, when they're plain
+  has_marks: Bool,
 }
 
 pub fn Person.outline(self) -> Outline {
+  plain_surname_byte = @surname.plain.get(0) else 0
   Outline {
     initials: (@given.initial(), @surname.initial()),
     opening: concat([@full_key.bytes.first_items(4), [0; 4]]).le32(0) else panic("it's padded"),
     given_size: u8(min(@given.key.size, 4)),
     given_byte: @given.text.get(0) else 0,
     surname_byte: @surname.text.get(0) else 0,
+    plain_bytes: (@given.plain.get(0) else plain_surname_byte, plain_surname_byte),
+    has_marks: @has_marks(),
   }
+}
+
+// Whether their entry has anything that labels add themselves: a slash, a period, or a number after
+// the name.
+pub fn Person.has_marks(self) -> Bool {
+  [@given, @surname, @department, @site].any(name => name.plain != name.key)
+    or @surname.key.bytes.any(c => c.is_digit())
 }
 
 pub fn Person.works_at(self, office: Name) -> Bool {

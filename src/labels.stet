@@ -1,6 +1,7 @@
 // Shortens the people on a page to labels that fit the screen and differ from each other.
 import unicode
 import ./directory { Directory, Person }
+import ./glance { Glance }
 import ./look_alikes { Detail, LookAlikes }
 import ./names { Form, Name }
 import ./staff
@@ -11,6 +12,9 @@ pub type Columns = Int where 8 <= it <= 80
 
 // A form this wide, such as "Smi.", can still be recognized.
 const legible_width = 4
+
+// Each proposal for a label costs a pass over the matches. Few people need more than two.
+const max_proposals = 8
 
 // What a label may add to a name.
 type Addition = nothing | department | site | department_and_site | extension | number
@@ -100,10 +104,14 @@ fn fit(
   var best: Fitted? = none, best_rank = (0, 0, 0, 0)
   for suffix in suffixes(person, number, addition, columns) {
     room = columns - suffix.width
+    var ambiguous_given: Size? = none
     for surname in surnames {
       if surname.width > room { continue }
       too_wide = givens.partition_point(given => joined_width(given, surname) > room)
       given = givens.get(too_wide) else continue
+
+      // Just showing less, as "J." does of "J. Smith", wouldn't help anyone to tell them apart.
+      if ambiguous_given == too_wide { continue }
       rank = (legibility(surname) + suffix.legibility, surname.width, given.width, suffix.width)
       detail = Detail { ..suffix.detail, given: given.reveals, surname: surname.reveals }
       if (best is none or rank > best_rank) and others.are_ruled_out_by(detail) {
@@ -111,6 +119,11 @@ fn fit(
 
         // Characters can combine, so the parts' widths are no guarantee of the label's.
         if unicode.display_width(label) > columns { continue }
+        if others.has_rival_for(label) {
+          ambiguous_given = too_wide
+          continue
+        }
+
         best = Fitted { label, surname_legibility: legibility(surname) }
         best_rank = rank
       }
@@ -157,33 +170,63 @@ fn numbered_label(person: Person, number: Int, columns: Columns) -> Text {
   fit(person, number, :number, LookAlikes.nobody(), columns)?.label else "#{number}"
 }
 
-// Withdraws each proposal that could also be the label of another match. `look_alikes` compares
-// names part by part, so it misses a name that's written like a label, as "Ng/IT" is.
-fn withdraw_ambiguous(
-  edit proposals: [Text?],
+// Proposes labels until one could mean no other match. `look_alikes` compares names part by part,
+// so at first it misses one that reads like several parts, as "Sales/Marketing" does.
+fn unambiguous_label(
+  person: Person,
+  take others: LookAlikes,
   directory: Directory,
   matches: [Size],
-  offset: Size,
-) {
-  claim every row, proposal in proposals {
-    if proposal is some(label) {
-      (old proposals)[row] == label and means_no_other(label, directory, matches, offset + row)
+  own_place: Int,
+  columns: Columns,
+) -> Text? {
+  claim if result is some(label) {
+    describes(label, person, own_place + 1)
+      and fits(label, own_place + 1, columns)
+      and means_no_other(label, directory, matches, own_place)
+  }
+
+  for _ in 0..max_proposals {
+    label = try propose(person, own_place + 1, others, columns)
+    place = other_meaning(label, person, directory, matches, own_place) else return label
+    others.add_rival(directory.people[matches[place]], place + 1)
+  }
+
+  none
+}
+
+// Returns the place of another match whom the label could mean, letter for letter or at a glance.
+fn other_meaning(
+  label: Str,
+  person: Person,
+  directory: Directory,
+  matches: [Size],
+  own_place: Int,
+) -> Size? {
+  claim if result is none { means_no_other(label, directory, matches, own_place) }
+
+  first_byte = label.get(0) else 0
+  glimpsed = Glance(label)
+  has_marks = person.has_marks()
+  for place, at in matches {
+    if place == own_place { continue }
+    outline = directory.outlines[at]
+
+    // If neither has marks, comparing them part by part was enough.
+    if (has_marks or outline.has_marks)
+        and glimpsed.resembles(outline)
+        and glimpsed.could_be(directory.people[at], place + 1) {
+      return place
+    }
+
+    if wording.could_begin(first_byte, outline)
+        and wording.could_hold(label, outline)
+        and wording.could_mean(label, directory.people[at], place + 1) {
+      return place
     }
   }
 
-  first_bytes = proposals.map(proposal => proposal?.get(0) else 0)
-  for place, at in matches {
-    outline = directory.outlines[at]
-    for row, first_byte in first_bytes {
-      if wording.could_begin(first_byte, outline)
-          and place != offset + row
-          and proposals[row] is some(label)
-          and wording.could_hold(label, outline)
-          and wording.could_mean(label, directory.people[at], place + 1) {
-        proposals[row] = none
-      }
-    }
-  }
+  none
 }
 
 // Whether the label describes none of the matches, apart from the one at `own_place`.
@@ -223,12 +266,9 @@ pub fn for_page(
   }
 
   others = look_alikes.for_page(directory, matches, shown)
-  var proposals = List.filled_by(shown.size, row => {
-    propose(directory.people[shown[row]], offset + row + 1, others[row], columns)
-  })
-
-  withdraw_ambiguous(edit proposals, directory, matches, offset)
   List.filled_by(shown.size, row => {
-    proposals[row] else numbered_label(directory.people[shown[row]], offset + row + 1, columns)
+    person = directory.people[shown[row]]
+    unambiguous_label(person, others[row], directory, matches, offset + row, columns)
+      else numbered_label(person, offset + row + 1, columns)
   })
 }

@@ -126,13 +126,13 @@ test "the largest number fits the narrowest screen" {
   expect numbered_label(Person(john_smith(1, "", "")), staff.max_listed, 8) == "#100000"
 }
 
-test "a label that would repeat another is numbered" {
+test "a label that would repeat another gets more added" {
   people = [
     employee(1, "Al", "Ng", "HR"),
     employee(2, "Al", "Ng", "IT"),
     employee(3, "Al", "Ng/IT"),
   ]
-  expect labels_of(people, 16) == ["Al Ng/HR", "Al Ng #2", "Al Ng/IT #3"]
+  expect labels_of(people, 16) == ["Al Ng/HR", "Al Ng x2", "Al Ng/IT x3"]
   expect labels_page_by_page(people, 16) == labels_of(people, 16)
 }
 
@@ -143,7 +143,7 @@ test "a department with a slash can't pass for a department and a site" {
     john_smith(3, "Sales", "Oslo"),
   ]
   expect labels_page_by_page(people, 20)
-    == ["John Smith #1", "John Smith/Madrid", "Jo. Smith/Sales/Oslo"]
+    == ["Jo. Smith/Sales/Mar.", "John Smith/Madrid", "Jo. Smith/Sales/Oslo"]
 }
 
 test "a namesake whose department has a slash gets their site, and not a number" {
@@ -161,8 +161,18 @@ test "two labels never differ just in case, an accent or something invisible" {
   expect labels_of(people, 30)[..2] == ["John Smith/Oslo", "John Smith x2"]
 }
 
+test "a name isn't cut short just to differ from someone else's label" {
+  pair = [employee(1, "", "J. Smith", "HR"), john_smith(2, "IT", "")]
+  expect labels_of(pair, 16) == ["J. Smith/HR", "John Smith"]
+}
+
+test "a name can't pass for someone else's extension, in any case" {
+  people = [employee(1, "Al", "Ng"), employee(2, "Al", "Ng"), employee(3, "Al", "Ng X2")]
+  expect labels_of(people, 16) == ["Al Ng x1", "Al Ng #2", "Al Ng X2 x3"]
+}
+
 test "a name can't pass for someone else's numbered label" {
   twin = employee(1, "Al", "Ng")
   labels = labels_of([twin, twin, employee(2, "Al", "Ng #2")], 16)
-  expect labels[1..] == ["Al Ng #2", "Al Ng #2 #3"]
+  expect labels[1..] == ["Al Ng #2", "Al Ng #2 x2"]
 }

@@ -1,5 +1,6 @@
 // Works out whether a label could be taken for another of the matches.
 import ./directory { Directory, Outline, Person }
+import ./glance { Glance }
 import ./names
 
 // How much of each part of an entry a label shows, measured as `names.Form.reveals` is.
@@ -69,13 +70,25 @@ fn in_common(person: Person, other: Person) -> Overlap {
   }
 }
 
-// What one person has in common with the others. Thousands of them come down to a few amounts.
-pub type LookAlikes { overlaps: Set<Overlap> = Set() }
+pub type LookAlikes {
+  // What one person has in common with the others. Thousands of them come down to a few amounts.
+  overlaps: Set<Overlap> = Set(),
+  // Those whom a label turned out to fit although its parts don't, each with their number.
+  rivals: List<(Person, Int)> = [],
+}
 
 pub fn LookAlikes.nobody() -> LookAlikes { LookAlikes {} }
 
 pub fn LookAlikes.are_ruled_out_by(self, shown: Detail) -> Bool {
   @overlaps.all(common => shown.exceeds(common))
+}
+
+pub fn LookAlikes.add_rival(edit self, person: Person, number: Int) {
+  @rivals.push((person, number))
+}
+
+pub fn LookAlikes.has_rival_for(self, label: Str) -> Bool {
+  @rivals.any(((person, number)) => Glance(label).could_be(person, number))
 }
 
 // Compares each person on the page with all the other matches, including those on other pages.

@@ -5,22 +5,29 @@ import unicode
 pub spec fn is_one_line(text: [u8]) -> Bool { not text.has('\n') and not text.has('\r') }
 
 // Two names with the same key look alike at a glance, as O'Brien and Obrien do.
-pub type Name { pub readonly text: Text, pub readonly key: Text }
+pub type Name { pub readonly text: Text, pub readonly key: Text, pub readonly plain: Text }
   claim is_one_line(@text)
 
 pub fn Name.new(written: Str) -> Name {
   spaced = unicode.split_where(written, c => c.is_space()).join(" ")
   text = unicode.nfc(spaced).words().list().join(" ")
-  Name { key: key_of(text), text }
+  Name { key: key_of(text), plain: plain_of(text), text }
 }
 
 // Leaves out case, accents, spaces, punctuation and whatever is invisible.
-pub fn key_of(text: Str) -> Text {
+pub fn key_of(text: Str) -> Text { fold(text, is_significant) }
+
+// The same, but keeps the marks that mean something in a label.
+pub fn plain_of(text: Str) -> Text {
+  fold(text, c => c is '.' | '/' | '#' | '*' | '+' or is_significant(c))
+}
+
+fn fold(text: Str, keeps: fn(Char) -> Bool) -> Text {
   var key = ""
   for c in text_search.fold(unicode.nfkc(text)).chars {
     if c == 'þ' {
       key.add("th")  // The library spells out ß, æ and the like, but not this.
-    } else if is_significant(c) {
+    } else if keeps(c) {
       key.push_char(c)
     }
   }

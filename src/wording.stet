@@ -53,7 +53,7 @@ pub proof fn a_label_is_one_line(label: [u8], person: Person, number: Int) {
 }
 
 // Whether the text begins with a form of the name, and what follows that is accepted.
-inline fn after_form(text: [u8], name: [u8], accepts: fn([u8]) -> Bool) -> Bool {
+pub inline fn after_form(text: [u8], name: [u8], accepts: fn([u8]) -> Bool) -> Bool {
   for at, byte in name {
     invariant at <= text.size and text[..at] == name[..at]
 

@@ -1,0 +1,51 @@
+// Whom a label could be taken for at a glance, by someone who overlooks case, accents and spacing,
+// and doesn't know where one part of it ends and the next begins.
+import ./directory { Outline, Person }
+import ./names
+import ./wording
+
+pub type Glance { plain: Text }
+
+pub fn Glance.new(label: Str) -> Glance { Glance { plain: names.plain_of(label) } }
+
+// A quick test, which rules out most people without reading their names.
+pub inline fn Glance.resembles(self, outline: Outline) -> Bool {
+  @plain.get(0) == outline.plain_bytes.0 and @plain.bytes.has(outline.plain_bytes.1)
+}
+
+// `number` is the person's place among the matches, counting from 1.
+pub fn Glance.could_be(self, person: Person, number: Int) -> Bool {
+  after_name(@plain, person.given.plain, rest => {
+    after_name(rest, person.surname.plain, addition => reads_as_addition(addition, person, number))
+  })
+}
+
+fn reads_as_addition(text: [u8], person: Person, number: Int) -> Bool {
+  match text.first() else return true {
+    '/' => reads_as_site(text, person) or after_name(text[1..], person.department.plain, rest => {
+      rest.is_empty() or reads_as_site(rest, person)
+    })
+    'x' => text[1..] == person.extension
+    '#' => text == "#{number}"
+    else => false
+  }
+}
+
+fn reads_as_site(text: [u8], person: Person) -> Bool {
+  text.starts_with("/") and after_name(text[1..], person.site.plain, rest => rest.is_empty())
+}
+
+// Like `wording.after_form`, but each piece of a name with slashes may be shortened. So "sal./ma."
+// could be Sales/Marketing, just as it could be Sales in Madrid.
+fn after_name(text: [u8], name: [u8], accepts: fn([u8]) -> Bool) -> Bool {
+  var unread = text, unmatched = name
+  while not wording.after_form(unread, unmatched, accepts) {
+    common = unread.common_prefix(unmatched).size
+    slash = if unread.get(common) == '.' { common + 1 } else { common }
+    if unread.get(slash) != '/' or unread.get(slash - 1) != '.' { return false }
+    unmatched = unmatched[common..].cut('/').1 else return false
+    unread = unread[slash + 1..]
+  }
+
+  true
+}
