@@ -360,21 +360,55 @@ fn Row.in_full(self, label: Str, parts: [Part]) -> Text {
   parts[0][0] + written[1..].join("")
 }
 
+// Whether the label could be this row's two names, cut short as one. "John Lee." for John
+// "Lee Smythe" could be John-Lee Smyth too.
+fn Row.could_be_cut_to(self, label: Str) -> Bool {
+  name = @colleague.name_parts()
+  as_one = as_read(part("", name.map(ways => ways[0]).join("")))
+  @plain_layouts.any(parts => read(plain(label), [as_one] + parts[name.size..]) is not none)
+}
+
+fn expect_numbers_to_be_needed(rows: [Row], columns: Columns) {
+  for row in rows {
+    if not row.label.contains("#") { continue }
+    has_two_names = row.colleague.name_parts().size == 2
+    for parts in row.layouts {
+      for label in writings(parts, columns).filter(label => not label.contains("#")) {
+        in_full = row.in_full(label, parts)
+        expect not row.is_alone_in(rows, label)
+          or not row.is_alone_in(rows, in_full)
+          or (has_two_names
+            and rows.any(other => other.number != row.number and other.could_be_cut_to(in_full)))
+      }
+    }
+  }
+}
+
 test "a label is numbered only if nothing else that fits would mean just one match" (
   groups: List<Namesakes>,
   typed: Typed,
   columns: Narrow,
 ) {
-  rows = rows_of(groups, typed, columns, 4)
-  for row in rows {
-    if not row.label.contains("#") { continue }
-    for parts in row.layouts {
-      for label in writings(parts, columns).filter(label => not label.contains("#")) {
-        expect not row.is_alone_in(rows, label)
-          or not row.is_alone_in(rows, row.in_full(label, parts))
-      }
-    }
+  expect_numbers_to_be_needed(rows_of(groups, typed, columns, 4), columns)
+}
+
+test "a name is numbered if all that fits of it begins another that's split differently" {
+  john = Colleague {
+    given: :john,
+    nicknames: (:blank, :blank),
+    surname: :lee_smythe,
+    department: :it,
+    site: :paris,
+    listed: :yes,
   }
+
+  // The unlisted make their extensions too long to fit.
+  colleagues = List.filled(10, Colleague { ..john, listed: :no })
+    + [john, Colleague { ..john, given: :john_lee, surname: :st_john }]
+  groups = colleagues.map(first => Namesakes { first, others: [] })
+  rows = rows_of(groups, Typed { way: 0, keys: 0 }, 8, 4)
+  expect rows[0].label == "J. L. #1"
+  expect_numbers_to_be_needed(rows, 8)
 }
 
 // Wide, combining, invisible and joining characters, and those that labels use themselves.
