@@ -80,6 +80,8 @@ fn answer(socket: net.Socket, datagram: Datagram) {
 // Each address has one request answered at a time, so they take turns. In a large directory, one
 // that keeps within its rate could otherwise still take all of the server's time.
 fn answer_in_turn(socket: net.Socket, datagram: Datagram) {
+  claim answer.calls.size <= 1
+
   sender = datagram.sender.endpoint() else return
   if Current.get().offices.site_of(sender.address) is none { return }
   if protocol.parse_request(datagram.bytes) is none { return }
