@@ -7,6 +7,19 @@
 - **Who counts as looking alike?** Any two matches, even on different pages. Otherwise the last line
   of a page could show a plain "John Smith" while another waits on the next.
 - **How strongly is the office favored?** It decides the order, and never who matches.
+- **Should a staff file that can't be read at all empty the directory?** If it's missing or its first
+  row is bad, the last directory stays, so that a failed export isn't an outage. But so does anyone
+  whom that edit unlisted. Likewise a bad offices file keeps a network that it took out.
+- **Does `no` in one row unlist the same person in another?** It doesn't, even if the rows are
+  otherwise the same, since nothing says that they aren't namesakes. An id column would settle it.
+- **Do any names end in `#` and a number?** A label's number can be taken for theirs. On 9 columns,
+  Meeting Room #1 may be `M. Ro. #2`, being the second match. The alternative is another mark.
+- **Is a bare number a good enough label?** On 8 columns, `J. S. #10` doesn't fit, so it's `#10`. That
+  was a fifth of the labels after one key, with 2,000 people. The alternative is `JS #10`.
+- **Do letters of different scripts look alike?** They don't here, so an Anna Kim with a Cyrillic А
+  and one without get no department. Telling would take a table of such letters.
+- **Must it outlast a flood from thousands of addresses?** Each gets its turn as a phone would, so with
+  100,000 people a real request can run out of time. Sharing by network would spare other offices.
 
 ## Rules that must always hold
 1. Typing another digit never adds a person to my matches.
@@ -37,4 +50,4 @@
 - People may share an extension, which is 1 to 32 of the characters `0-9 * # +`.
 - A listed row is bad if it repeats another, has a cell of over 200 bytes or has a control
   character. Unlisted rows only have to be valid CSV.
-- `listed` applies to its own row. Someone with two rows has to be unlisted in both.
+- Once 100,000 rows are listed, any further listed row is bad.
