@@ -189,6 +189,26 @@ test "a bad row is logged, and the rest of the directory stays in use" {
   })
 }
 
+test "a restart serves the file that the running server took" {
+  with_server(() => {
+    write_file("staff.csv", "{staff_file},New,Hire,,,,yes\n")
+    wait(5s)
+    reply = send("FIND 1 20 4 0")
+    start([])
+    expect send("FIND 1 20 4 0") == reply
+  })
+}
+
+test "the log gives every row that was left out" {
+  with_server(() => {
+    since = checkpoint()
+    write_file("staff.csv", "{staff_file},New,Hire,,,,yes\n105,,,,,,yes\n")
+    wait(5s)
+    expect since.was_logged("line 6: an extension is")
+    expect since.was_logged("line 7: there is neither")
+  })
+}
+
 test "a mistake elsewhere in an edit doesn't keep an unlisted person on the phones" {
   with_server(() => {
     write_file("staff.csv", staff_file.replace("London,yes", "London,no") + ",New,Hire,,,,yes\n")
