@@ -217,16 +217,70 @@ test "a mistake elsewhere in an edit doesn't keep an unlisted person on the phon
   })
 }
 
-// Each of these rows is bad.
-table Mistake    | row: Str {
-  no_extension   | ",New,Hire,,,,yes"
-  misspelled_no  | "101,John,Smith,Jack,Sales,London,No"
-  all_blank      | ",,,,,,"
-  too_few_cells  | "105,New,Hire,yes"
-  too_many_cells | "105,New,Hire,,,,yes,no"
-  bare_quote     | `105,New "Guy",Hire,,,,yes`
-  unclosed_quote | `105,"New,Hire,,,,yes`
-  in_latin_1     | "105,René,Hire,,,,yes"
+// Each of these rows is bad, and the log's reason for it begins like this.
+table Mistake    | row: Str                               | reason: Str {
+  no_extension   | ",New,Hire,,,,yes"                     | "an extension is"
+  no_name        | "105,,,Hire,,,yes"                     | "there is neither a given name nor a surname"
+  misspelled_no  | "101,John,Smith,Jack,Sales,London,Noo" | "listed is neither yes nor no"
+  blank_listed   | "105,New,Hire,,,,"                     | "listed is neither yes nor no"
+  too_few_cells  | "105,New,Hire,yes"                     | "a row has a different number of cells"
+  too_many_cells | "105,New,Hire,,,,yes,no"               | "a row has a different number of cells"
+  bare_quote     | `105,New "Guy",Hire,,,,yes`            | "an unquoted cell contains a quote"
+  unclosed_quote | `105,"New,Hire,,,,yes`                 | "a quote isn't closed"
+  in_latin_1     | "105,René,Hire,,,,yes"                 | "the data isn't valid UTF-8"
+}
+
+// None of these rows is bad.
+table Oddity | row: Str {
+  empty_line | ""
+  spaces     | " \t "
+  all_blank  | ",,,,,,"
+  few_blank  | `"", ,`
+  many_blank | ",,,,,,,,,\r"
+  upper_no   | "106,New,Hire,,,,NO"
+}
+
+type ExtraRow = bad(Mistake) | odd(Oddity) | mixed_case_yes
+
+test "a reload and a restart serve the same good rows, and log the same bad ones" (
+  extras: List<ExtraRow>,
+) {
+  var file: Text = staff_file, total = 3, left_out = List<Text>()
+  for at, extra in extras {
+    match extra {
+      :bad(mistake) => {
+        file += "{mistake.row}\n"
+        left_out.push("--staff: line {6 + at}: {mistake.reason}")
+      }
+      :odd(oddity) => file += "{oddity.row}\n"
+      :mixed_case_yes => {
+        file += "{200 + at},Bo,Ng,,,,yEs\n"
+        total += 1
+      }
+    }
+  }
+
+  if not left_out.is_empty() { left_out.insert(0, "--staff: {left_out.size} row") }
+  with_server(() => {
+    var replies = List<Text>()
+    for is_restart in [false, true] {
+      since = checkpoint()
+      if is_restart {
+        start([])
+      } else {
+        write_file("staff.csv", file.bytes.replace("é", [0xe9]))
+        wait(5s)
+      }
+
+      replies.push(send("FIND 1 20 32 0"))
+      logged = since.log_lines().filter(line => line.contains("--staff"))
+      expect logged.size == left_out.size
+      for at, line in logged { expect line.contains(left_out[at]) }
+      expect not ["New", "Hire", "Smith", "Noo", "Guy"].any(cell => since.was_logged(cell))
+    }
+
+    expect replies[0].starts_with("PAGE 1 0 {total} ") and replies[1] == replies[0]
+  })
 }
 
 type OfficesEdit = unchanged | mistyped | removed
