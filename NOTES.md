@@ -31,6 +31,7 @@
 6. A page fits my screen, and a name is shortened only as far as it has to be.
 7. The extension beside a label is that person's, and no name can add a line to a reply.
 8. A flood from some addresses doesn't cost my phone its turn, and doesn't hold up an edit.
+9. Files that a reload accepts give the same replies after a restart.
 
 ## Other rules
 - Digits match from the start of a name, and the first name has to be complete before the second

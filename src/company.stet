@@ -6,9 +6,10 @@ import system
 import tasks
 import ./directory { Directory }
 import ./offices { Offices }
-import ./staff
+import ./staff { BadRow }
 
 const check_interval = 2s
+const max_logged_rows = 100
 
 pub data Company { directory: Frozen<Directory>, offices: Frozen<Offices> }
 pub data Files { staff: Path, offices: Path }
@@ -25,7 +26,7 @@ fn Latest.set_directory(edit self, take people: Frozen<Directory>) { @company.di
 fn Latest.set_offices(edit self, take networks: Frozen<Offices>) { @company.offices = networks }
 
 pub fn Files.load(self) -> Company fails settings.Invalid | io.Error {
-  Company { directory: Frozen.of(parse_staff(io.read(@staff))), offices: load_offices(@offices) }
+  Company { directory: load_staff(@staff), offices: load_offices(@offices) }
 }
 
 // Runs until it's canceled. The files are followed separately, so that a mistake in one can't keep
@@ -35,7 +36,7 @@ pub fn Files.follow(self) {
     () => settings.on_reload(
       [@staff],
       check_interval,
-      _ => reload_staff(@staff),
+      _ => load_staff(@staff),
       people => Current.set_directory(people),
     ),
     () => settings.on_reload(
@@ -47,35 +48,35 @@ pub fn Files.follow(self) {
   )
 }
 
-// A bad row is left out. Keeping the last good directory would keep whoever was just unlisted.
-fn reload_staff(path: Path) -> Frozen<Directory> fails settings.Invalid | io.Error {
+// Startup and reloads both use this, so a restart can't refuse a file that was being served. A bad
+// row is left out. Keeping the last good directory would keep whoever was just unlisted.
+fn load_staff(path: Path) -> Frozen<Directory> fails settings.Invalid | io.Error {
   file = io.read(path)
 
   // Phones go on getting answers while a large file is parsed.
-  people = cores.compute(() => Frozen.of(parse_staff(file))) catch e {
-    rest = cores.compute(() => Frozen.of(salvage_staff(file)))
-    Log.line("reload: bad rows are left out until they're mended, and the first is: {e}")
-    rest
-  }
-
-  people else fail invalid("--staff", "loading was interrupted")
+  (people, bad_rows) =
+    cores.compute(() => parse_staff(file)) else fail invalid("--staff", "loading was interrupted")
+  log_bad_rows(bad_rows)
+  Frozen.of(people)
 }
 
-// The staff file reaches the server only through this or `salvage_staff`, and only as a directory,
-// which has no trace of the unlisted.
-fn parse_staff(file: [u8]) -> Directory fails settings.Invalid {
-  claim if succeeds {
-    file.utf8() is some(text) and identical(result, Directory(staff.parse(text)))
-  }
+// The staff file reaches the phones only through this, and only as a directory, which has no trace
+// of the unlisted.
+fn parse_staff(file: [u8]) -> (Directory, List<BadRow>) fails settings.Invalid {
+  claim if succeeds { identical(result.0, Directory(staff.parse(file).employees)) }
 
-  text = file.utf8() else fail invalid("--staff", "the file isn't all UTF-8")
-  Directory(staff.parse(text) catch e { fail invalid("--staff", "{e}") })
+  roster = staff.parse(file) catch e { fail invalid("--staff", "{e}") }
+  (Directory(roster.employees), roster.bad_rows)
 }
 
-fn salvage_staff(file: [u8]) -> Directory fails settings.Invalid {
-  claim if succeeds { identical(result, Directory(staff.good_rows(file))) }
+fn log_bad_rows(rows: [BadRow]) {
+  match rows.size {
+    0 => {}
+    1 => Log.line("--staff: 1 row was left out")
+    else => Log.line("--staff: {rows.size} rows were left out")
+  }
 
-  Directory(staff.good_rows(file) catch e { fail invalid("--staff", "{e}") })
+  for row in rows.first_items(max_logged_rows) { Log.line(system.unquoted_line("--staff: {row}")) }
 }
 
 fn load_offices(path: Path) -> Frozen<Offices> fails settings.Invalid | io.Error {

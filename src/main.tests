@@ -101,13 +101,60 @@ test "a datagram that isn't a request gets no reply" {
   })
 }
 
-test "the server doesn't start with a bad staff file" {
+test "the server doesn't start if the staff file is missing or has a bad first row" {
   scenarios.run(main, autostart: false, () => {
-    write_file("staff.csv", "{staff_file}x,A,B,,,,yes")
+    is_missing = each(false, true)
+    if not is_missing { write_file("staff.csv", each("export failed\n", "")) }
     write_file("offices.csv", "network,site\n")
     outcome = run_command(arguments)
     expect outcome.exit_code == 2
-    expect outcome.stderr.contains("--staff: line 6: an extension is")
+    expect outcome.stderr.contains(if is_missing { "staff.csv" } else { "--staff: the first row" })
+  })
+}
+
+test "the server doesn't start with any mistake in the offices file" {
+  scenarios.run(main, autostart: false, () => {
+    write_file("staff.csv", staff_file)
+    mistake = each("10.0.0.1/8,Oslo", "127.0.0.0/8,Oslo", "Oslo", ",")
+    write_file("offices.csv", "network,site\n127.0.0.0/8,Paris\n{mistake}\n")
+    outcome = run_command(arguments)
+    expect outcome.exit_code == 2
+    expect outcome.stderr.contains("--offices: ")
+  })
+}
+
+fn staff_of(rows: [Text]) -> Text { "{staff_file.lines()[0]}\n{rows.join("\n")}\n" }
+
+test "startup leaves out the bad rows and logs them, just as a reload does" {
+  file = staff_of([
+    "101,John,Smith,,Sales,Oslo,Yes",
+    ",New,Hire,,,,yes",
+    ",,,,,,",
+    "102,Ann,Lee,,IT,Oslo,maybe",
+    "103,Bo,Ng,,IT,Oslo,yes",
+  ])
+  with_server(() => {
+    since = checkpoint()
+    write_file("staff.csv", file)
+    if each(true, false) { start([]) } else { wait(5s) }
+    expect ask("FIND 1 16 8 0") == "PAGE 1 0 2\n103 Bo Ng\n101 John Smith\n"
+    expect since.log_lines().filter(line => line.contains("--staff")) == [
+      "--staff: 2 rows were left out",
+      "--staff: line 3: an extension is 1 to 32 of the characters 0-9 * # +",
+      "--staff: line 5: listed is neither yes nor no",
+    ]
+    expect not ["Hire", "Ann", "maybe"].any(cell => since.was_logged(cell))
+  })
+}
+
+test "the log counts all of the bad rows, and gives the first 100" {
+  with_server(() => {
+    since = checkpoint()
+    write_file("staff.csv", staff_file + ",New,Hire,,,,yes\nx\n".repeat(60))
+    wait(5s)
+    logged = since.log_lines().filter(line => line.contains("--staff"))
+    expect logged.size == 101 and logged[0] == "--staff: 120 rows were left out"
+    for at, line in logged[1..] { expect line.starts_with("--staff: line {6 + at}: ") }
   })
 }
 
@@ -261,6 +308,7 @@ test "a reload and a restart serve the same good rows, and log the same bad ones
   }
 
   if not left_out.is_empty() { left_out.insert(0, "--staff: {left_out.size} row") }
+  left_out.truncate(1 + 100)
   with_server(() => {
     var replies = List<Text>()
     for is_restart in [false, true] {

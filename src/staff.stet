@@ -9,6 +9,14 @@ const max_extension_bytes = 32
 
 pub type Listed = yes | no
 
+pub Listed is Shown {
+  fn text(self) -> Text { @name }
+}
+
+pub Listed is FromText {
+  fn read(text: Str) -> Listed? { Listed.from_name(text.lower_ascii()) }
+}
+
 pub data Employee {
   extension: Text,
   given: Text,
@@ -21,19 +29,32 @@ pub data Employee {
 
 Employee is csv.Csv
 
-pub table Problem | message: Str {
-  bad_extension   | "an extension is 1 to 32 of the characters 0-9 * # +"
-  no_name         | "there is neither a given name nor a surname"
-  long_cell       | "a cell is longer than 200 bytes"
-  unprintable     | "a cell has a tab, a line break or another control character"
-  repeated        | "this row repeats an earlier one"
-  too_many        | "more than 100,000 people are listed"
+pub type Problem =
+  | not_csv(csv.ErrorKind)
+  | bad_listed
+  | bad_extension
+  | no_name
+  | long_cell
+  | unprintable
+  | repeated
+  | too_many
+
+// No reason quotes a cell, since a bad row may be an unlisted person's.
+table reason(problem: Problem) -> Text {
+  :not_csv(kind) => "{kind.message()}"
+  :bad_listed    => "listed is neither yes nor no"
+  :bad_extension => "an extension is 1 to 32 of the characters 0-9 * # +"
+  :no_name       => "there is neither a given name nor a surname"
+  :long_cell     => "a cell is longer than 200 bytes"
+  :unprintable   => "a cell has a tab, a line break or another control character"
+  :repeated      => "this row repeats an earlier one"
+  :too_many      => "more than 100,000 people are listed"
 }
 
 pub data BadRow { line: Int, problem: Problem }
 
 pub BadRow is Shown {
-  fn text(self) -> Text { "line {@line}: {@problem.message}" }
+  fn text(self) -> Text { "line {@line}: {reason(@problem)}" }
 }
 
 pub fn is_extension(text: Str) -> Bool {
@@ -59,41 +80,30 @@ pub spec fn is_publishable(employees: [Employee]) -> Bool {
     }
 }
 
-// The rows that have been accepted so far.
-type Roster { employees: List<Employee> = [], listed: Set<Employee> = Set() }
+// The rows that were accepted, and those that were left out.
+pub type Roster {
+  pub readonly employees: List<Employee> = [],
+  pub readonly bad_rows: List<BadRow> = [],
+  listed: Set<Employee> = Set(),
+}
   claim @employees.count(employee => employee.listed is :yes) == @listed.size
   claim is_publishable(@employees)
 
-// Only listed rows are checked, so that a gap in an unlisted one can't hold up the directory.
-fn Roster.add(edit self, take employee: Employee, line: Int) {
+// Only listed rows are checked, since a gap in an unlisted one takes nobody off the phones.
+fn Roster.add(edit self, take employee: Employee) fails Problem {
   claim @employees == if succeeds { old @employees + [employee] } else { old @employees }
 
   if employee.listed is :yes {
-    if employee.problem() is some(problem) { fail BadRow { line, problem } }
-    if @listed.size >= max_listed { fail BadRow { line, problem: :too_many } }
-    if not @listed.add(employee) { fail BadRow { line, problem: :repeated } }
+    if employee.problem() is some(problem) { fail problem }
+    if @listed.size >= max_listed { fail :too_many }
+    if not @listed.add(employee) { fail :repeated }
   }
 
   @employees.push(employee)
 }
 
-// Fails at the first bad row.
-pub fn parse(text: Str) -> List<Employee> {
-  claim if succeeds { is_publishable(result) }
-
-  var reader = csv.named_reader(text, ','), roster = Roster {}
-  sheet.check_header<Employee>(reader.names)
-  while reader.next() {
-    roster.add(reader.decode<Employee>(csv.RecordOptions { trim_cells: true }), reader.line)
-  }
-
-  roster.employees
-}
-
-// Leaves out the rows that `parse` would fail at. It only fails if the header is bad.
-pub fn good_rows(file: [u8]) -> List<Employee> {
-  claim if succeeds { is_publishable(result) }
-
+// Leaves out the bad rows. It only fails if the header is bad.
+pub fn parse(file: [u8]) -> Roster {
   var lines = file.split('\n'), reader = csv.named_line_reader(','), roster = Roster {}
 
   // A quote that's never closed then costs only its own line.
@@ -110,11 +120,30 @@ pub fn good_rows(file: [u8]) -> List<Employee> {
       break
     }
 
-    if step is not :row { continue }
-    employee = reader.decode<Employee>(csv.RecordOptions { trim_cells: true }) catch _ { continue }
-    roster.add(employee, reader.line) catch _ { continue }
+    if step is :need_input { continue }
+    roster.add(decode(reader, step)) catch problem {
+      if is_blank_row(reader.raw_lines()) { continue }
+      roster.bad_rows.push(BadRow { line: reader.line, problem })
+    }
   }
 
   sheet.check_header<Employee>(reader.names)
-  roster.employees
+  roster
+}
+
+fn decode(reader: csv.LineReader, step: csv.LineResult) -> Employee fails Problem {
+  if step is :invalid(kind) {
+    // If a quote is left open, `kind` may be about a later row's. So the row is read by itself.
+    _ = csv.rows(reader.raw_lines().utf8_lossy(), ',') catch e { fail :not_csv(e.kind) }
+    fail :not_csv(kind)
+  }
+
+  // Every other column takes any text.
+  reader.decode<Employee>(csv.RecordOptions { trim_cells: true }) catch _ { fail :bad_listed }
+}
+
+// It may have any number of cells.
+fn is_blank_row(written: [u8]) -> Bool {
+  rows = csv.rows(written.utf8_lossy(), ',') catch _ { return false }
+  rows.all(cells => cells.all(cell => cell.is_blank()))
 }

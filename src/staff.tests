@@ -3,7 +3,7 @@ const header = "extension,given,surname,nicknames,department,site,listed\n"
 test "columns are found by name, and cells are trimmed" {
   text = "listed,surname,given,badge,site,department,nicknames,extension\r\n"
     + "yes, Ng ,Ann,77,,\"Sales, North\",,+4412\r\n"
-  expect parse(text) == [
+  expect parse(text).employees == [
     Employee {
       extension: "+4412",
       given: "Ann",
@@ -14,39 +14,49 @@ test "columns are found by name, and cells are trimmed" {
   ]
 }
 
-test "a bad row is refused with its line" {
+test "a bad row is left out with its line" {
   (row, problem) = each(
     (",Ann,Ng,,,,yes", Problem.bad_extension),
     ("1 2,Ann,Ng,,,,yes", Problem.bad_extension),
     ("12, ,,Annie,,,yes", Problem.no_name),
     ("12,\"Ann\n13\",Ng,,,,yes", Problem.unprintable),
     ("11,Bo,Li,,,,yes", Problem.repeated),
+    ("11,Bo,Li,,,,YES", Problem.repeated),
   )
-  expect parse("{header}11,Bo,Li,,,,yes\n{row}\n") fails BadRow { line: 3, problem }
+  roster = parse("{header}11,Bo,Li,,,,yes\n{row}\n")
+  expect roster.bad_rows == [BadRow { line: 3, problem }] and roster.employees.size == 1
+}
+
+test "a quote that's left open is reported as that, even if a later row has one" {
+  expect parse("{header}1,\"Al,Ng,,,,yes\n2,Bo,Li,,\"IT\",,yes").bad_rows
+    == [BadRow { line: 2, problem: :not_csv(:unclosed_quote) }]
 }
 
 test "a cell may have 200 bytes" {
-  expect parse("{header}12,Ann,{"g".repeat(200)},,,,yes").size == 1
-  expect parse("{header}12,Ann,{"g".repeat(201)},,,,yes") fails BadRow {
-    line: 2,
-    problem: :long_cell,
-  }
+  expect parse("{header}12,Ann,{"g".repeat(200)},,,,yes").employees.size == 1
+  expect parse("{header}12,Ann,{"g".repeat(201)},,,,yes").bad_rows
+    == [BadRow { line: 2, problem: :long_cell }]
 }
 
 test "nobody is listed unless the file says yes" {
-  expect parse("{header}12,Ann,Ng,,,,{each("", "n", "maybe")}") fails csv.RecordError { .. }
+  roster = parse("{header}12,Ann,Ng,,,,{each("", "n", "maybe", "y", "true")}")
+  expect roster.employees == [] and roster.bad_rows == [BadRow { line: 2, problem: :bad_listed }]
   expect parse(
     "extension,given,surname,nicknames,department,site\n12,Ann,Ng,,,"
   ) fails sheet.BadColumn { name: "listed" }
 }
 
-test "an unlisted row needs no extension" {
-  expect parse("{header},Ann,Ng,,,,no").map(employee => employee.listed) == [:no]
+test "an unlisted row needs no extension" { expect parse("{header},Ann,Ng,,,,no").bad_rows == [] }
+
+test "a row is only blank if its ignored columns are too" {
+  expect parse("notes,{header},,,,,,,\nleft in May,,,,,,,").bad_rows
+    == [BadRow { line: 3, problem: :bad_listed }]
 }
 
-test "nothing in an unlisted row can get the file refused" {
+test "nothing in an unlisted row makes it bad" {
   row = each("1 2,,,,,,no", "11,Bo,Li,,,,no", "12,\"A\nB\",{"g".repeat(201)},,,,no")
-  expect parse("{header}{row}\n11,Bo,Li,,,,yes\n{row}\n").size == 3
+  roster = parse("{header}{row}\n11,Bo,Li,,,,yes\n{row}\n")
+  expect roster.employees.size == 3 and roster.bad_rows == []
 }
 
 test "a file with no rows is accepted just when it has every column" {
@@ -56,7 +66,7 @@ test "a file with no rows is accepted just when it has every column" {
     if each(true, false) { kept.push(column) }
   }
 
-  is_accepted = parse(kept.join(each(",", " , "))).is_empty() catch _ { false }
+  is_accepted = parse(kept.join(each(",", " , "))).employees.is_empty() catch _ { false }
   expect is_accepted == (kept == columns)
 }
 
@@ -65,7 +75,9 @@ test "the good rows of a file are read just as they would be without the bad one
   rows =
     "\"two\r\nlines\",1, Ann ,Ng,,\"Sales, North\",,yes\r\n\r\n,,Bo,Li,,,,no\n,3,Cy,Cole,,,,yes"
   bad = each("x\n", "\"x\n", ",x,Di,Day,,,,yes\n")
-  expect good_rows(each("{start}{bad}{rows}", "{start}{rows}\n{bad}")) == parse("{start}{rows}")
+  expect parse("{start}{rows}").bad_rows == []
+  expect parse(each("{start}{bad}{rows}", "{start}{rows}\n{bad}")).employees
+    == parse("{start}{rows}").employees
 }
 
 test "a file with a bad header isn't taken for one with no good rows" {
@@ -77,5 +89,5 @@ test "a file with a bad header isn't taken for one with no good rows" {
     " site,{header}",
     header.replace(",", ";"),
   )
-  expect good_rows("{start}1,Ann,Ng,,,,yes\n") fails _
+  expect parse("{start}1,Ann,Ng,,,,yes\n") fails _
 }
