@@ -176,6 +176,38 @@ test "someone who becomes unlisted disappears, and the edition changes" {
   })
 }
 
+test "a row that says no unlists the same person's other row, in any order" {
+  var rows: List<Text> = ["101,John,Smith,,Sales,Oslo,yes"]
+  with_server(() => {
+    alone = reply_for(rows)
+    rows.insert(each(0..2), "102,Ann,Lee,,IT,Oslo,yes")
+    rows.insert(each(0..3), "102,ANN,Lée,Annie,Legal,Paris,NO")
+    expect reply_for(rows) == alone
+    expect ask("FIND 1 16 8 0") == "PAGE 1 0 1\n101 John Smith\n"
+  })
+}
+
+test "an unlisted person's namesake stays, and so does whoever shares their extension" {
+  with_server(() => {
+    _ = reply_for([
+      "102,Ann,Lee,,IT,Oslo,yes",
+      "102,Ann,Lee,,IT,Oslo,no",
+      "105,Ann,Lee,,Sales,Oslo,yes",
+      "102,Bo,Ng,,IT,Oslo,yes",
+      ",Bo,Ng,,IT,Oslo,no",
+    ])
+    expect ask("FIND 1 16 8 0") == "PAGE 1 0 2\n105 Ann Lee\n102 Bo Ng\n"
+  })
+}
+
+// Has the server reload a staff file of these rows, and asks for everyone. Any ÿ is written in
+// Latin-1.
+fn reply_for(rows: [Text]) -> Text {
+  write_file("staff.csv", staff_of(rows).bytes.replace("ÿ", [0xff]))
+  wait(5s)
+  send("FIND 1 16 32 0")
+}
+
 test "an unlisted namesake changes no byte of a reply, even after a restart" {
   with_server(() => {
     reply = send("FIND 1 20 4 0")
