@@ -200,6 +200,83 @@ test "an unlisted person's namesake stays, and so does whoever shares their exte
   })
 }
 
+// Spellings that have the same `group` are one name.
+table Spelling    | cells: Str           | group: Int {
+  ann_lee         | "Ann,Lee"            | 1
+  accented        | " ANN ,Lée"          | 1
+  punctuated      | "A-nn,L e\u{200b}e." | 1
+  reversed        | "Lee,Ann"            | 2
+  split_elsewhere | "An,Nlee"            | 3
+  other_given     | "Bo,Lee"             | 4
+  other_surname   | "Ann,Ng"             | 5
+  given_only      | "Lee,-"              | 6
+  surname_only    | ",Lee"               | 6
+}
+
+table Extension | cell: Str {
+  first         | "102"
+  padded        | " 102 "
+  second        | "102#"
+  blank         | ""
+}
+
+// Nicknames, a department and a site, and whether a listed row may have them.
+table OtherCells  | cells: Str                   | are_good: Bool {
+  plain           | ",IT,Oslo"                   | true
+  quoted          | `Annie,"Sales, North",Paris` | true
+  line_break      | ",\"Sales\nNorth\","         | false
+  bare_cr         | ",Sales\rNorth,"             | false
+  in_latin_1      | `,"Sales, North",Aÿ`         | false
+  bare_quote      | `Big "A","Sales, North",`    | false
+  stray_quote     | `"Big" A,,`                  | false
+  undoubled_quote | `"Big "A", Annie",,`         | false
+  unclosed_quote  | `"Annie,,`                   | false
+}
+
+table ListedCell | cell: Str {
+  yes            | "yes"
+  upper_yes      | "YES"
+  no             | "no"
+  padded_no      | " No "
+  mistyped       | "maybe"
+}
+
+data StaffRow { extension: Extension, spelling: Spelling, others: OtherCells, listed: ListedCell }
+
+fn StaffRow.text(self) -> Text {
+  "{@extension.cell},{@spelling.cells},{@others.cells},{@listed.cell}"
+}
+
+fn StaffRow.person(self) -> (Str, Int) { (@extension.cell.trim(), @spelling.group) }
+
+fn StaffRow.says(self, word: Str) -> Bool { @listed.cell.trim().lower_ascii() == word }
+
+test "a reply is what it would be if none of an unlisted person's rows were in the file" (
+  rows: List<StaffRow>,
+) {
+  kept =
+    rows.filter(row => not rows.any(other => other.says("no") and other.person() == row.person()))
+  shown = Set.of(
+    kept
+      .filter(row => row.says("yes") and row.others.are_good and row.extension is not :blank)
+      .map(row => (row.extension is :second, row.spelling, row.others))
+  )
+  with_server(() => {
+    reply = reply_for(rows.map(row => row.text()))
+    expect reply == reply_for(kept.map(row => row.text()))
+    expect reply.starts_with("PAGE 1 0 {shown.size} ")
+  })
+}
+
+test "a row that says no unlists its person, whatever its other cells hold" {
+  with_server(() => {
+    for others in OtherCells.all {
+      expect reply_for(["102,Ann,Lee,{others.cells},no", "102,Ann,Lee,,,,yes"])
+        .starts_with("PAGE 1 0 0 ")
+    }
+  })
+}
+
 // Has the server reload a staff file of these rows, and asks for everyone. Any ÿ is written in
 // Latin-1.
 fn reply_for(rows: [Text]) -> Text {

@@ -16,7 +16,9 @@ const flood_size = 100
 // end, since every abbreviation is tried and none will do. Their names are on the 9 key.
 fn staff_file() -> Text {
   long = "w".repeat(197)
-  var text: Text = header
+
+  // The last row unlists him, so he doesn't count toward the limit.
+  var text = "{header}7,Wes,Ward,,,,yes\n"
   for n in 0..people {
     if n < long_names {
       text.add("{n},{long}www,{long}www,,{long}{n / 10},{long}{n % 10},yes\n")
@@ -25,7 +27,7 @@ fn staff_file() -> Text {
     }
   }
 
-  text + ",Will,West,,,,no\n"
+  text + ",Will,West,,,,no\n7,Wes,Ward,,,,no\n"
 }
 
 fn check_paging(phone: Phone) {
