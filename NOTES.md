@@ -10,8 +10,6 @@
 - **Should a staff file that can't be read at all empty the directory?** If it's missing or its first
   row is bad, the last directory stays, so that a failed export isn't an outage. But so does anyone
   whom that edit unlisted. Likewise a bad offices file keeps a network that it took out.
-- **Does `no` in one row unlist the same person in another?** It doesn't, even if the rows are
-  otherwise the same, since nothing says that they aren't namesakes. An id column would settle it.
 - **Do any names end in `#` and a number?** A label's number can be taken for theirs. On 9 columns,
   Meeting Room #1 may be `M. Ro. #2`, being the second match. The alternative is another mark.
 - **Is a bare number a good enough label?** On 8 columns, `J. S. #10` doesn't fit, so it's `#10`. That
@@ -25,7 +23,8 @@
 1. Typing another digit never adds a person to my matches.
 2. Paging through an unchanged directory shows me every match exactly once.
 3. No two labels on a page are identical, and a label can't be taken for a match on any other page.
-4. Unlisted staff never appear, and never affect the count or anything else that a phone is sent.
+4. Unlisted staff never appear. Every reply, edition included, is what it would be if none of an
+   unlisted person's rows were in the file.
 5. I can find a colleague by given name, nickname or surname, in either order, and those in my own
    office come first.
 6. A page fits my screen, and a name is shortened only as far as it has to be.
@@ -50,5 +49,10 @@
   takes two columns.
 - People may share an extension, which is 1 to 32 of the characters `0-9 * # +`.
 - A listed row is bad if it repeats another, has a cell of over 200 bytes or has a control
-  character. Unlisted rows only have to be valid CSV.
-- Once 100,000 rows are listed, any further listed row is bad.
+  character. An unlisted person's rows only have to be valid CSV, and to say `yes` or `no`.
+- Once 100,000 rows are listed, any further listed row is bad. An unlisted person's don't count.
+- Someone who has only one name is the same person whichever column it's in.
+- A `no` row with a stray quote, comma or non-UTF-8 byte in another cell is logged as bad, and still
+  unlists its person. One with too few cells is only logged.
+- A quote that's left open costs just its own line, unless a later line has one that can close it.
+  Those lines, and the ones between, are then one row.

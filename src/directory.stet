@@ -1,10 +1,10 @@
-// The people whom a phone may find. Unlisted staff are left out as it's built, so no later step
+// The people whom a phone may find. Unlisted staff are left out before it's built, so no later step
 // can show them, count them or be influenced by them.
 import codec
 import sha256
 import ./keypad { Spellings }
 import ./names { Name }
-import ./staff { Employee }
+import ./staff { Employee, Identity, Roster, Row }
 
 pub data Person {
   extension: Text,
@@ -86,21 +86,11 @@ pub type Directory {
   claim @people.size <= staff.max_listed
   claim every person in @people { staff.is_extension(person.extension) }
 
-pub fn Directory.new(employees: [Employee]) -> Directory {
-  proved require staff.is_publishable(employees)
+pub fn Directory.new(listed: [Employee]) -> Directory {
+  proved require staff.is_publishable(listed)
 
   // It has each listed employee once, and nobody else.
-  claim is_permutation(
-    result.people,
-    employees.filter(employee => employee.listed is :yes).map(employee => Person(employee)),
-  )
-
-  directory_of(employees.filter(employee => employee.listed is :yes))
-}
-
-fn directory_of(listed: [Employee]) -> Directory {
-  proved require listed.size <= staff.max_listed
-  proved require every employee in listed { staff.is_extension(employee.extension) }
+  claim is_permutation(result.people, listed.map(employee => Person(employee)))
 
   var people = listed.map(employee => Person(employee))
   people.sort_by(person => (person.surname.key[..], person.given.key[..]))
@@ -172,15 +162,12 @@ pub proof fn typing_never_adds_a_match(
   }
 }
 
-// The directory is just what it would be if an unlisted employee didn't exist.
-pub proof fn unlisted_staff_leave_no_trace(employees: [Employee], at: Size) {
-  require staff.is_publishable(employees)
-  require at < employees.size and employees[at].listed is :no
+// The directory is just what it would be if none of an unlisted person's rows were in the file.
+pub proof fn unlisted_staff_leave_no_trace(rows: List<Row>, person: Identity) {
+  require staff.is_unlisted(person, rows)
 
-  claim identical(Directory(employees), Directory(employees.without(at)))
+  spec others = rows.filter(row => row.identity() != person)
+  claim identical(Directory(Roster(rows).employees), Directory(Roster(others).employees))
 
-  prove identical(
-    employees.filter(employee => employee.listed is :yes),
-    employees.without(at).filter(employee => employee.listed is :yes),
-  )
+  staff.listed_rows_stay_the_same(rows, person)
 }

@@ -225,6 +225,7 @@ table OtherCells  | cells: Str                   | are_good: Bool {
   plain           | ",IT,Oslo"                   | true
   quoted          | `Annie,"Sales, North",Paris` | true
   line_break      | ",\"Sales\nNorth\","         | false
+  bare_comma      | ",Sales, North,Oslo"         | false
   bare_cr         | ",Sales\rNorth,"             | false
   in_latin_1      | `,"Sales, North",Aÿ`         | false
   bare_quote      | `Big "A","Sales, North",`    | false

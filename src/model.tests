@@ -87,9 +87,9 @@ type Short = Int where 1 <= it <= 5
 
 // A colleague's extension is their position in the list.
 fn directory_of(colleagues: [Colleague]) -> Directory {
-  Directory(List.filled_by(colleagues.size, at => {
+  rows = List.filled_by(colleagues.size, at => {
     colleague = colleagues[at]
-    Employee {
+    employee = Employee {
       extension: "{at}",
       given: colleague.given.text,
       surname: colleague.surname.text,
@@ -98,7 +98,11 @@ fn directory_of(colleagues: [Colleague]) -> Directory {
       site: colleague.site.text,
       listed: colleague.listed,
     }
-  }))
+
+    staff.Row { line: at + 2, employee }
+  })
+
+  Directory(staff.Roster(rows).employees)
 }
 
 fn Entry.position(self) -> Int {

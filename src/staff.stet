@@ -6,6 +6,7 @@ import ./sheet
 pub const max_listed = 100_000
 pub const max_cell_bytes = 200
 const max_extension_bytes = 32
+const padding = ascii_set(" \t\"")
 
 pub type Listed = yes | no
 
@@ -28,6 +29,18 @@ pub data Employee {
 }
 
 Employee is csv.Csv
+
+pub data Row { line: Int, employee: Employee }
+
+// Rows that agree on this are one person's. A row with no extension only has its line.
+pub type Identity = extension_and_names(Text, List<Text>) | line(Int)
+
+// Someone's only name may be in either column.
+pub fn Row.identity(self) -> Identity {
+  if @employee.extension.is_empty() { return :line(@line) }
+  keys = [names.key_of(@employee.given), names.key_of(@employee.surname)]
+  :extension_and_names(@employee.extension, keys.filter(key => not key.is_empty()))
+}
 
 pub type Problem =
   | not_csv(csv.ErrorKind)
@@ -72,39 +85,128 @@ fn Employee.problem(self) -> Problem? {
   none
 }
 
-// What a reply relies on: that an extension is one word, and that any match's number is short.
+// What a reply relies on: that everyone is listed, that an extension is one word, and that any
+// match's number is short.
 pub spec fn is_publishable(employees: [Employee]) -> Bool {
-  employees.count(employee => employee.listed is :yes) <= max_listed
-    and every employee in employees {
-      if employee.listed is :yes { is_extension(employee.extension) }
-    }
+  employees.size <= max_listed
+    and every employee in employees { employee.listed is :yes and is_extension(employee.extension) }
 }
 
-// The rows that were accepted, and those that were left out.
+pub spec fn is_unlisted(person: Identity, rows: [Row]) -> Bool {
+  any row in rows { row.employee.listed is :no and row.identity() == person }
+}
+
+// Leaves out every row of a person who has one that says no.
+fn listed_rows(take rows: List<Row>) -> List<Row> {
+  claim identical(result, (old rows).filter(row => not is_unlisted(row.identity(), old rows)))
+
+  var unlisted = Set<Identity>()
+  for done, row in rows {
+    invariant every person: Identity { unlisted.has(person) == is_unlisted(person, rows[..done]) }
+
+    if row.employee.listed is :no { unlisted.add(row.identity()) }
+  }
+
+  rows.retain(row => not unlisted.has(row.identity()))
+  rows
+}
+
+pub proof fn listed_rows_stay_the_same(rows: List<Row>, person: Identity) {
+  require is_unlisted(person, rows)
+
+  spec others = rows.filter(row => row.identity() != person)
+  claim identical(listed_rows(rows), listed_rows(others))
+
+  // Taking out one person's rows doesn't change whether anyone else is unlisted.
+  prove every row in others {
+    is_unlisted(row.identity(), others) == is_unlisted(row.identity(), rows)
+  }
+
+  filter_twice(
+    rows,
+    row => row.identity() != person,
+    row => not is_unlisted(row.identity(), others),
+    row => not is_unlisted(row.identity(), rows),
+  )
+}
+
+proof fn filter_twice(
+  rows: [Row],
+  first: fn(Row) -> Bool,
+  second: fn(Row) -> Bool,
+  both: fn(Row) -> Bool,
+) {
+  require every row in rows { both(row) == (first(row) and second(row)) }
+  claim identical(rows.filter(first).filter(second), rows.filter(both))
+
+  if not rows.is_empty() { filter_twice(rows[..rows.size - 1], first, second, both) }
+}
+
+// Who is listed, and the bad rows that were left out.
 pub type Roster {
   pub readonly employees: List<Employee> = [],
   pub readonly bad_rows: List<BadRow> = [],
-  listed: Set<Employee> = Set(),
+  seen: Set<Employee> = Set(),
 }
-  claim @employees.count(employee => employee.listed is :yes) == @listed.size
   claim is_publishable(@employees)
 
-// Only listed rows are checked, since a gap in an unlisted one takes nobody off the phones.
-fn Roster.add(edit self, take employee: Employee) fails Problem {
-  claim @employees == if succeeds { old @employees + [employee] } else { old @employees }
-
-  if employee.listed is :yes {
-    if employee.problem() is some(problem) { fail problem }
-    if @listed.size >= max_listed { fail :too_many }
-    if not @listed.add(employee) { fail :repeated }
+// The unlisted are taken out first, so that they can't use up the limit.
+pub fn Roster.new(take rows: List<Row>) -> Roster {
+  // Nobody is listed if any of their rows says no.
+  claim every employee in result.employees {
+    any row in old rows {
+      row.employee == employee and not is_unlisted(row.identity(), old rows)
+    }
   }
 
+  // Each row of anyone else is either listed or counted as bad.
+  claim result.employees.size + result.bad_rows.size
+    == (old rows).count(row => not is_unlisted(row.identity(), old rows))
+
+  roster_of(listed_rows(rows))
+}
+
+fn roster_of(take listed: List<Row>) -> Roster {
+  proved require every row in listed { row.employee.listed is :yes }
+  claim every employee in result.employees {
+    any row in old listed { row.employee == employee }
+  }
+
+  claim result.employees.size + result.bad_rows.size == (old listed).size
+
+  var roster = Roster {}
+  for row in take listed {
+    Row { line, employee } = take row
+    roster.add(employee) catch problem { roster.bad_rows.push(BadRow { line, problem }) }
+  }
+
+  roster
+}
+
+fn Roster.add(edit self, take employee: Employee) fails Problem {
+  proved require employee.listed is :yes
+  claim @employees == if succeeds { old @employees + [employee] } else { old @employees }
+
+  if employee.problem() is some(problem) { fail problem }
+  if @employees.size >= max_listed { fail :too_many }
+  if not @seen.add(employee) { fail :repeated }
   @employees.push(employee)
 }
 
-// Leaves out the bad rows. It only fails if the header is bad.
+// It only fails if the header is bad.
 pub fn parse(file: [u8]) -> Roster {
-  var lines = file.split('\n'), reader = csv.named_line_reader(','), roster = Roster {}
+  claim if succeeds { result.employees == Roster(read_rows(file).0).employees }
+
+  (rows, unreadable) = read_rows(file)
+  var roster = Roster(rows)
+  roster.bad_rows += unreadable
+  roster.bad_rows.sort_by(row => row.line)
+  roster
+}
+
+fn read_rows(file: [u8]) -> (List<Row>, List<BadRow>) {
+  var lines = file.split('\n'), reader = csv.named_line_reader(',')
+  var rows = List<Row>(), unreadable = List<BadRow>()
 
   // A quote that's never closed then costs only its own line.
   reader.reread_after_error = true
@@ -121,14 +223,18 @@ pub fn parse(file: [u8]) -> Roster {
     }
 
     if step is :need_input { continue }
-    roster.add(decode(reader, step)) catch problem {
+    employee = decode(reader, step) catch problem {
       if is_blank_row(reader.raw_lines()) { continue }
-      roster.bad_rows.push(BadRow { line: reader.line, problem })
+      unreadable.push(BadRow { line: reader.line, problem })
+      if problem is :not_csv(_) { rows += guess_unlisted(reader) }
+      continue
     }
+
+    rows.push(Row { line: reader.line, employee })
   }
 
   sheet.check_header<Employee>(reader.names)
-  roster
+  (rows, unreadable)
 }
 
 fn decode(reader: csv.LineReader, step: csv.LineResult) -> Employee fails Problem {
@@ -146,4 +252,38 @@ fn decode(reader: csv.LineReader, step: csv.LineResult) -> Employee fails Proble
 fn is_blank_row(written: [u8]) -> Bool {
   rows = csv.rows(written.utf8_lossy(), ',') catch _ { return false }
   rows.all(cells => cells.all(cell => cell.is_blank()))
+}
+
+// Guesses at a row that isn't valid CSV, so that a stray quote, comma or byte in another cell can't
+// keep someone on the phones. A guess never lists anyone.
+fn guess_unlisted(reader: csv.LineReader) -> List<Row> {
+  columns = ["extension", "given", "surname", "listed"].filter_map(
+    name => reader.names.find_where(cell => cell.trim() == name)
+  )
+  var guesses = List<Row>()
+  for cells in loose_readings(reader.raw_lines()) {
+    surplus = Size.of(cells.size - reader.names.size) else continue
+
+    // The commas that made the surplus may be in any other column, or after the last.
+    for split in 0..=reader.names.size {
+      if columns.has(split) { continue }
+      found =
+        columns.map(at => cells[if at < split { at } else { at + surplus }].trim_chars(padding))
+      if found is [extension, given, surname, listed] and listed.equals_no_case_ascii("no") {
+        employee = Employee { extension, given, surname, listed: :no }
+        guesses.push_unique(Row { line: reader.line, employee })
+      }
+    }
+  }
+
+  guesses
+}
+
+// The row's cells if stray quotes are overlooked, and if all quotes are.
+fn loose_readings(written: [u8]) -> List<List<Text>> {
+  text = written.utf8_lossy().replace("\r", "")
+  [csv.QuoteMode.allow_stray, :off].flat_map(quotes => {
+    repaired = csv.repair(text, ',', csv.Leniency { quotes, trim_around_quotes: true })
+    csv.rows(repaired, ',') catch _ { [] }
+  })
 }

@@ -56,7 +56,26 @@ test "a row is only blank if its ignored columns are too" {
 test "nothing in an unlisted row makes it bad" {
   row = each("1 2,,,,,,no", "11,Bo,Li,,,,no", "12,\"A\nB\",{"g".repeat(201)},,,,no")
   roster = parse("{header}{row}\n11,Bo,Li,,,,yes\n{row}\n")
-  expect roster.employees.size == 3 and roster.bad_rows == []
+  expect roster.bad_rows == []
+  expect roster.employees.size == if row.starts_with("11,") { 0 } else { 1 }
+}
+
+test "a row with no extension that says no doesn't hide a bad one that says yes" {
+  expect parse("{header},Bo,Li,,,,yes\n,Bo,Li,,,,no").bad_rows
+    == [BadRow { line: 2, problem: :bad_extension }]
+}
+
+test "a row that says no but isn't valid CSV unlists just its person, and is still reported" {
+  start = "notes,surname,given,site,listed,department,extension,nicknames\n"
+    + ",\"Li, Jr.\",Bo,,yes,,1,\n,,Bo,,yes,,1,\n"
+  (row, kind) = each(
+    (`,"Li, Jr.",Bo,,no,,1,Big "B"`, csv.ErrorKind.bare_quote),
+    (`left, in May,"Li, Jr.",Bo,,no,,1,`, csv.ErrorKind.wrong_cell_count),
+    (`,"Li, Jr.",Bo,,no,Sales, North,1,`, csv.ErrorKind.wrong_cell_count),
+  )
+  roster = parse(start + row)
+  expect roster.employees == [Employee { extension: "1", given: "Bo", surname: "", listed: :yes }]
+  expect roster.bad_rows == [BadRow { line: 4, problem: :not_csv(kind) }]
 }
 
 test "a file with no rows is accepted just when it has every column" {
