@@ -32,6 +32,8 @@ table Surname  | text: Str {
   l_smith      | "L. Smith"
   lee_it       | "Lee/it"
   lee_smythe   | "Lee Smythe"
+  smith_2      | "Smith #2"
+  smith_3      | "Smith #3"
   blank        | ""
 }
 
@@ -136,10 +138,12 @@ fn plain(text: Str) -> Text {
   text.split_in(word_breaks).list().join("").replace("é", "e").replace("ý", "y").lower_ascii()
 }
 
-fn letters(name: Str) -> Text { plain(name).replace(".", "").replace("/", "") }
+fn letters(name: Str) -> Text {
+  plain(name).replace(".", "").replace("/", "").replace("#", "")
+}
 
 fn keys(text: Str) -> List<u8> {
-  letters(text).bytes.map(c => "22233344455566677778889999"[c - 'a'])
+  letters(text).bytes.map(c => if c.is_digit() { c } else { "22233344455566677778889999"[c - 'a'] })
 }
 
 // Any one word, or from any word to the end.
@@ -213,7 +217,7 @@ fn part(separator: Str, name: Str) -> Part {
   var ways: Part = [separator + name], start: Text = separator
   for c in name.chars {
     start.push_char(c)
-    if c is not ' ' | '-' | '.' | '/' { ways.push("{start}.") }
+    if c is not ' ' | '-' | '.' | '/' | '#' { ways.push("{start}.") }
   }
 
   ways
@@ -281,7 +285,7 @@ fn rows_of(groups: [Namesakes], typed: Typed, columns: Columns, rows: Rows) -> L
   List.filled_by(entries.size, at => {
     entry = entries[at]
     colleague = colleagues[entry.position()]
-    layouts = colleague.layouts(entry.extension) + [colleague.name_parts() + [[" #{at + 1}"]]]
+    layouts = colleague.layouts(entry.extension)
     plain_layouts = layouts.map(parts => parts.map(ways => as_read(ways)))
     Row { colleague, number: at + 1, label: entry.label, layouts, plain_layouts }
   })
@@ -314,6 +318,18 @@ fn is_fullest(label: Str, parts: [Part], columns: Int) -> Bool {
   true
 }
 
+fn Row.is_numbered(self) -> Bool { @label.starts_with("{@number})") }
+
+// The number and the name, or else the number and the surname, or else the number alone.
+fn Row.numbered_layout(self, columns: Int) -> List<Part> {
+  start: List<Part> = [["{@number}) "]]
+  for parts in [start + @colleague.name_parts(), start + [part("", @colleague.names().1)]] {
+    if not writings(parts, columns).is_empty() { return parts }
+  }
+
+  [["{@number})"]]
+}
+
 test "a label fits, means one match, and has no room for more of any part" (
   groups: List<Namesakes>,
   typed: Typed,
@@ -322,15 +338,22 @@ test "a label fits, means one match, and has no room for more of any part" (
 ) {
   rows = rows_of(groups, typed, columns, page_size)
   for row in rows {
-    spare = columns - row.label.char_count()
-    expect spare >= 0
-    if row.label == "#{row.number}" {
-      expect spare < "j. s. ".size
-      continue
-    }
-
-    expect row.layouts.any(parts => is_fullest(row.label, parts, columns))
+    expect row.label.char_count() <= columns
+    layouts = if row.is_numbered() { [row.numbered_layout(columns)] } else { row.layouts }
+    expect layouts.any(parts => is_fullest(row.label, parts, columns))
     expect row.is_alone_in(rows, row.label)
+  }
+}
+
+test "a label names somebody, and any number after a # is from their own name" (
+  groups: List<Namesakes>,
+  typed: Typed,
+  columns: Narrow,
+) {
+  for row in rows_of(groups, typed, columns, 4) {
+    surname = row.colleague.names().1
+    expect row.label.contains(surname[..1])
+    if row.label.cut('#').1 is some(rest) { expect surname.ends_with("#{rest[..1]}") }
   }
 }
 
@@ -374,10 +397,10 @@ fn Row.could_be_cut_to(self, label: Str) -> Bool {
 
 fn expect_numbers_to_be_needed(rows: [Row], columns: Columns) {
   for row in rows {
-    if not row.label.contains("#") { continue }
+    if not row.is_numbered() { continue }
     has_two_names = row.colleague.name_parts().size == 2
     for parts in row.layouts {
-      for label in writings(parts, columns).filter(label => not label.contains("#")) {
+      for label in writings(parts, columns) {
         in_full = row.in_full(label, parts)
         expect not row.is_alone_in(rows, label)
           or not row.is_alone_in(rows, in_full)
@@ -411,7 +434,7 @@ test "a name is numbered if all that fits of it begins another that's split diff
     + [john, Colleague { ..john, given: :john_lee, surname: :st_john }]
   groups = colleagues.map(first => Namesakes { first, others: [] })
   rows = rows_of(groups, Typed { way: 0, keys: 0 }, 8, 4)
-  expect rows[0].label == "J. L. #1"
+  expect rows[0].label == "1) J. L."
   expect_numbers_to_be_needed(rows, 8)
 }
 
