@@ -10,10 +10,6 @@
 - **Should a staff file that can't be read at all empty the directory?** If it's missing or its first
   row is bad, the last directory stays, so that a failed export isn't an outage. But so does anyone
   whom that edit unlisted. Likewise a bad offices file keeps a network that it took out.
-- **Do any names end in `#` and a number?** A label's number can be taken for theirs. On 9 columns,
-  Meeting Room #1 may be `M. Ro. #2`, being the second match. The alternative is another mark.
-- **Is a bare number a good enough label?** On 8 columns, `J. S. #10` doesn't fit, so it's `#10`. That
-  was a fifth of the labels after one key, with 2,000 people. The alternative is `JS #10`.
 - **Do letters of different scripts look alike?** They don't here, so an Anna Kim with a Cyrillic А
   and one without get no department. Telling would take a table of such letters.
 - **Must it outlast a flood from thousands of addresses?** Each gets its turn as a phone would, so with
@@ -22,7 +18,8 @@
 ## Rules that must always hold
 1. Typing another digit never adds a person to my matches.
 2. Paging through an unchanged directory shows me every match exactly once.
-3. No two labels on a page are identical, and a label can't be taken for a match on any other page.
+3. No two matches get the same label, and a label can't be taken for a match on any page, except that
+   a name that begins like `2) ` may be taken for a numbered label.
 4. Unlisted staff never appear. Every reply, edition included, is what it would be if none of an
    unlisted person's rows were in the file.
 5. I can find a colleague by given name, nickname or surname, in either order, and those in my own

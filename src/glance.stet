@@ -13,20 +13,18 @@ pub inline fn Glance.resembles(self, outline: Outline) -> Bool {
   @plain.get(0) == outline.plain_bytes.0 and @plain.bytes.has(outline.plain_bytes.1)
 }
 
-// `number` is the person's place among the matches, counting from 1.
-pub fn Glance.could_be(self, person: Person, number: Int) -> Bool {
+pub fn Glance.could_be(self, person: Person) -> Bool {
   after_name(@plain, person.given.plain, rest => {
-    after_name(rest, person.surname.plain, addition => reads_as_addition(addition, person, number))
+    after_name(rest, person.surname.plain, addition => reads_as_addition(addition, person))
   })
 }
 
-fn reads_as_addition(text: [u8], person: Person, number: Int) -> Bool {
+fn reads_as_addition(text: [u8], person: Person) -> Bool {
   match text.first() else return true {
     '/' => reads_as_site(text, person) or after_name(text[1..], person.department.plain, rest => {
       rest.is_empty() or reads_as_site(rest, person)
     })
     'x' => text[1..] == person.extension
-    '#' => text == "#{number}"
     else => false
   }
 }

@@ -17,7 +17,7 @@ const legible_width = 4
 const max_proposals = 8
 
 // What a label may add to a name.
-type Addition = nothing | department | site | department_and_site | extension | number
+type Addition = nothing | department | site | department_and_site | extension
 
 // One way to show an addition.
 data Suffix { text: Text = "", width: Int = 0, legibility: Int = 0, detail: Detail = Detail {} }
@@ -49,8 +49,11 @@ fn Suffix.with_site(self, person: Person, columns: Int) -> List<Suffix> {
     .map(form => @followed_by(form, Detail { ..@detail, site: form.reveals }))
 }
 
-fn suffixes(person: Person, number: Int, addition: Addition, columns: Int) -> List<Suffix> {
-  claim every suffix in result { is_addition(suffix.text, person, number) }
+fn suffixes(person: Person, addition: Addition, columns: Int) -> List<Suffix> {
+  claim every suffix in result { is_addition(suffix.text, person) }
+  claim if addition is :nothing {
+    every suffix in result { suffix.text.is_empty() }
+  }
 
   empty = Suffix {}
   match addition {
@@ -63,10 +66,6 @@ fn suffixes(person: Person, number: Int, addition: Addition, columns: Int) -> Li
     :extension => {
       text = " x{person.extension}"
       [Suffix { width: text.size, text, detail: Detail { extension: true } }]
-    }
-    :number => {
-      text = " #{number}"
-      [Suffix { width: text.size, text }]
     }
   }
 }
@@ -87,22 +86,19 @@ data Fitted { label: Text, surname_legibility: Int }
 
 // Returns the fullest label with this addition that fits, and can't be taken for a look-alike. The
 // addition gives way first, as far as it stays legible, then the given name, and then the surname.
-fn fit(
-  person: Person,
-  number: Int,
-  addition: Addition,
-  others: LookAlikes,
-  columns: Int,
-) -> Fitted? {
+fn fit(person: Person, addition: Addition, others: LookAlikes, columns: Int) -> Fitted? {
   claim if result is some(fitted) {
-    wording.is_name_onward(fitted.label, person, number)
-      and unicode.display_width(fitted.label) <= columns
+    wording.is_name_onward(fitted.label, person) and unicode.display_width(fitted.label) <= columns
+  }
+
+  claim if addition is :nothing and result is some(fitted) {
+    wording.is_name_or_surname(fitted.label, person)
   }
 
   givens = person.given.forms(columns)
   surnames = person.surname.forms(columns)
   var best: Fitted? = none, best_rank = (0, 0, 0, 0)
-  for suffix in suffixes(person, number, addition, columns) {
+  for suffix in suffixes(person, addition, columns) {
     room = columns - suffix.width
     var ambiguous_given: Size? = none
     for surname in surnames {
@@ -135,15 +131,15 @@ fn fit(
 
 // Uses the first addition that works, unless a later one leaves the surname more legible. Callers
 // seldom know an extension, so that's only used if nothing else works.
-fn propose(person: Person, number: Int, others: LookAlikes, columns: Columns) -> Text? {
+fn propose(person: Person, others: LookAlikes, columns: Columns) -> Text? {
   claim if result is some(label) {
-    describes(label, person, number) and fits(label, number, columns)
+    wording.is_name_onward(label, person) and unicode.display_width(label) <= columns
   }
 
   fully_legible = min(unicode.display_width(person.surname.text), legible_width)
   var best: Fitted? = none
   for addition in [Addition.nothing, :department, :site, :department_and_site] {
-    fitted = fit(person, number, addition, others, columns) else continue
+    fitted = fit(person, addition, others, columns) else continue
     if fitted.surname_legibility == fully_legible { return fitted.label }
     if best is some(earlier) and earlier.surname_legibility >= fitted.surname_legibility {
       continue
@@ -152,22 +148,39 @@ fn propose(person: Person, number: Int, others: LookAlikes, columns: Columns) ->
     best = fitted
   }
 
-  chosen = try (best else fit(person, number, :extension, others, columns))
+  chosen = try (best else fit(person, :extension, others, columns))
   chosen.label
 }
 
-pub spec fn ends_in_number(label: [u8], number: Int) -> Bool {
-  tag = wording.tag(number)
-  label.size >= tag.size and label[label.size - tag.size..] == tag
+pub spec fn begins_with_number(label: [u8], number: Int) -> Bool {
+  label.starts_with(wording.tag(number))
 }
 
-// The last resort is as much of the name as fits, and the person's place among the matches.
+pub proof fn a_label_begins_with_one_number() {
+  claim every label: List<u8>, one: Int, other: Int {
+    if begins_with_number(label, one) and begins_with_number(label, other) { one == other }
+  }
+}
+
+// The last resort is the person's place among the matches, and as much of the name as fits, or else
+// of the surname. The number comes first, where it can't be read as the end of "Room #1".
 fn numbered_label(person: Person, number: Int, columns: Columns) -> Text {
-  claim ends_in_number(result, number)
-  claim describes(result, person, number)
+  claim wording.is_numbered(result, person, number)
   claim if 1 <= number <= staff.max_listed { fits(result, number, columns) }
 
-  fit(person, number, :number, LookAlikes.nobody(), columns)?.label else "#{number}"
+  tag = "{number})"
+  room = columns - tag.size - 1
+  var choices = person.surname.forms(room).map(form => copy form.text)
+  if fit(person, :nothing, LookAlikes.nobody(), room) is some(name) {
+    choices.insert(0, name.label)
+  }
+
+  for name in choices {
+    label = "{tag} {name}"
+    if unicode.display_width(label) <= columns { return label }
+  }
+
+  tag
 }
 
 // Proposes labels until one could mean no other match. `look_alikes` compares names part by part,
@@ -187,7 +200,7 @@ fn unambiguous_label(
   }
 
   for _ in 0..max_proposals {
-    label = try propose(person, own_place + 1, others, columns)
+    label = try propose(person, others, columns)
     place = other_meaning(label, person, directory, matches, own_place) else return label
     others.add_rival(directory.people[matches[place]], place + 1)
   }
@@ -215,7 +228,7 @@ fn other_meaning(
     // If neither has marks, comparing them part by part was enough.
     if (has_marks or outline.has_marks)
         and glimpsed.resembles(outline)
-        and glimpsed.could_be(directory.people[at], place + 1) {
+        and glimpsed.could_be(directory.people[at]) {
       return place
     }
 
@@ -258,7 +271,7 @@ pub fn for_page(
 
   claim every row, label in result {
     means_no_other(label, directory, matches, offset + row)
-      or ends_in_number(label, offset + row + 1)
+      or begins_with_number(label, offset + row + 1)
   }
 
   claim if offset + shown.size <= staff.max_listed {

@@ -118,12 +118,21 @@ test "a look-alike counts on any page, but only if it's a match" {
 test "if department and site don't help, the extension does, and failing that a number" {
   pair = [john_smith(11, "IT", "Oslo"), john_smith(12, "IT", "Oslo")]
   expect labels_of(pair, 16) == ["John Smith x11", "John Smith x12"]
-  expect labels_of(pair, 8) == ["J. S. #1", "J. S. #2"]
+  expect labels_of(pair, 8) == ["1) J. S.", "2) J. S."]
   expect labels_of([pair[0], john_smith(12, "", "")], 16) == ["John Smith/IT", "John Smith x12"]
 }
 
 test "the largest number fits the narrowest screen" {
-  expect numbered_label(Person(john_smith(1, "", "")), staff.max_listed, 8) == "#100000"
+  expect numbered_label(Person(john_smith(1, "", "")), staff.max_listed, 8) == "100000)"
+}
+
+test "a numbered label with no room for the given name shows all of the surname that fits" {
+  expect numbered_label(Person(employee(1, "Ann", "Lee")), 10, 8) == "10) Lee"
+  expect numbered_label(Person(employee(1, "Sukarno", "")), 10, 8) == "10) Suk."
+
+  wide = Person(employee(1, "健太郎", "山田"))
+  expect [10, 100, 1000].map(number => numbered_label(wide, number, 8))
+    == ["10) 山田", "100) 山.", "1000)"]
 }
 
 test "a label that would repeat another gets more added" {
@@ -168,11 +177,18 @@ test "a name isn't cut short just to differ from someone else's label" {
 
 test "a name can't pass for someone else's extension, in any case" {
   people = [employee(1, "Al", "Ng"), employee(2, "Al", "Ng"), employee(3, "Al", "Ng X2")]
-  expect labels_of(people, 16) == ["Al Ng x1", "Al Ng #2", "Al Ng X2 x3"]
+  expect labels_of(people, 16) == ["Al Ng x1", "2) Al Ng", "Al Ng X2 x3"]
 }
 
-test "a name can't pass for someone else's numbered label" {
+test "a name that begins like a number never repeats someone else's numbered label" {
   twin = employee(1, "Al", "Ng")
-  labels = labels_of([twin, twin, employee(2, "Al", "Ng #2")], 16)
-  expect labels[1..] == ["Al Ng #2", "Al Ng #2 x2"]
+  people = [twin, twin, employee(2, "2) Al", "Ng")]
+  expect labels_of(people, 16) == ["2) Al Ng x2", "2) Al Ng", "3) Al Ng"]
+  expect labels_page_by_page(people, 8) == ["2. Ng x2", "2) Al Ng", "3) Al Ng"]
+}
+
+test "a name with a number of any other kind is shown as it is" {
+  twin = employee(1, "Al", "Ng")
+  people = [twin, twin, employee(2, "Al", "Ng #2"), employee(3, "2 Al", "Ng")]
+  expect labels_of(people, 16) == ["2 Al Ng", "2) Al Ng", "3) Al Ng", "Al Ng #2"]
 }

@@ -2,6 +2,7 @@
 import ./directory { Directory, Outline, Person }
 import ./glance { Glance }
 import ./names
+import ./wording
 
 // How much of each part of an entry a label shows, measured as `names.Form.reveals` is.
 pub data Detail {
@@ -74,7 +75,7 @@ pub type LookAlikes {
   // What one person has in common with the others. Thousands of them come down to a few amounts.
   overlaps: Set<Overlap> = Set(),
   // Those whom a label turned out to fit although its parts don't, each with their number.
-  rivals: List<(Person, Int)> = [],
+  rivals: List<(Person, Size)> = [],
 }
 
 pub fn LookAlikes.nobody() -> LookAlikes { LookAlikes {} }
@@ -83,12 +84,14 @@ pub fn LookAlikes.are_ruled_out_by(self, shown: Detail) -> Bool {
   @overlaps.all(common => shown.exceeds(common))
 }
 
-pub fn LookAlikes.add_rival(edit self, person: Person, number: Int) {
+pub fn LookAlikes.add_rival(edit self, person: Person, number: Size) {
   @rivals.push((person, number))
 }
 
 pub fn LookAlikes.has_rival_for(self, label: Str) -> Bool {
-  @rivals.any(((person, number)) => Glance(label).could_be(person, number))
+  @rivals.any(((person, number)) => {
+    Glance(label).could_be(person) or wording.reads_as_numbered(label, person, number)
+  })
 }
 
 // Compares each person on the page with all the other matches, including those on other pages.

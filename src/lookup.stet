@@ -50,10 +50,10 @@ pub fn page(directory: Directory, office: Name, query: Query) -> Page {
     wording.fits(entry.label, query.offset + row + 1, query.columns)
   }
 
-  // It could mean no other match, on this page or any other, unless it ends in its own number.
+  // It could mean no other match, on any page, unless it begins with its own number.
   claim every row, entry in result.entries {
     labels.means_no_other(entry.label, directory, found, query.offset + row)
-      or labels.ends_in_number(entry.label, query.offset + row + 1)
+      or labels.begins_with_number(entry.label, query.offset + row + 1)
   }
 
   // No two labels on a page are identical.
@@ -92,6 +92,8 @@ pub proof fn labels_differ_across_pages(
       }
     }
   }
+
+  labels.a_label_begins_with_one_number()
 }
 
 // What a phone sees if it starts at `offset`, and moves past each page until one is empty.

@@ -456,9 +456,11 @@ const pieces: List<Text> = [
   "/",
   "#",
   "1",
+  ")",
+  "2) ",
 ]
 
-type Piece = Int where 0 <= it < 16
+type Piece = Int where 0 <= it < 18
 
 fn odd_text(chosen: [Piece]) -> Text { chosen.map(piece => pieces[piece]).join("") }
 

@@ -5,32 +5,46 @@ import ./names { is_form }
 import ./staff
 
 // `number` is the person's place among the matches, counting from 1.
-pub spec fn tag(number: Int) -> [u8] { ['#'] + signed_decimal(number) }
+pub spec fn tag(number: Int) -> [u8] { signed_decimal(number) + [')'] }
 
-// A label is a person's name and perhaps an addition, or else just their number.
+// A label is a person's name and perhaps an addition, or else it's numbered.
 pub spec fn describes(label: [u8], person: Person, number: Int) -> Bool {
-  label == tag(number) or is_name_onward(label, person, number)
+  is_name_onward(label, person) or is_numbered(label, person, number)
 }
 
-pub spec fn is_name_onward(text: [u8], person: Person, number: Int) -> Bool {
-  if person.given.text.is_empty() { return is_surname_onward(text, person, number) }
+// Their number, and perhaps their name or just their surname.
+pub spec fn is_numbered(label: [u8], person: Person, number: Int) -> Bool {
+  if not label.starts_with(tag(number)) { return false }
+  rest = label[tag(number).size..]
+  rest.is_empty() or (rest[0] == ' ' and is_name_or_surname(rest[1..], person))
+}
+
+pub spec fn is_name_or_surname(text: [u8], person: Person) -> Bool {
+  is_form(text, person.surname.text) or any end in 0..text.size {
+    is_form(text[..end], person.given.text)
+      and text[end] == ' '
+      and is_form(text[end + 1..], person.surname.text)
+  }
+}
+
+pub spec fn is_name_onward(text: [u8], person: Person) -> Bool {
+  if person.given.text.is_empty() { return is_surname_onward(text, person) }
   any end in 0..text.size {
     is_form(text[..end], person.given.text)
       and text[end] == ' '
-      and is_surname_onward(text[end + 1..], person, number)
+      and is_surname_onward(text[end + 1..], person)
   }
 }
 
-pub spec fn is_surname_onward(text: [u8], person: Person, number: Int) -> Bool {
+pub spec fn is_surname_onward(text: [u8], person: Person) -> Bool {
   any end in 0..=text.size {
-    is_form(text[..end], person.surname.text) and is_addition(text[end..], person, number)
+    is_form(text[..end], person.surname.text) and is_addition(text[end..], person)
   }
 }
 
-pub spec fn is_addition(text: [u8], person: Person, number: Int) -> Bool {
+pub spec fn is_addition(text: [u8], person: Person) -> Bool {
   text.is_empty()
     or text == " x" + person.extension
-    or text == " " + tag(number)
     or (text[0] == '/' and is_place(text[1..], person))
 }
 
@@ -64,12 +78,6 @@ pub inline fn after_form(text: [u8], name: [u8], accepts: fn([u8]) -> Bool) -> B
   accepts(text[name.size..])
 }
 
-inline fn reads_as_tag(text: [u8], number: Int) -> Bool {
-  claim result == (text == tag(number))
-
-  text.starts_with("#") and text == "#{number}"
-}
-
 fn reads_as_form(text: [u8], name: [u8]) -> Bool {
   claim result == is_form(text, name)
 
@@ -84,38 +92,53 @@ fn reads_as_place(text: [u8], person: Person) -> Bool {
   })
 }
 
-fn reads_as_addition(text: [u8], person: Person, number: Int) -> Bool {
-  claim result == is_addition(text, person, number)
+fn reads_as_addition(text: [u8], person: Person) -> Bool {
+  claim result == is_addition(text, person)
 
   if text.is_empty() { return true }
   if text[0] == '/' { return reads_as_place(text[1..], person) }
-  if text.starts_with(" x") { return text[2..] == person.extension }
-  text[0] == ' ' and reads_as_tag(text[1..], number)
+  text.starts_with(" x") and text[2..] == person.extension
 }
 
-fn reads_from_surname(text: [u8], person: Person, number: Int) -> Bool {
-  claim result == is_surname_onward(text, person, number)
+fn reads_from_surname(text: [u8], person: Person) -> Bool {
+  claim result == is_surname_onward(text, person)
 
-  after_form(text, person.surname.text, rest => reads_as_addition(rest, person, number))
+  after_form(text, person.surname.text, rest => reads_as_addition(rest, person))
+}
+
+fn reads_as_name_or_surname(text: [u8], person: Person) -> Bool {
+  claim result == is_name_or_surname(text, person)
+
+  reads_as_form(text, person.surname.text) or after_form(text, person.given.text, rest => {
+    rest.starts_with(" ") and reads_as_form(rest[1..], person.surname.text)
+  })
+}
+
+pub fn reads_as_numbered(label: [u8], person: Person, number: Size) -> Bool {
+  claim result == is_numbered(label, person, number)
+
+  if label.is_empty() or not label[0].is_digit() { return false }  // This saves building the tag.
+  rest = label.strip_prefix("{number})") else return false
+  rest.is_empty() or (rest[0] == ' ' and reads_as_name_or_surname(rest[1..], person))
 }
 
 // A quick test, which rules out most people without reading their names.
 pub inline fn could_begin(first_byte: u8, outline: Outline) -> Bool {
-  first_byte == outline.given_byte or outline.given_byte == 0 or first_byte == '#'
+  first_byte == outline.given_byte or outline.given_byte == 0 or first_byte.is_digit()
 }
 
 // Another, for those who pass the first.
 pub inline fn could_hold(label: [u8], outline: Outline) -> Bool {
-  label.has(outline.surname_byte) or outline.surname_byte == 0 or label.has('#')
+  label.has(outline.surname_byte) or outline.surname_byte == 0 or label.has(')')
 }
 
-pub fn could_mean(label: [u8], person: Person, number: Int) -> Bool {
+pub fn could_mean(label: [u8], person: Person, number: Size) -> Bool {
   claim result == describes(label, person, number)
 
-  if reads_as_tag(label, number) { return true }
-  if person.given.text.is_empty() { return reads_from_surname(label, person, number) }
+  if reads_as_numbered(label, person, number) { return true }
+  if person.given.text.is_empty() { return reads_from_surname(label, person) }
   after_form(label, person.given.text, rest => {
-    rest.starts_with(" ") and reads_from_surname(rest[1..], person, number)
+    rest.starts_with(" ") and reads_from_surname(rest[1..], person)
   })
 }
 
