@@ -260,7 +260,7 @@ fn guess_unlisted(reader: csv.LineReader) -> List<Row> {
   columns = ["extension", "given", "surname", "listed"].filter_map(
     name => reader.names.find_where(cell => cell.trim() == name)
   )
-  var guesses = List<Row>()
+  var guesses = Set<Row>()
   for cells in loose_readings(reader.raw_lines()) {
     surplus = Size.of(cells.size - reader.names.size) else continue
 
@@ -271,12 +271,12 @@ fn guess_unlisted(reader: csv.LineReader) -> List<Row> {
         columns.map(at => cells[if at < split { at } else { at + surplus }].trim_chars(padding))
       if found is [extension, given, surname, listed] and listed.equals_no_case_ascii("no") {
         employee = Employee { extension, given, surname, listed: :no }
-        guesses.push_unique(Row { line: reader.line, employee })
+        guesses.add(Row { line: reader.line, employee })
       }
     }
   }
 
-  guesses
+  guesses.keys()
 }
 
 // The row's cells if stray quotes are overlooked, and if all quotes are.

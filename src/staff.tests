@@ -78,6 +78,13 @@ test "a row that says no but isn't valid CSV unlists just its person, and is sti
   expect roster.bad_rows == [BadRow { line: 4, problem: :not_csv(kind) }]
 }
 
+test "a row that says no counts even if stray quotes make it part of an invalid row" {
+  rows = "1,Bo,Li,,,,yes\n2,\"Al,Ng,,,,yes\n1,Bo,Li,,,,no\n3,Cy,Cole,,Screens 24\",,yes"
+  roster = parse(header + rows)
+  expect roster.employees == []
+  expect roster.bad_rows == [BadRow { line: 3, problem: :not_csv(:wrong_cell_count) }]
+}
+
 test "a file with no rows is accepted just when it has every column" {
   columns = header.trim().split(',').list()
   var kept = List<Str>()
