@@ -1,19 +1,7 @@
 # Notes
 
 ## Open questions
-- **How is the caller's office known?** The spec has a phone send only digits and a screen size. So
-  the office comes from the phone's network address, by a table that the administrator keeps.
-- **Who may ask?** Only phones on those networks. There is no sign-in and no encryption.
-- **Who counts as looking alike?** Any two matches, even on different pages. Otherwise the last line
-  of a page could show a plain "John Smith" while another waits on the next.
-- **How strongly is the office favored?** It decides the order, and never who matches.
-- **Should a staff file that can't be read at all empty the directory?** If it's missing or its first
-  row is bad, the last directory stays, so that a failed export isn't an outage. But so does anyone
-  whom that edit unlisted. Likewise a bad offices file keeps a network that it took out.
-- **Do letters of different scripts look alike?** They don't here, so an Anna Kim with a Cyrillic А
-  and one without get no department. Telling would take a table of such letters.
-- **Must it outlast a flood from thousands of addresses?** Each gets its turn as a phone would, so with
-  100,000 people a real request can run out of time. Sharing by network would spare other offices.
+None.
 
 ## Rules that must always hold
 1. Typing another digit never adds a person to my matches.
@@ -26,10 +14,16 @@
    office come first.
 6. A page fits my screen, and a name is shortened only as far as it has to be.
 7. The extension beside a label is that person's, and no name can add a line to a reply.
-8. A flood from some addresses doesn't cost my phone its turn, and doesn't hold up an edit.
+8. A flood from some addresses doesn't cost my phone its turn, and doesn't hold up an edit. One from
+   thousands of addresses may make my request run out of time.
 9. Files that a reload accepts give the same replies after a restart.
 
 ## Other rules
+- The office comes from the phone's address, and decides only the order. There's no sign-in.
+- Any two matches can look alike, even on different pages. Letters of different scripts don't, so an
+  Anna Kim with a Cyrillic А and one without get no department.
+- A reload of a staff file that's missing or has a bad first row keeps the last directory. A bad
+  offices file keeps the last good one, along with any network that the edit took out.
 - Digits match from the start of a name, and the first name has to be complete before the second
   begins. So SMITHJ finds John Smith, and JSMITH doesn't.
 - A name of several words is found by any one word, or from any word to the end.
