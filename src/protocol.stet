@@ -86,7 +86,6 @@ pub fn page_reply(id: RequestId, offset: Size, page: Page) -> Text {
   claim reads_as_page(result, id, offset, page)
 
   var reply = heading(id, offset, page)
-  proof parts_one(reply, '\n')
   for done, entry in page.entries {
     invariant reply.parts('\n').size == 1 + done and not reply.has('\r')
 
