@@ -4,7 +4,7 @@
 None.
 
 ## Rules that must always hold
-1. Typing another digit never adds a person to my matches.
+1. Pressing another key, `*` and `#` included, never adds a person to my matches.
 2. Paging through an unchanged directory shows me every match exactly once.
 3. No two matches get the same label, and a label can't be taken for a match on any page, except that
    a name that begins like `2) ` may be taken for a numbered label.
@@ -17,6 +17,9 @@ None.
 8. A flood from some addresses doesn't cost my phone its turn, and doesn't hold up an edit. One from
    thousands of addresses may make my request run out of time.
 9. Files that a reload accepts give the same replies after a restart.
+10. Without a `#`, `SEEK` finds everyone whom `FIND` finds with the same keys.
+11. With 100,000 people, a `SEEK` takes at most a few times as long as a `FIND`, however many `*` and
+    `#` it holds.
 
 ## Other rules
 - The office comes from the phone's address, and decides only the order. There's no sign-in.
@@ -24,9 +27,13 @@ None.
   Anna Kim with a Cyrillic А and one without get no department.
 - A reload of a staff file that's missing or has a bad first row keeps the last directory. A bad
   offices file keeps the last good one, along with any network that the edit took out.
-- Digits match from the start of a name, and the first name has to be complete before the second
-  begins. So SMITHJ finds John Smith, and JSMITH doesn't.
-- A name of several words is found by any one word, or from any word to the end.
+- Digits match from the start of a name. For `FIND`, the first name has to be complete before the
+  second begins. So SMITHJ finds John Smith, and JSMITH, JO\*SM and SM\*JO only do with `SEEK`.
+- A name of several words is found by any one word, or from any word to the end. Each of those is a
+  whole spelling, so `SEEK` puts Mary Ann Baker in its first group for ANN. Departments and sites are
+  spelled in the same way, and one filter can't run on from a department into a site.
+- For matching, someone's only name is a given name or a surname as its column says. So it can only be
+  combined with a nickname if it's in the surname column.
 - Case, accents, spaces and punctuation don't count when names are spelled, sorted or compared. That
   goes for departments and sites too.
 - A name that ends with a period, as "J." does, looks like any name that it could be short for.
@@ -36,6 +43,8 @@ None.
 - Only Latin letters and the digits 2 to 9 are on the keypad. A name in another script is shown as
   it's written, and needs a Latin nickname to be spelled.
 - The caller's office, and then the rest, are each in order of surname, given name and row in the file.
+  `SEEK` first splits each into three groups: those with a name that the keys spell whole, those who
+  fit in another way, and those who only fit as an initial and a surname.
 - A label shows the given name and then the surname, even if a nickname was typed. A wide character
   takes two columns.
 - People may share an extension, which is 1 to 32 of the characters `0-9 * # +`.
