@@ -3,6 +3,7 @@
 import codec
 import sha256
 import ./keypad { Spellings }
+import ./name_keys { Group, NameKeys }
 import ./names { Name }
 import ./staff { Employee, Identity, Roster, Row }
 
@@ -108,7 +109,7 @@ pub fn Directory.edition(self, office: Name) -> Text {
   codec.hex(sha256.sha256(concat([@digest, office.key]))[..4])
 }
 
-// Returns the positions in `people` of those who match the keys that were pressed.
+// Returns the positions in `people` of those who match a FIND's keys.
 pub fn Directory.search(self, pressed: [u8], office: Name) -> List<Size> {
   // The result has everyone who matches, once each, and nobody else.
   claim every at in result { at < @people.size }
@@ -160,6 +161,23 @@ pub proof fn typing_never_adds_a_match(
     // This lemma says so of one person's spellings.
     keypad.more_keys_only_narrow(person.spellings, earlier, later)
   }
+}
+
+// Returns the positions in `people` of those who match a SEEK's keys.
+pub fn Directory.seek(self, pressed: [u8], office: Name) -> List<Size> {
+  name_keys = NameKeys(pressed)
+  var found = List<(Size, Int)>()
+  for at, person in @people {
+    group = name_keys.group_of(person.spellings) else continue
+    found.push((at, rank(person.works_at(office), group)))
+  }
+
+  found.sort_by_int(pair => pair.1)
+  found.map(pair => pair.0)
+}
+
+fn rank(is_nearby: Bool, group: Group) -> Int {
+  if is_nearby { Int(group) } else { Group.all.size + Int(group) }
 }
 
 // The directory is just what it would be if none of an unlisted person's rows were in the file.

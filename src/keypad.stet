@@ -20,8 +20,10 @@ table key_for(letter: u8) -> u8? {
 
 pub fn is_key(c: u8) -> Bool { c is '0'..='9' | '*' | '#' }
 
+pub fn is_letter_key(key: u8) -> Bool { '2' <= key <= '9' }
+
 // Skips 0, 1, * and #, which people press for the spaces and punctuation that spellings leave out.
-pub fn letter_keys(pressed: [u8]) -> Digits { pressed.filter(key => '2' <= key <= '9') }
+pub fn letter_keys(pressed: [u8]) -> Digits { pressed.filter(key => is_letter_key(key)) }
 
 fn spell(word: Str) -> Digits {
   names.key_of(word).bytes.filter_map(letter => key_for(letter))
@@ -47,7 +49,7 @@ fn ways_to_spell(name: Str) -> List<Digits> {
 }
 
 // All the ways to spell one person. `given` covers the nicknames too.
-pub type Spellings { given: List<Digits>, surname: List<Digits> }
+pub type Spellings { pub readonly given: List<Digits>, pub readonly surname: List<Digits> }
 
 pub fn Spellings.new(given: Str, nicknames: [Str], surname: Str) -> Spellings {
   Spellings {
@@ -56,11 +58,14 @@ pub fn Spellings.new(given: Str, nicknames: [Str], surname: Str) -> Spellings {
   }
 }
 
+pub fn begins_any(digits: [u8], spellings: [Digits]) -> Bool {
+  spellings.any(spelling => spelling.starts_with(digits))
+}
+
 // Whether the digits begin `first`, or spell all of it and then begin one of `seconds`.
 fn begin(digits: [u8], first: [u8], seconds: [Digits]) -> Bool {
   first.starts_with(digits)
-    or (digits.starts_with(first)
-      and seconds.any(second => second.starts_with(digits[first.size..])))
+    or (digits.starts_with(first) and begins_any(digits[first.size..], seconds))
 }
 
 pub fn Spellings.matches(self, digits: [u8]) -> Bool {

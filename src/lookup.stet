@@ -6,8 +6,11 @@ import ./wording
 
 pub type Rows = Int where 1 <= it <= 32
 
+// The two requests differ only in who matches, and in what order.
+pub type Verb = find | seek
+
 // `offset` is how many matches come before the page.
-pub data Query { pressed: List<u8>, columns: Columns, rows: Rows, offset: Size }
+pub data Query { verb: Verb = :find, pressed: List<u8>, columns: Columns, rows: Rows, offset: Size }
 
 pub data Entry { extension: Text, label: Text }
 pub data Page { edition: Text, total: Size, entries: List<Entry> }
@@ -21,6 +24,13 @@ pub spec fn Page.is_printable(self) -> Bool {
 
 pub spec fn is_one_word(text: [u8]) -> Bool { names.is_one_line(text) and not text.has(' ') }
 
+fn matches_of(directory: Directory, office: Name, verb: Verb, pressed: [u8]) -> List<Size> {
+  match verb {
+    :find => directory.search(pressed, office)
+    :seek => directory.seek(pressed, office)
+  }
+}
+
 // The matches that belong on the page at `offset`.
 spec fn share(matches: [Size], offset: Int, rows: Rows) -> [Size] {
   if 0 <= offset < matches.size { matches[offset..min(offset + rows, matches.size)] } else { [] }
@@ -31,7 +41,7 @@ fn window(matches: [Size], offset: Size, rows: Rows) -> [Size] {
 }
 
 pub fn page(directory: Directory, office: Name, query: Query) -> Page {
-  spec found = directory.search(query.pressed, office)
+  spec found = matches_of(directory, office, query.verb, query.pressed)
   spec shown = share(found, query.offset, query.rows)
 
   // The page is its share of the matches, each with that person's own extension.
@@ -61,7 +71,7 @@ pub fn page(directory: Directory, office: Name, query: Query) -> Page {
 
   claim result.edition == directory.edition(office) and result.is_printable()
 
-  matches = directory.search(query.pressed, office)
+  matches = matches_of(directory, office, query.verb, query.pressed)
   on_page = window(matches, query.offset, query.rows)
   texts = labels.for_page(directory, matches, on_page, query.offset, query.columns)
   prove every row, label in texts { names.is_one_line(label) } by {
@@ -82,7 +92,7 @@ pub proof fn labels_differ_across_pages(
   one: Query,
   other: Query,
 ) {
-  require one.pressed == other.pressed
+  require one.verb == other.verb, one.pressed == other.pressed
 
   claim if page(directory, office, one) returns first
       and page(directory, office, other) returns second {
@@ -108,14 +118,15 @@ spec fn paged_from(matches: [Size], offset: Int, rows: Rows) -> [Size] {
 pub proof fn paging_shows_each_match_once(
   directory: Directory,
   office: Name,
+  verb: Verb,
   pressed: [u8],
   rows: Rows,
 ) {
-  spec seen = paged_from(directory.search(pressed, office), 0, rows)
-  claim seen == directory.search(pressed, office)
+  spec seen = paged_from(matches_of(directory, office, verb, pressed), 0, rows)
+  claim seen == matches_of(directory, office, verb, pressed)
   claim seen.all_distinct(at => at)
 
-  paging_shows_the_rest(directory.search(pressed, office), 0, rows)
+  paging_shows_the_rest(matches_of(directory, office, verb, pressed), 0, rows)
 }
 
 proof fn paging_shows_the_rest(matches: [Size], offset: Int, rows: Rows) {

@@ -42,7 +42,7 @@ spec fn is_owed(reply: [u8], datagram: Datagram, company: Company) -> Bool {
   office = company.offices.site_of(sender.address) else return false
   request = protocol.parse_request(datagram.bytes) else return false
   match request {
-    :find(id, query) =>
+    :query(id, query) =>
       protocol.reads_as_page(reply, id, query.offset, lookup.page(company.directory, office, query))
     :refused(id, refusal) => reply == protocol.error_reply(id, refusal)
   }
@@ -65,7 +65,7 @@ fn answer(socket: net.Socket, datagram: Datagram) {
   office = current.offices.site_of(sender.address) else return
   request = protocol.parse_request(datagram.bytes) else return
   reply = match request {
-    :find(id, query) => {
+    :query(id, query) => {
       // Datagrams go on being read during a long lookup, so that a flood can't fill the socket.
       page = cores.compute(() => lookup.page(current.directory, office, query)) else return
       protocol.page_reply(id, query.offset, page)

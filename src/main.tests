@@ -68,6 +68,7 @@ test "a stranger gets no reply" {
   with_server(networks: "10.0.0.0/8,London", () => {
     expect ask("FIND 1 20 4 0") == ""
     expect ask("FIND 2 bad") == ""
+    expect ask("SEEK 3 20 4 0 5") == ""
   })
 }
 
@@ -597,5 +598,108 @@ test "after its burst, an address is answered 50 times a second" {
     wait(1s)
     replies = tasks.map_index(100, id => send_from(phones.paris, "FIND {id} 20 1 0"))
     expect replies.count(reply => not reply.is_empty()) == 50
+  })
+}
+
+const seek_rows: List<Text> = [
+  "101,John,Smith,Jack,Sales,London,yes",
+  "102,John,Smith,,Engineering,London,yes",
+  "103,Jane,Smith,,Finance,Paris,yes",
+  "104,Lisa,Allen,,Customer Support,London,yes",
+  "105,Wei,Li,,Finance,London,yes",
+  "106,Ann,Li,,IT,Paris,yes",
+  "107,Robert,Jones,Bob,IT,New York,yes",
+  "108,Mary Ann,Baker,,Legal,London,yes",
+  "109,Rita,Mitchell,,,London,yes",
+  "110,Joe,Smith,,Finance,London,no",
+  "111,,Reception,,,Paris,yes",
+]
+
+fn with_london_phone(rows: [Text] = seek_rows, scenario: fn()) {
+  with_server(networks: "127.0.0.0/8,London", () => {
+    _ = reply_for(rows)
+    scenario()
+  })
+}
+
+// The extensions of all the matches, in order.
+fn found_by(keys: Str, verb: Str = "SEEK") -> Text {
+  reply = send("{verb} 1 24 16 0 {keys}")
+  extensions = extensions_in(reply)
+  expect reply.starts_with("PAGE 1 0 {extensions.size} ")
+  extensions.join(" ")
+}
+
+test "SEEK finds someone from an initial and a surname, and FIND doesn't" {
+  with_london_phone(() => {
+    for keys in ["576484", "576484*"] {
+      expect ask("SEEK 1 24 16 0 {keys}")
+        == "PAGE 1 0 3\n101 John Smith/Sales\n102 John Smith/Engineering\n103 Jane Smith\n"
+    }
+
+    expect found_by("256637") == "107"
+    for keys in ["576484", "576484*", "256637"] { expect found_by(keys, "FIND") == "" }
+  })
+}
+
+test "a * goes between the starts of two names, in either order" {
+  with_london_phone(() => {
+    for keys in ["56*76", "76*56", "56**076"] { expect found_by(keys) == "101 102 107" }
+    expect found_by("52*76") == "101 103"
+    for keys in ["6279*266*2", "6279*22"] { expect found_by(keys) == "108" }
+    expect found_by("732*") == "111"
+    expect found_by("732*7") == ""
+    expect found_by("563*76484") == ""
+  })
+}
+
+test "in each office, SEEK puts a whole name first, and an initial and a surname last" {
+  with_london_phone(() => {
+    expect found_by("54") == "105 104 106"
+    expect found_by("54", "FIND") == "104 105 106"
+    expect found_by("7648") == "101 102 109 103"
+    pages = [0, 3, 6].map(offset => send("SEEK 1 24 3 {offset} 7648"))
+    expect pages.map(page => extensions_in(page).join(" ")) == ["101 102 109", "103", ""]
+    for at, page in pages { expect page.starts_with("PAGE 1 {3 * at} 4 ") }
+  })
+}
+
+test "a numbered label gives its place in its own request's order" {
+  with_london_phone(["4200,Lisa,Allen,,,,yes", "4201,Wei,Li,,,,yes", "4202,Wei,Li,,,,yes"], () => {
+    expect ask("SEEK 1 8 4 0 54") == "PAGE 1 0 3\n4201 1) W. Li\n4202 2) W. Li\n4200 L. Allen\n"
+    expect ask("FIND 1 8 4 0 54") == "PAGE 1 0 3\n4200 L. Allen\n4201 2) W. Li\n4202 3) W. Li\n"
+  })
+}
+
+test "with nothing to look for, SEEK's whole reply is FIND's" {
+  with_london_phone(() => {
+    for keys in ["", "#", "*", "0*1#*#"] {
+      expect send("SEEK 1 24 16 0 {keys}") == send("FIND 1 24 16 0")
+    }
+  })
+}
+
+test "a bad SEEK is refused as a bad FIND is" {
+  with_server(() => {
+    expect ask("SEEK 9 7 4 0 5") == "ERROR 9 bad_columns\n"
+    expect ask("SEEK 9 16 33 0 5") == "ERROR 9 bad_rows\n"
+    expect ask("SEEK 9 16 4 -1 5") == "ERROR 9 bad_offset\n"
+    expect ask("SEEK 9 16 4 0 5a") == "ERROR 9 bad_digits\n"
+    expect ask("SEEK 9 16 4 0 5 6") == "ERROR 9 bad_request\n"
+    for text in ["SEEK", "SEEK x 16 4 0 5", "seek 9 16 4 0 5"] { expect ask(text) == "" }
+    expect ask("SEEK 9 16 4 0 ".pad_end(1025, '*')) == ""
+    expect ask("SEEK 9 16 4 0 ".pad_end(1024, '*')).starts_with("PAGE 9 0 3\n")
+  })
+}
+
+test "an address has one burst for both requests together" {
+  with_two_offices(phones => {
+    (first, second) = each(("FIND", "SEEK"), ("SEEK", "FIND"))
+    replies = tasks.map_index(250, id => {
+      _ = tasks.sleep(1ms * (id / 200))
+      send_from(phones.paris, "{if id < 200 { first } else { second }} {id} 20 1 0")
+    })
+
+    for id, reply in replies { expect reply.is_empty() == (id >= 200) }
   })
 }

@@ -1,7 +1,7 @@
 // The datagrams that phones send and receive. README.md describes them.
 import ./keypad
 import ./labels { Columns }
-import ./lookup { Entry, Page, Query, Rows, is_one_word }
+import ./lookup { Entry, Page, Query, Rows, Verb, is_one_word }
 import ./names { is_one_line }
 
 // The phone chooses this and the reply repeats it, so that a late reply can be told from the
@@ -9,14 +9,19 @@ import ./names { is_one_line }
 pub type RequestId = u32
 
 pub type Refusal = bad_request | bad_columns | bad_rows | bad_offset | bad_digits
-pub type Request = find(RequestId, Query) | refused(RequestId, Refusal)
+pub type Request = query(RequestId, Query) | refused(RequestId, Refusal)
 
-fn parse_query(words: [[u8]]) -> Query fails Refusal {
+fn parse_verb(word: [u8]) -> Verb? {
+  if word == "FIND" { :find } else if word == "SEEK" { :seek } else { none }
+}
+
+fn parse_query(verb: Verb, words: [[u8]]) -> Query fails Refusal {
   [columns, rows, offset, ..] = words else fail :bad_request
   if words.size > 4 { fail :bad_request }
   pressed = words.get(3) else []
   if not pressed.all(keypad.is_key) { fail :bad_digits }
   Query {
+    verb,
     pressed,
     columns: Columns.of(columns.parse_digits(10) else fail :bad_columns) else fail :bad_columns,
     rows: Rows.of(rows.parse_digits(10) else fail :bad_rows) else fail :bad_rows,
@@ -28,10 +33,11 @@ fn parse_query(words: [[u8]]) -> Query fails Refusal {
 // that answered each other's errors would never stop.
 pub fn parse_request(datagram: [u8]) -> Request? {
   words = datagram.words().list()
-  if words.size < 2 or words[0] != "FIND" { return none }
+  if words.size < 2 { return none }
+  verb = try parse_verb(words[0])
   id = try RequestId.of(try words[1].parse_digits(10))
-  query = parse_query(words[2..]) catch refusal { return :refused(id, refusal) }
-  :find(id, query)
+  query = parse_query(verb, words[2..]) catch refusal { return :refused(id, refusal) }
+  :query(id, query)
 }
 
 // Whether a phone that splits the reply at its line feeds gets just this page: a heading, a line

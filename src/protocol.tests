@@ -20,6 +20,7 @@ test "a valid request is read as it was written" (
   keys: List<Key>,
 ) {
   pressed = keys.map(key => "0123456789*#"[key])
-  expect parse_request(concat(["FIND {id} {columns} {rows} {offset} ", pressed]))
-    == Request.find(id, Query { pressed, columns, rows, offset })
+  (word, verb) = each(("FIND", Verb.find), ("SEEK", Verb.seek))
+  expect parse_request(concat(["{word} {id} {columns} {rows} {offset} ", pressed]))
+    == Request.query(id, Query { verb, pressed, columns, rows, offset })
 }
