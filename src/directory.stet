@@ -2,6 +2,7 @@
 // can show them, count them or be influenced by them.
 import codec
 import sha256
+import ./filters { Filters, Workplace }
 import ./keypad { Spellings }
 import ./name_keys { Group, NameKeys }
 import ./names { Name }
@@ -77,10 +78,29 @@ pub fn Person.works_at(self, office: Name) -> Bool {
   not office.key.is_empty() and @site.key == office.key
 }
 
+// Many people share a department and a site, so each such pair is spelled, and filtered, just once.
+data Workplaces { distinct: List<Workplace>, of_person: List<Size> }
+
+fn Workplaces.new(people: [Person]) -> Workplaces {
+  var distinct = List<Workplace>(), of_person = List<Size>(), seen = Map<(Text, Text), Size>()
+  for person in people {
+    pair = (person.department.text, person.site.text)
+    index = seen.get_or_insert(pair, distinct.size)
+    if index == distinct.size {
+      distinct.push(Workplace(person.department.text, person.site.text))
+    }
+
+    of_person.push(index)
+  }
+
+  Workplaces { distinct, of_person }
+}
+
 // `people` is in order of surname, then of given name, and then as in the staff file.
 pub type Directory {
   pub readonly people: List<Person>,
   pub readonly outlines: List<Outline>,  // A scan of these is far faster than one of `people`.
+  workplaces: Workplaces,
   digest: [u8; 32],
 }
   claim @outlines == @people.map(person => person.outline())
@@ -95,7 +115,12 @@ pub fn Directory.new(listed: [Employee]) -> Directory {
 
   var people = listed.map(employee => Person(employee))
   people.sort_by(person => (person.surname.key[..], person.given.key[..]))
-  Directory { outlines: people.map(person => person.outline()), people, digest: digest_of(listed) }
+  Directory {
+    outlines: people.map(person => person.outline()),
+    workplaces: Workplaces(people),
+    people,
+    digest: digest_of(listed),
+  }
 }
 
 fn digest_of(listed: [Employee]) -> [u8; 32] {
@@ -166,8 +191,11 @@ pub proof fn typing_never_adds_a_match(
 // Returns the positions in `people` of those who match a SEEK's keys.
 pub fn Directory.seek(self, pressed: [u8], office: Name) -> List<Size> {
   name_keys = NameKeys(pressed)
+  wanted = Filters(pressed)
+  passing = @workplaces.distinct.map(workplace => wanted.pass(workplace))
   var found = List<(Size, Int)>()
   for at, person in @people {
+    if not passing[@workplaces.of_person[at]] { continue }
     group = name_keys.group_of(person.spellings) else continue
     found.push((at, rank(person.works_at(office), group)))
   }

@@ -35,7 +35,7 @@ fn is_word_break(c: Char) -> Bool {
 
 // A name of several words can be spelled by any one of them, or from any one to the end. So "van
 // der Berg" is also "Berg", and "García Márquez" is also "García".
-fn ways_to_spell(name: Str) -> List<Digits> {
+pub fn ways_to_spell(name: Str) -> List<Digits> {
   words = unicode.split_where(name, is_word_break).map(word => spell(word))
   var ways = List<Digits>(), to_the_end = Digits()
   for word in reverse words {

@@ -312,6 +312,10 @@ test "no reply tells that there are unlisted staff, whatever is asked" {
     }
   }
 
+  for keys in ["", "264", "5*76", "76984", "7732738", "#48", "#534#566", "64#727"] {
+    for screen in ["8 1 0", "8 1 1", "20 32 0"] { requests.push("SEEK 1 {screen} {keys}") }
+  }
+
   with_server(() => {
     worlds = [bare, crowded].map(file => {
       since = checkpoint()
@@ -650,6 +654,33 @@ test "a * goes between the starts of two names, in either order" {
     expect found_by("732*") == "111"
     expect found_by("732*7") == ""
     expect found_by("563*76484") == ""
+  })
+}
+
+test "a # keeps those whose department or site it begins" {
+  with_london_phone(() => {
+    expect found_by("76484#") == "101 102 103"
+    expect found_by("76484#346") == "103"
+    expect found_by("76484#566") == "101 102"
+    expect found_by("#346") == "105 103"
+    expect found_by("#787") == "104"
+    for keys in ["#639*9675", "#63909675", "#9675"] { expect found_by(keys) == "107" }
+    expect found_by("648#566") == "109"
+    expect found_by("648#7") == ""
+  })
+}
+
+test "a match passes every filter, in any order" {
+  with_london_phone(() => {
+    for keys in ["#346#727", "#727#346", "#7#346##727#3"] { expect found_by(keys) == "103" }
+    expect found_by("76484#346#566") == ""
+    expect found_by("#3462623727") == ""  // FINANCEPAR
+  })
+}
+
+test "a filter adds nothing to a label" {
+  with_london_phone(() => {
+    expect ask("SEEK 1 24 16 0 76484#364") == "PAGE 1 0 1\n102 John Smith\n"
   })
 }
 
