@@ -2,7 +2,7 @@
 import unicode
 import ./directory { Directory }
 import ./labels { Columns }
-import ./lookup { Entry, Query, Rows }
+import ./lookup { Entry, Query, Rows, Verb }
 import ./names { Name }
 import ./staff { Employee, Listed }
 
@@ -114,14 +114,15 @@ fn Entry.position(self) -> Int {
 fn all_pages(
   directory: Directory,
   office: Str,
+  verb: Verb,
   pressed: [u8],
   columns: Columns,
   rows: Rows,
 ) -> List<Entry> {
   var entries = List<Entry>(), totals = List<Int>()
   loop {
-    page =
-      lookup.page(directory, Name(office), Query { pressed, columns, rows, offset: entries.size })
+    query = Query { verb, pressed, columns, rows, offset: entries.size }
+    page = lookup.page(directory, Name(office), query)
     totals.push(page.total)
     if page.entries.is_empty() { break }
     entries += page.entries
@@ -162,6 +163,10 @@ fn Colleague.names(self) -> (Text, Text) {
   if @surname is :blank { ("", @given.text) } else { (@given.text, @surname.text) }
 }
 
+fn Colleague.works_at(self, office: Site) -> Bool {
+  office is not :blank and plain(@site.text) == plain(office.text)
+}
+
 // The keys that spell a colleague in one of the ways that should find them.
 fn Colleague.typed(self, way: Size) -> List<u8> {
   ways = @full_spellings()
@@ -200,12 +205,116 @@ test "after each key, the pages hold just the matches, in order" (
     expected.retain(at => ways[at].any(spelling => spelling.starts_with(digits)))
     expected.sort_by(at => {
       (given, surname) = colleagues[at].names()
-      is_nearby = office is not :blank and plain(colleagues[at].site.text) == plain(office.text)
-      (not is_nearby, letters(surname), letters(given))
+      (not colleagues[at].works_at(office), letters(surname), letters(given))
     })
 
-    entries = all_pages(directory, office.text, with_skipped_keys(digits, skipped), 16, rows)
+    entries = all_pages(directory, office.text, :find, with_skipped_keys(digits, skipped), 16, rows)
     expect entries.map(entry => entry.position()) == expected
+  }
+}
+
+fn spellings_of(names: [Str]) -> List<List<u8>> {
+  names.flat_map(name => spellings(name)).filter(spelling => not spelling.is_empty())
+}
+
+fn Colleague.givens(self) -> List<List<u8>> {
+  spellings_of([@given.text, @nicknames.0.text, @nicknames.1.text])
+}
+
+fn Colleague.surnames(self) -> List<List<u8>> { spellings_of([@surname.text]) }
+
+fn Colleague.places(self) -> List<List<u8>> { spellings_of([@department.text, @site.text]) }
+
+fn begins_one(piece: [u8], ways: [List<u8>]) -> Bool {
+  ways.any(way => way.starts_with(piece.replace("*", "")))
+}
+
+// Which of SEEK's three groups the colleague is in, or none if they don't match.
+fn Colleague.seek_group(self, pressed: [u8]) -> Int? {
+  if @listed is :no { return none }
+  counted = pressed.replace("0", "").replace("1", "")
+  sections = counted.split('#').list()
+  for filter in sections[1..] {
+    if filter.any(key => key != '*') and not begins_one(filter, @places()) { return none }
+  }
+
+  (typed, givens, surnames) = (sections[0], @givens(), @surnames())
+  digits = typed.replace("*", "")
+  if givens.has(digits) or surnames.has(digits) { return 1 }
+  if begins_one(digits, @full_spellings()) { return 2 }
+  for at, key in typed {
+    if key != '*' { continue }
+    (left, right) = (typed[..at], typed[at + 1..])
+    if begins_one(left, givens) and begins_one(right, surnames) { return 2 }
+    if begins_one(left, surnames) and begins_one(right, givens) { return 2 }
+  }
+
+  if begins_one(digits[..1], givens) and begins_one(digits[1..], surnames) { 3 } else { none }
+}
+
+// The start of one of a colleague's spellings.
+data Clue { whose: Size, way: Size, keys: ClueSize }
+type ClueSize = Int where 0 <= it <= 7
+
+fn Clue.among(self, ways: [List<u8>]) -> List<u8> {
+  if ways.is_empty() { [] } else { copy ways[@way % ways.size].first_items(@keys) }
+}
+
+// What a caller half remembers. It's mostly of one person, but a filter may be anyone's.
+data Recollection {
+  given: Clue,
+  surname: Clue,
+  is_surname_first: Bool,
+  has_star: Bool,
+  filters: List<Clue>,
+  slips: List<(Size, SkippedKey)>,
+} where filters.size <= 5 and slips.size <= 4
+
+fn Recollection.keys(self, colleagues: [Colleague]) -> List<u8> {
+  sought = colleagues[@given.whose % colleagues.size]
+  var names = [@given.among(sought.givens()), @surname.among(sought.surnames())]
+  if @is_surname_first { names.reverse() }
+  var pressed = concat([names[0], if @has_star { "*" } else { "" }, names[1]])
+  for clue in @filters {
+    owner = if clue.whose % 3 == 2 { colleagues[clue.whose % colleagues.size] } else { sought }
+    pressed += concat(["#", clue.among(owner.places())])
+  }
+
+  with_skipped_keys(pressed, @slips)
+}
+
+test "after each key, SEEK's pages hold just the matches, in order, and nobody new" (
+  others: List<Namesakes>,
+  sought: Colleague,
+  recalled: Recollection,
+  office: Site,
+  rows: Short,
+) {
+  colleagues = [sought] + everyone(others)
+  directory = directory_of(colleagues)
+  all_keys = recalled.keys(colleagues)
+  var earlier = List.filled_by(colleagues.size, at => at)
+  for size in 0..=all_keys.size {
+    pressed = all_keys[..size]
+    groups = colleagues.map(colleague => colleague.seek_group(pressed))
+    var expected = List.filled_by(colleagues.size, at => at).filter(at => groups[at] is not none)
+    expected.sort_by(at => {
+      (given, surname) = colleagues[at].names()
+      group = groups[at] else panic("only matches are left")
+      (not colleagues[at].works_at(office), group, letters(surname), letters(given))
+    })
+
+    entries = all_pages(directory, office.text, :seek, pressed, 16, rows)
+    found = entries.map(entry => entry.position())
+    expect found == expected
+    expect Set.of(entries.map(entry => entry.label)).size == entries.size
+    expect found.all(at => earlier.has(at))
+    if not pressed.has('#') {
+      by_find = all_pages(directory, office.text, :find, pressed, 16, 32)
+      expect by_find.all(entry => found.has(entry.position()))
+    }
+
+    earlier = found
   }
 }
 
@@ -281,7 +390,7 @@ fn rows_of(groups: [Namesakes], typed: Typed, columns: Columns, rows: Rows) -> L
   colleagues = everyone(groups)
   sought = colleagues.first() else return []
   pressed = sought.typed(typed.way).first_items(typed.keys)
-  entries = all_pages(directory_of(colleagues), "Oslo", pressed, columns, rows)
+  entries = all_pages(directory_of(colleagues), "Oslo", typed.verb, pressed, columns, rows)
   List.filled_by(entries.size, at => {
     entry = entries[at]
     colleague = colleagues[entry.position()]
@@ -292,7 +401,7 @@ fn rows_of(groups: [Namesakes], typed: Typed, columns: Columns, rows: Rows) -> L
 }
 
 type FewKeys = Int where 0 <= it <= 3
-data Typed { way: Size, keys: FewKeys }
+data Typed { verb: Verb, way: Size, keys: FewKeys }
 
 // Whether someone who overlooks case, accents and spacing could take the label to mean this row.
 fn Row.could_be(self, label: Str) -> Bool {
@@ -433,7 +542,7 @@ test "a name is numbered if all that fits of it begins another that's split diff
   colleagues = List.filled(10, Colleague { ..john, listed: :no })
     + [john, Colleague { ..john, given: :john_lee, surname: :st_john }]
   groups = colleagues.map(first => Namesakes { first, others: [] })
-  rows = rows_of(groups, Typed { way: 0, keys: 0 }, 8, 4)
+  rows = rows_of(groups, Typed { verb: :find, way: 0, keys: 0 }, 8, 4)
   expect rows[0].label == "1) J. L."
   expect_numbers_to_be_needed(rows, 8)
 }
