@@ -82,9 +82,9 @@ pub fn Person.works_at(self, office: Name) -> Bool {
 data Workplaces { distinct: List<Workplace>, of_person: List<Size> }
 
 fn Workplaces.new(people: [Person]) -> Workplaces {
-  var distinct = List<Workplace>(), of_person = List<Size>(), seen = Map<(Text, Text), Size>()
+  var distinct = List<Workplace>(), of_person = List<Size>(), seen = Map<(Str, Str), Size>()
   for person in people {
-    pair = (person.department.text, person.site.text)
+    pair = (person.department.text[..], person.site.text[..])
     index = seen.get_or_insert(pair, distinct.size)
     if index == distinct.size {
       distinct.push(Workplace(person.department.text, person.site.text))

@@ -33,13 +33,18 @@ fn is_word_break(c: Char) -> Bool {
   c.is_space() or c is '.' | '/' or unicode.category(c) is :dash_punctuation
 }
 
+// Leaves out any word that has no letter on the keypad.
+pub fn spell_words(name: Str) -> List<Digits> {
+  var words = unicode.split_where(name, is_word_break).map(word => spell(word))
+  words.retain(word => not word.is_empty())
+  words
+}
+
 // A name of several words can be spelled by any one of them, or from any one to the end. So "van
 // der Berg" is also "Berg", and "García Márquez" is also "García".
-pub fn ways_to_spell(name: Str) -> List<Digits> {
-  words = unicode.split_where(name, is_word_break).map(word => spell(word))
+fn ways_to_spell(name: Str) -> List<Digits> {
   var ways = List<Digits>(), to_the_end = Digits()
-  for word in reverse words {
-    if word.is_empty() { continue }
+  for word in reverse spell_words(name) {
     to_the_end = word + to_the_end
     ways.push_unique(word)
     ways.push_unique(to_the_end)

@@ -17,11 +17,23 @@ pub fn NameKeys.new(pressed: [u8]) -> NameKeys {
   NameKeys { digits, cuts }
 }
 
+// The most digits that begin one of the spellings, or none if there are no spellings.
+fn longest_start(digits: [u8], spellings: [Digits]) -> Size? {
+  var longest: Size? = none
+  for spelling in spellings {
+    longest = max(longest else 0, digits.common_prefix(spelling).size)
+  }
+
+  longest
+}
+
 // Whether the digits before some cut begin one of `firsts`, and the rest begin one of `seconds`.
 fn NameKeys.can_be_cut_to(self, firsts: [Digits], seconds: [Digits]) -> Bool {
+  if @cuts.is_empty() { return false }
+  last_cut = longest_start(@digits, firsts) else return false
   for cut in @cuts {
-    // No later cut can work either, so the length of a name limits how many are tried.
-    if not begins_any(@digits[..cut], firsts) { return false }
+    // So the length of a name limits how many are tried.
+    if cut > last_cut { return false }
     if begins_any(@digits[cut..], seconds) { return true }
   }
 

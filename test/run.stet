@@ -52,6 +52,53 @@ fn check_lookup(phone: Phone, id: Int) {
   if reply.lines()[1] != "207 John Smith/Team 2/Site 7" { panic("wrong first entry") }
 }
 
+fn john_smiths(workplace: fn(Int) -> Text) -> Text {
+  header + List.filled_by(people, n => "{n},John,Smith,,{workplace(n)},yes\n").join("")
+}
+
+// Everyone matches these keys. Each request's best time counts, since the machine may be busy.
+fn check_seek_speed(phone: Phone, keys: Str) {
+  var find = 1h, seek = 1h
+  for _ in 0..7 {
+    find = min(find, time_to_count_everyone(phone, "FIND 1 24 1 0"))
+    seek = min(seek, time_to_count_everyone(phone, "SEEK 1 24 1 0 {keys}"))
+  }
+
+  if seek > find * 4 { panic("a SEEK is much slower than a FIND") }
+}
+
+fn time_to_count_everyone(phone: Phone, request: Str) -> Duration {
+  start = Clock.monotonic()
+  if not ask(phone, request).starts_with("PAGE 1 0 {people} ") { panic("wrong count") }
+  Clock.monotonic() - start
+}
+
+const wordy_department = "Research Development Customer Support Europe Middle Eastern Africa"
+
+// Spellings of that, from each of its first words on.
+const wordy_filters: List<Text> = [
+  "7373272433835676",
+  "3383567636828786",
+  "2878663778776783",
+  "7877678387673643",
+  "3876736433533278",
+  "6433533278376237",
+]
+
+fn check_seek_speeds() {
+  with_server(john_smiths(_ => "Sales,London"), port => {
+    for keys in ["#7".repeat(500), "5{"*".repeat(990)}76", "#".repeat(1000), "5*6*4*6*7*6*4*8*4"] {
+      check_seek_speed(new_phone("127.0.0.1", port), keys)
+    }
+  })
+
+  // No two people share a department, and no filter is repeated.
+  with_server(john_smiths(n => "{wordy_department} Team {n},London"), port => {
+    starts = wordy_filters.flat_map(filter => List.filled_by(16, last => "#{filter[..last + 1]}"))
+    check_seek_speed(new_phone("127.0.0.1", port), starts.join(""))
+  })
+}
+
 // The flood is within the rate limit, and is seconds of work. Another phone doesn't wait for it.
 fn check_flood(flooders: [Phone], other: Phone) {
   flood(flooders, flood_size, "40 4 0 5")
@@ -80,7 +127,10 @@ fn check_unlisting_in_flood(flooders: [Phone], other: Phone) {
 
 fn flood(flooders: [Phone], requests: Int, query: Str) {
   for flooder in flooders {
-    for id in 0..requests { send(flooder, "FIND {id} {query}") }
+    for id in 0..requests {
+      send(flooder, "{if id % 2 == 0 { "FIND" } else { "SEEK" }} {id} {query}")
+    }
+
     _ = tasks.sleep(100us * requests)  // Otherwise the system may drop them before they're read.
   }
 }
@@ -111,10 +161,10 @@ fn ask(phone: Phone, request: Str) -> Text {
 }
 
 // The server gets two cores, and a service's usual limit on open files, whatever this machine has.
-fn with_server(check: fn(net.Port) fails io.Error) {
+fn with_server(staff: Str = staff_file(), check: fn(net.Port) fails io.Error) {
   program = Env.get("PROGRAM") else panic("PROGRAM isn't set")
   port = settings.port("PORT") else panic("PORT isn't set")
-  io.save("staff.csv", staff_file())
+  io.save("staff.csv", staff)
   io.save("offices.csv", "network,site\n127.0.0.0/8,Site 7\n")
   command = exec.any_program(program, [
     "--listen",
@@ -146,6 +196,8 @@ fn main() {
     addresses: List<net.Host> = ["127.0.1.1", "127.0.1.2", "127.0.1.3", "127.0.1.4", "127.0.1.5"]
     _ = tasks.map_index(50, id => check_lookup(new_phone(addresses[id % addresses.size], port), id))
   })
+
+  check_seek_speeds()
 
   // The largest flood has more requests than the server will hold.
   for addresses in [1, 10, 60] {
