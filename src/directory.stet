@@ -81,9 +81,27 @@ pub fn Person.works_at(self, office: Name) -> Bool {
 // Many people share a department and a site, so each such pair is spelled, and filtered, just once.
 data Workplaces { distinct: List<Workplace>, of_person: List<Size> }
 
+spec fn Workplaces.of(self, at: Int) -> Workplace? {
+  index = @of_person.get(at) else return none
+  @distinct.get(index)
+}
+
 fn Workplaces.new(people: [Person]) -> Workplaces {
+  claim every at, person in people {
+    result.of(at) == Workplace(person.department.text, person.site.text)
+  }
+
   var distinct = List<Workplace>(), of_person = List<Size>(), seen = Map<(Str, Str), Size>()
-  for person in people {
+  for done, person in people {
+    invariant of_person.size == done and every at, index in of_person {
+      index < distinct.size
+        and distinct[index] == Workplace(people[at].department.text, people[at].site.text)
+    }
+
+    invariant every pair, index in seen {
+      index < distinct.size and distinct[index] == Workplace(pair.0, pair.1)
+    }
+
     pair = (person.department.text[..], person.site.text[..])
     index = seen.get_or_insert(pair, distinct.size)
     if index == distinct.size {
@@ -104,6 +122,9 @@ pub type Directory {
   digest: [u8; 32],
 }
   claim @outlines == @people.map(person => person.outline())
+  claim every at, person in @people {
+    @workplaces.of(at) == Workplace(person.department.text, person.site.text)
+  }
   claim @people.size <= staff.max_listed
   claim every person in @people { staff.is_extension(person.extension) }
 
@@ -188,24 +209,153 @@ pub proof fn typing_never_adds_a_match(
   }
 }
 
-// Returns the positions in `people` of those who match a SEEK's keys.
-pub fn Directory.seek(self, pressed: [u8], office: Name) -> List<Size> {
-  name_keys = NameKeys(pressed)
-  wanted = Filters(pressed)
-  passing = @workplaces.distinct.map(workplace => wanted.pass(workplace))
-  var found = List<(Size, Int)>()
-  for at, person in @people {
-    if not passing[@workplaces.of_person[at]] { continue }
-    group = name_keys.group_of(person.spellings) else continue
-    found.push((at, rank(person.works_at(office), group)))
-  }
-
-  found.sort_by_int(pair => pair.1)
-  found.map(pair => pair.0)
+// Whether the name keys fit the person at `at`, and they pass every filter.
+spec fn Directory.is_sought(self, at: Int, pressed: [u8]) -> Bool {
+  person = @people.get(at) else return false
+  workplace = @workplaces.of(at) else return false
+  name_keys.group_for(pressed, person.spellings) is not none
+    and filters.passes_all(pressed, workplace)
 }
 
-fn rank(is_nearby: Bool, group: Group) -> Int {
-  if is_nearby { Int(group) } else { Group.all.size + Int(group) }
+// Whether a SEEK lists the person at `one` before the person at `other`, if both match.
+spec fn Directory.comes_before(self, one: Size, other: Size, pressed: [u8], office: Name) -> Bool {
+  first = @people.get(one) else return false
+  second = @people.get(other) else return false
+  if first.works_at(office) != second.works_at(office) { return first.works_at(office) }
+  first_group = name_keys.group_for(pressed, first.spellings) else return false
+  second_group = name_keys.group_for(pressed, second.spellings) else return false
+  if first_group != second_group { Int(first_group) < Int(second_group) } else { one < other }
+}
+
+// Returns the positions in `people` of those who match a SEEK's keys.
+pub fn Directory.seek(self, pressed: [u8], office: Name) -> List<Size> {
+  // The result has everyone who matches, once each, and nobody else.
+  claim every at in result { at < @people.size }
+  claim result.all_distinct(at => at) and result.size <= @people.size
+  claim every at in 0..@people.size { result.has(at) == @is_sought(at, pressed) }
+
+  claim every later in 0..result.size {
+    every earlier in 0..later {
+      @comes_before(result[earlier], result[later], pressed, office)
+    }
+  }
+
+  in_order_of_rank(@ranks(pressed, office))
+}
+
+// Returns each person's rank, which is none if they don't match.
+fn Directory.ranks(self, pressed: [u8], office: Name) -> List<Rank?> {
+  claim result.size == @people.size
+  claim every at, rank in result { (rank is not none) == @is_sought(at, pressed) }
+  claim every at, person in @people {
+    if result[at] is some(rank) {
+      name_keys.group_for(pressed, person.spellings) is some(group)
+        and rank == rank_of(person.works_at(office), group)
+    }
+  }
+
+  typed = NameKeys(pressed)
+  wanted = Filters(pressed)
+  passing = @workplaces.distinct.map(workplace => wanted.pass(workplace))
+  prove every index, workplace in @workplaces.distinct {
+    passing[index] == filters.passes_all(pressed, workplace)
+  } by {
+    filters.filters_follow_the_rule(pressed, workplace)
+  }
+
+  List.filled_by(@people.size, at => {
+    if not passing[@workplaces.of_person[at]] { return none }
+    person = @people[at]
+    proof name_keys.groups_follow_the_rule(pressed, person.spellings)
+    group = try typed.group_of(person.spellings)
+    some(rank_of(person.works_at(office), group))
+  })
+}
+
+// The three groups of the caller's office, and then the three of everyone else.
+type Rank = Int where 0 <= it < 6
+
+fn rank_of(is_nearby: Bool, group: Group) -> Rank {
+  if is_nearby { Int(group) } else { 3 + Int(group) }
+}
+
+spec fn is_ranked_before(one: Int, other: Int, ranks: [Rank?]) -> Bool {
+  if not (0 <= one < ranks.size and 0 <= other < ranks.size) { return false }
+  first = ranks[one] else return false
+  second = ranks[other] else return false
+  first < second or (first == second and one < other)
+}
+
+// Returns the positions that have a rank. Those with the same one stay in order.
+fn in_order_of_rank(ranks: [Rank?]) -> List<Size> {
+  claim every at in result { at < ranks.size }
+  claim result.all_distinct(at => at) and result.size <= ranks.size
+  claim every at, rank in ranks { result.has(at) == (rank is not none) }
+  claim every later in 0..result.size {
+    every earlier in 0..later { is_ranked_before(result[earlier], result[later], ranks) }
+  }
+
+  var found = List<Size>()
+  for wanted in 0..6 {
+    invariant every at in found { at < ranks.size }
+    invariant every at, rank in ranks { found.has(at) == (rank is some(own) and own < wanted) }
+    invariant every later in 0..found.size {
+      every earlier in 0..later { is_ranked_before(found[earlier], found[later], ranks) }
+    }
+
+    for done, next in ranks {
+      invariant every at in found { at < ranks.size }
+      invariant every at, rank in ranks {
+        found.has(at) == (rank is some(own) and (own < wanted or (own == wanted and at < done)))
+      }
+
+      invariant every later in 0..found.size {
+        every earlier in 0..later { is_ranked_before(found[earlier], found[later], ranks) }
+      }
+
+      if next is some(own) and own == wanted { found.push(done) }
+    }
+  }
+
+  proof pigeonhole_in_range(found, at => at, 0, ranks.size)
+  found
+}
+
+// Pressing another key, * and # included, never adds a person to a SEEK's matches.
+pub proof fn pressing_never_adds_a_match(
+  directory: Directory,
+  office: Name,
+  earlier: [u8],
+  later: [u8],
+) {
+  require later.starts_with(earlier)
+
+  claim every at in directory.seek(later, office) { directory.seek(earlier, office).has(at) }
+
+  prove every at, person in directory.people {
+    if directory.is_sought(at, later) { directory.is_sought(at, earlier) }
+  } by {
+    name_keys.more_keys_only_narrow(person.spellings, earlier, later)
+    if directory.workplaces.of(at) is some(workplace) {
+      filters.more_keys_only_narrow(workplace, earlier, later)
+    }
+  }
+}
+
+// Without a #, SEEK finds everyone whom FIND does.
+pub proof fn seek_finds_all_that_find_does(directory: Directory, office: Name, pressed: [u8]) {
+  require not pressed.has('#')
+
+  claim every at in directory.search(pressed, office) { directory.seek(pressed, office).has(at) }
+
+  prove every at, person in directory.people {
+    if person.spellings.matches(keypad.letter_keys(pressed)) { directory.is_sought(at, pressed) }
+  } by {
+    unfold name_keys.group_for(pressed, person.spellings)
+    if directory.workplaces.of(at) is some(workplace) {
+      unfold filters.passes_all(pressed, workplace)
+    }
+  }
 }
 
 // The directory is just what it would be if none of an unlisted person's rows were in the file.
