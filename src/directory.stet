@@ -260,6 +260,7 @@ fn Directory.ranks(self, pressed: [u8], office: Name) -> List<Rank?> {
   prove every index, workplace in @workplaces.distinct {
     passing[index] == filters.passes_all(pressed, workplace)
   } by {
+    // This lemma says that the filters that were kept do the work of all that were typed.
     filters.filters_follow_the_rule(pressed, workplace)
   }
 
@@ -297,8 +298,6 @@ fn in_order_of_rank(ranks: [Rank?]) -> List<Size> {
 
   var found = List<Size>()
   for wanted in 0..6 {
-    invariant every at in found { at < ranks.size }
-    invariant every at, rank in ranks { found.has(at) == (rank is some(own) and own < wanted) }
     invariant every later in 0..found.size {
       every earlier in 0..later { is_ranked_before(found[earlier], found[later], ranks) }
     }
@@ -307,10 +306,6 @@ fn in_order_of_rank(ranks: [Rank?]) -> List<Size> {
       invariant every at in found { at < ranks.size }
       invariant every at, rank in ranks {
         found.has(at) == (rank is some(own) and (own < wanted or (own == wanted and at < done)))
-      }
-
-      invariant every later in 0..found.size {
-        every earlier in 0..later { is_ranked_before(found[earlier], found[later], ranks) }
       }
 
       if next is some(own) and own == wanted { found.push(done) }
@@ -350,11 +345,6 @@ pub proof fn seek_finds_all_that_find_does(directory: Directory, office: Name, p
 
   prove every at, person in directory.people {
     if person.spellings.matches(keypad.letter_keys(pressed)) { directory.is_sought(at, pressed) }
-  } by {
-    unfold name_keys.group_for(pressed, person.spellings)
-    if directory.workplaces.of(at) is some(workplace) {
-      unfold filters.passes_all(pressed, workplace)
-    }
   }
 }
 

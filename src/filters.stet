@@ -122,9 +122,7 @@ proof fn later_filters_need_later_spellings(filter: [u8], next: [u8], spelling: 
 }
 
 pub proof fn filters_follow_the_rule(pressed: [u8], workplace: Workplace) {
-  claim Filters(pressed).pass(workplace) == passes_all(pressed, workplace) by {
-    unfold passes_all(pressed, workplace)
-  }
+  claim Filters(pressed).pass(workplace) == passes_all(pressed, workplace)
 }
 
 // Whoever passes after more keys are pressed also passed before.

@@ -58,7 +58,6 @@ pub fn NameKeys.new(pressed: [u8]) -> NameKeys {
   var digits = Digits(), cuts = List<Size>()
   for done, key in keys {
     invariant digits == letter_keys(keys[..done]) and are_cuts_of(cuts, keys, done)
-    invariant cuts.is_sorted() and every cut in cuts { cut <= digits.size }
 
     if keypad.is_letter_key(key) { digits.push(key) }
     if key == '*' and cuts.last() != digits.size { cuts.push(digits.size) }
@@ -127,7 +126,6 @@ pub proof fn more_keys_only_narrow(person: Spellings, earlier: [u8], later: [u8]
   require later.starts_with(earlier)
 
   claim if group_for(later, person) is not none { group_for(earlier, person) is not none } by {
-    unfold group_for(later, person)
     unfold group_for(earlier, person)
   }
 }
