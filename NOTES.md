@@ -1,7 +1,12 @@
 # Notes
 
 ## Open questions
-None.
+- Does rule 11 have to hold for any staff file at all? It's measured against a `FIND` with no keys on
+  the same screen, as in the ticket's case 8, and two contrived files of 100,000 people stretch it:
+  - If everyone's two names begin with 194 letters on one key, a `*` after every key takes 0.3 to
+    0.5 s. That's about 3 times such a `FIND` with 4 rows, and 7 to 9 times one with 1 row.
+  - If everyone has a department of their own, and it and their site have about 100 one-letter words
+    each, 200 filters that they all pass take 0.1 s. That's about 11 times, or 17 with 1 row.
 
 ## Rules that must always hold
 1. Pressing another key, `*` and `#` included, never adds a person to my matches.
