@@ -4,6 +4,8 @@ import ./keypad { Digits, Spellings, begins_any, letter_keys }
 // How well the keys fit someone. SEEK lists its matches in this order.
 pub type Group = whole_name | part_of_name | initial_and_surname
 
+claim Int(Group.whole_name) < Int(Group.part_of_name) < Int(Group.initial_and_surname)
+
 spec fn begins_one(digits: [u8], spellings: [Digits]) -> Bool {
   any spelling in spellings { spelling.starts_with(digits) }
 }
