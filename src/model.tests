@@ -290,6 +290,7 @@ test "after each key, SEEK's pages hold just the matches, in order, and nobody n
   office: Site,
   rows: Short,
 ) {
+  set_time_limit(120s)
   colleagues = [sought] + everyone(others)
   directory = directory_of(colleagues)
   all_keys = recalled.keys(colleagues)
