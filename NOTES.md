@@ -1,12 +1,9 @@
 # Notes
 
 ## Open questions
-- Does rule 11 have to hold for any staff file at all? It's measured against a `FIND` with no keys on
-  the same screen, as in the ticket's case 8, and two contrived files of 100,000 people stretch it:
-  - If everyone's two names begin with 194 letters on one key, a `*` after every key takes 0.3 to
-    0.5 s. That's about 3 times such a `FIND` with 4 rows, and 7 to 9 times one with 1 row.
-  - If everyone has a department of their own, and it and their site have about 100 one-letter words
-    each, 200 filters that they all pass take 0.1 s. That's about 11 times, or 17 with 1 row.
+- Should a label also differ from the given name of a match who is shown by a nickname? For now, rule 3
+  compares matches by the names that they're shown by. So if 26 finds Robert Jones as Bob, and Ruth Ann
+  Jones, a narrow phone shows `B. Jones` and `R. Jones`, though he's an R. Jones too.
 
 ## Rules that must always hold
 1. Pressing another key, `*` and `#` included, never adds a person to my matches.
@@ -23,8 +20,10 @@
    thousands of addresses may make my request run out of time.
 9. Files that a reload accepts give the same replies after a restart.
 10. Without a `#`, `SEEK` finds everyone whom `FIND` finds with the same keys.
-11. With 100,000 people, a `SEEK` takes at most a few times as long as a `FIND`, however many `*` and
-    `#` it holds.
+11. With 100,000 people, in a staff file that a real company could have, a `SEEK` takes at most a few
+    times as long as a `FIND`, however many `*` and `#` it holds.
+12. A nickname in a label is that person's own, and my keys find them by it.
+13. The name that someone is shown by never affects who matches, or their order.
 
 ## Other rules
 - The office comes from the phone's address, and decides only the order. There's no sign-in.
@@ -50,8 +49,12 @@
 - The caller's office, and then the rest, are each in order of surname, given name and row in the file.
   `SEEK` first splits each into three groups: those with a name that the keys spell whole, those who
   fit in another way, and those who only fit as an initial and a surname.
-- A label shows the given name and then the surname, even if a nickname was typed. A wide character
-  takes two columns.
+- A label shows the given name and then the surname. A wide character takes two columns.
+- If someone matches a request, and wouldn't without their nicknames, the first in their cell that
+  would find them by itself stands in place of their given name, in a numbered label too. All of it is
+  used, and it's tidied, shortened and told apart from other matches as a given name is.
+- Someone who has only one name, or whose given name has nothing on the keypad, is never shown by a
+  nickname.
 - People may share an extension, which is 1 to 32 of the characters `0-9 * # +`.
 - A listed row is bad if it repeats another, has a cell of over 200 bytes or has a control
   character. An unlisted person's rows only have to be valid CSV, and to say `yes` or `no`.
@@ -61,3 +64,9 @@
   unlists its person. One with too few cells is only logged.
 - A quote that's left open costs just its own line, unless a later line has one that can close it.
   Those lines, and the ones between, are then one row.
+- Rule 11 is measured against a `FIND` with no keys on the same screen. Two contrived files of 100,000
+  people are beyond it, and the owner accepts that limit:
+  - If everyone's two names begin with 194 letters on one key, a `*` after every key takes 0.3 to
+    0.5 s. That's about 3 times such a `FIND` with 4 rows, and 7 to 9 times one with 1 row.
+  - If everyone has a department of their own, and it and their site have about 100 one-letter words
+    each, 200 filters that they all pass take 0.1 s. That's about 11 times, or 17 with 1 row.
