@@ -42,6 +42,28 @@ pub fn Person.new(employee: Employee) -> Person {
   }
 }
 
+// All that a label can say of someone. It only borrows, so it costs little to make one for a
+// request.
+pub data Card {
+  extension: Str,
+  given: read Name,
+  surname: read Name,
+  department: read Name,
+  site: read Name,
+  full_key: Str,
+}
+
+pub fn Person.card(self) -> Card {
+  Card {
+    extension: @extension,
+    given: @given,
+    surname: @surname,
+    department: @department,
+    site: @site,
+    full_key: @full_key,
+  }
+}
+
 // How someone's names begin, which is enough to rule out most people as look-alikes. A 0 stands
 // for a letter that the name doesn't have.
 pub data Outline {
@@ -54,7 +76,7 @@ pub data Outline {
   has_marks: Bool,
 }
 
-pub fn Person.outline(self) -> Outline {
+pub fn Card.outline(self) -> Outline {
   plain_surname_byte = @surname.plain.get(0) else 0
   Outline {
     initials: (@given.initial(), @surname.initial()),
@@ -69,7 +91,7 @@ pub fn Person.outline(self) -> Outline {
 
 // Whether their entry has anything that labels add themselves: a slash, a period, or a number after
 // the name.
-pub fn Person.has_marks(self) -> Bool {
+pub fn Card.has_marks(self) -> Bool {
   [@given, @surname, @department, @site].any(name => name.plain != name.key)
     or @surname.key.bytes.any(c => c.is_digit())
 }
@@ -117,11 +139,11 @@ fn Workplaces.new(people: [Person]) -> Workplaces {
 // `people` is in order of surname, then of given name, and then as in the staff file.
 pub type Directory {
   pub readonly people: List<Person>,
-  pub readonly outlines: List<Outline>,  // A scan of these is far faster than one of `people`.
+  outlines: List<Outline>,
   workplaces: Workplaces,
   digest: [u8; 32],
 }
-  claim @outlines == @people.map(person => person.outline())
+  claim @outlines == @people.map(person => person.card().outline())
   claim every at, person in @people {
     @workplaces.of(at) == Workplace(person.department.text, person.site.text)
   }
@@ -137,11 +159,26 @@ pub fn Directory.new(listed: [Employee]) -> Directory {
   var people = listed.map(employee => Person(employee))
   people.sort_by(person => (person.surname.key[..], person.given.key[..]))
   Directory {
-    outlines: people.map(person => person.outline()),
+    outlines: people.map(person => person.card().outline()),
     workplaces: Workplaces(people),
     people,
     digest: digest_of(listed),
   }
+}
+
+// Someone whom a request found, as its labels show them.
+pub type Match {
+  pub readonly person: read Person,
+  pub readonly outline: Outline,  // A scan of these is far faster than one of cards.
+}
+  claim @outline == @person.card().outline()
+
+pub fn Match.card(self) -> Card { @person.card() }
+
+pub fn Directory.match_at(self, at: Size) -> Match {
+  claim result.person == @people[at]
+
+  Match { person: @people[at], outline: @outlines[at] }
 }
 
 fn digest_of(listed: [Employee]) -> [u8; 32] {

@@ -1,6 +1,6 @@
 // Whom a label could be taken for at a glance, by someone who overlooks case, accents and spacing,
 // and doesn't know where one part of it ends and the next begins.
-import ./directory { Outline, Person }
+import ./directory { Card, Outline }
 import ./names
 import ./wording
 
@@ -13,13 +13,13 @@ pub inline fn Glance.resembles(self, outline: Outline) -> Bool {
   @plain.get(0) == outline.plain_bytes.0 and @plain.bytes.has(outline.plain_bytes.1)
 }
 
-pub fn Glance.could_be(self, person: Person) -> Bool {
+pub fn Glance.could_be(self, person: Card) -> Bool {
   after_name(@plain, person.given.plain, rest => {
     after_name(rest, person.surname.plain, addition => reads_as_addition(addition, person))
   })
 }
 
-fn reads_as_addition(text: [u8], person: Person) -> Bool {
+fn reads_as_addition(text: [u8], person: Card) -> Bool {
   match text.first() else return true {
     '/' => reads_as_site(text, person) or after_name(text[1..], person.department.plain, rest => {
       rest.is_empty() or reads_as_site(rest, person)
@@ -29,7 +29,7 @@ fn reads_as_addition(text: [u8], person: Person) -> Bool {
   }
 }
 
-fn reads_as_site(text: [u8], person: Person) -> Bool {
+fn reads_as_site(text: [u8], person: Card) -> Bool {
   text.starts_with("/") and after_name(text[1..], person.site.plain, rest => rest.is_empty())
 }
 

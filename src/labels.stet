@@ -1,6 +1,6 @@
 // Shortens the people on a page to labels that fit the screen and differ from each other.
 import unicode
-import ./directory { Directory, Person }
+import ./directory { Card, Match }
 import ./glance { Glance }
 import ./look_alikes { Detail, LookAlikes }
 import ./names { Form, Name }
@@ -39,17 +39,17 @@ fn Suffix.next_forms(self, name: Name, columns: Int) -> List<Form> {
   name.forms(columns - @width - 1)
 }
 
-fn Suffix.with_department(self, person: Person, columns: Int) -> List<Suffix> {
+fn Suffix.with_department(self, person: Card, columns: Int) -> List<Suffix> {
   @next_forms(person.department, columns)
     .map(form => @followed_by(form, Detail { ..@detail, department: form.reveals }))
 }
 
-fn Suffix.with_site(self, person: Person, columns: Int) -> List<Suffix> {
+fn Suffix.with_site(self, person: Card, columns: Int) -> List<Suffix> {
   @next_forms(person.site, columns)
     .map(form => @followed_by(form, Detail { ..@detail, site: form.reveals }))
 }
 
-fn suffixes(person: Person, addition: Addition, columns: Int) -> List<Suffix> {
+fn suffixes(person: Card, addition: Addition, columns: Int) -> List<Suffix> {
   claim every suffix in result { is_addition(suffix.text, person) }
   claim if addition is :nothing {
     every suffix in result { suffix.text.is_empty() }
@@ -86,7 +86,7 @@ data Fitted { label: Text, surname_legibility: Int }
 
 // Returns the fullest label with this addition that fits, and can't be taken for a look-alike. The
 // addition gives way first, as far as it stays legible, then the given name, and then the surname.
-fn fit(person: Person, addition: Addition, others: LookAlikes, columns: Int) -> Fitted? {
+fn fit(person: Card, addition: Addition, others: LookAlikes, columns: Int) -> Fitted? {
   claim if result is some(fitted) {
     wording.is_name_onward(fitted.label, person) and unicode.display_width(fitted.label) <= columns
   }
@@ -131,7 +131,7 @@ fn fit(person: Person, addition: Addition, others: LookAlikes, columns: Int) -> 
 
 // Uses the first addition that works, unless a later one leaves the surname more legible. Callers
 // seldom know an extension, so that's only used if nothing else works.
-fn propose(person: Person, others: LookAlikes, columns: Columns) -> Text? {
+fn propose(person: Card, others: LookAlikes, columns: Columns) -> Text? {
   claim if result is some(label) {
     wording.is_name_onward(label, person) and unicode.display_width(label) <= columns
   }
@@ -164,7 +164,7 @@ pub proof fn a_label_begins_with_one_number() {
 
 // The last resort is the person's place among the matches, and as much of the name as fits, or else
 // of the surname. The number comes first, where it can't be read as the end of "Room #1".
-fn numbered_label(person: Person, number: Int, columns: Columns) -> Text {
+fn numbered_label(person: Card, number: Int, columns: Columns) -> Text {
   claim wording.is_numbered(result, person, number)
   claim if 1 <= number <= staff.max_listed { fits(result, number, columns) }
 
@@ -186,55 +186,48 @@ fn numbered_label(person: Person, number: Int, columns: Columns) -> Text {
 // Proposes labels until one could mean no other match. `look_alikes` compares names part by part,
 // so at first it misses one that reads like several parts, as "Sales/Marketing" does.
 fn unambiguous_label(
-  person: Person,
+  person: Card,
   take others: LookAlikes,
-  directory: Directory,
-  matches: [Size],
+  matches: [Match],
   own_place: Int,
   columns: Columns,
 ) -> Text? {
   claim if result is some(label) {
     describes(label, person, own_place + 1)
       and fits(label, own_place + 1, columns)
-      and means_no_other(label, directory, matches, own_place)
+      and means_no_other(label, matches, own_place)
   }
 
   for _ in 0..max_proposals {
     label = try propose(person, others, columns)
-    place = other_meaning(label, person, directory, matches, own_place) else return label
-    others.add_rival(directory.people[matches[place]], place + 1)
+    place = other_meaning(label, person, matches, own_place) else return label
+    others.add_rival(matches[place].card(), place + 1)
   }
 
   none
 }
 
 // Returns the place of another match whom the label could mean, letter for letter or at a glance.
-fn other_meaning(
-  label: Str,
-  person: Person,
-  directory: Directory,
-  matches: [Size],
-  own_place: Int,
-) -> Size? {
-  claim if result is none { means_no_other(label, directory, matches, own_place) }
+fn other_meaning(label: Str, person: Card, matches: [Match], own_place: Int) -> Size? {
+  claim if result is none { means_no_other(label, matches, own_place) }
 
   first_byte = label.get(0) else 0
   glimpsed = Glance(label)
   has_marks = person.has_marks()
-  for place, at in matches {
+  for place, other in matches {
     if place == own_place { continue }
-    outline = directory.outlines[at]
+    outline = other.outline
 
     // If neither has marks, comparing them part by part was enough.
     if (has_marks or outline.has_marks)
         and glimpsed.resembles(outline)
-        and glimpsed.could_be(directory.people[at]) {
+        and glimpsed.could_be(other.card()) {
       return place
     }
 
     if wording.could_begin(first_byte, outline)
         and wording.could_hold(label, outline)
-        and wording.could_mean(label, directory.people[at], place + 1) {
+        and wording.could_mean(label, other.card(), place + 1) {
       return place
     }
   }
@@ -243,45 +236,29 @@ fn other_meaning(
 }
 
 // Whether the label describes none of the matches, apart from the one at `own_place`.
-pub spec fn means_no_other(
-  label: [u8],
-  directory: Directory,
-  matches: [Size],
-  own_place: Int,
-) -> Bool {
-  every place, at in matches {
-    if place != own_place and at < directory.people.size {
-      not describes(label, directory.people[at], place + 1)
-    }
+pub spec fn means_no_other(label: [u8], matches: [Match], own_place: Int) -> Bool {
+  every place, other in matches {
+    if place != own_place { not describes(label, other.card(), place + 1) }
   }
 }
 
 // Returns a label for each of `shown`, which is the part of `matches` that begins at `offset`.
-pub fn for_page(
-  directory: Directory,
-  matches: [Size],
-  shown: [Size],
-  offset: Size,
-  columns: Columns,
-) -> List<Text> {
+pub fn for_page(matches: [Match], shown: [Match], offset: Size, columns: Columns) -> List<Text> {
   claim result.size == shown.size
-  claim every row, at in shown {
-    describes(result[row], directory.people[at], offset + row + 1)
-  }
+  claim every row, own in shown { describes(result[row], own.card(), offset + row + 1) }
 
   claim every row, label in result {
-    means_no_other(label, directory, matches, offset + row)
-      or begins_with_number(label, offset + row + 1)
+    means_no_other(label, matches, offset + row) or begins_with_number(label, offset + row + 1)
   }
 
   claim if offset + shown.size <= staff.max_listed {
     every row, label in result { fits(label, offset + row + 1, columns) }
   }
 
-  others = look_alikes.for_page(directory, matches, shown)
+  others = look_alikes.for_page(matches, shown, offset)
   List.filled_by(shown.size, row => {
-    person = directory.people[shown[row]]
-    unambiguous_label(person, others[row], directory, matches, offset + row, columns)
+    person = shown[row].card()
+    unambiguous_label(person, others[row], matches, offset + row, columns)
       else numbered_label(person, offset + row + 1, columns)
   })
 }

@@ -1,10 +1,15 @@
+import ./directory { Directory, Person }
 import ./samples { employee }
 import ./staff { Employee }
 
+fn everyone_in(directory: Directory) -> List<Match> {
+  directory.search("", Name("")).map(at => directory.match_at(at))
+}
+
 fn labels_of(employees: [Employee], columns: Columns) -> List<Text> {
   directory = Directory(employees)
-  matches = directory.search("", Name(""))
-  for_page(directory, matches, matches, 0, columns)
+  matches = everyone_in(directory)
+  for_page(matches, matches, 0, columns)
 }
 
 fn label_of(given: Str, surname: Str, columns: Columns) -> Text {
@@ -54,8 +59,8 @@ test "namesakes get a department, or else a site, or else both" {
 // Gives each person a page of their own, so that nothing but the look-alike rule separates them.
 fn labels_page_by_page(employees: [Employee], columns: Columns) -> List<Text> {
   directory = Directory(employees)
-  matches = directory.search("", Name(""))
-  List.filled_by(matches.size, at => for_page(directory, matches, [matches[at]], at, columns)[0])
+  matches = everyone_in(directory)
+  List.filled_by(matches.size, at => for_page(matches, [matches[at]], at, columns)[0])
 }
 
 test "one person's department can't be taken for another's site" {
@@ -111,8 +116,9 @@ test "a name that's written as an initial could be anyone's" {
 
 test "a look-alike counts on any page, but only if it's a match" {
   directory = Directory([john_smith(1, "IT", ""), john_smith(2, "HR", "")])
-  expect for_page(directory, [0, 1], [0], 0, 20) == ["John Smith/IT"]
-  expect for_page(directory, [0], [0], 0, 20) == ["John Smith"]
+  both = everyone_in(directory)
+  expect for_page(both, both[..1], 0, 20) == ["John Smith/IT"]
+  expect for_page(both[..1], both[..1], 0, 20) == ["John Smith"]
 }
 
 test "if department and site don't help, the extension does, and failing that a number" {
@@ -123,15 +129,15 @@ test "if department and site don't help, the extension does, and failing that a 
 }
 
 test "the largest number fits the narrowest screen" {
-  expect numbered_label(Person(john_smith(1, "", "")), staff.max_listed, 8) == "100000)"
+  expect numbered_label(Person(john_smith(1, "", "")).card(), staff.max_listed, 8) == "100000)"
 }
 
 test "a numbered label with no room for the given name shows all of the surname that fits" {
-  expect numbered_label(Person(employee(1, "Ann", "Lee")), 10, 8) == "10) Lee"
-  expect numbered_label(Person(employee(1, "Sukarno", "")), 10, 8) == "10) Suk."
+  expect numbered_label(Person(employee(1, "Ann", "Lee")).card(), 10, 8) == "10) Lee"
+  expect numbered_label(Person(employee(1, "Sukarno", "")).card(), 10, 8) == "10) Suk."
 
   wide = Person(employee(1, "健太郎", "山田"))
-  expect [10, 100, 1000].map(number => numbered_label(wide, number, 8))
+  expect [10, 100, 1000].map(number => numbered_label(wide.card(), number, 8))
     == ["10) 山田", "100) 山.", "1000)"]
 }
 

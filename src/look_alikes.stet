@@ -1,5 +1,5 @@
 // Works out whether a label could be taken for another of the matches.
-import ./directory { Directory, Outline, Person }
+import ./directory { Card, Match, Outline }
 import ./glance { Glance }
 import ./names
 import ./wording
@@ -44,7 +44,7 @@ fn Detail.place_exceeds(self, common: Overlap) -> Bool {
 }
 
 // "Mary Ann" Lee reads just as Mary "Ann Lee" does, and begins as Mary "Ann Lewis" does.
-fn overlap_run_together(person: Person, other: Person) -> Int {
+fn overlap_run_together(person: Card, other: Card) -> Int {
   common = names.key_overlap(person.full_key, other.full_key)
 
   // A label always shows some of the surname.
@@ -58,7 +58,7 @@ fn could_look_alike(one: Outline, other: Outline) -> Bool {
   one.initials == other.initials or common == 4 or common > max(one.given_size, other.given_size)
 }
 
-fn in_common(person: Person, other: Person) -> Overlap {
+fn in_common(person: Card, other: Card) -> Overlap {
   Overlap {
     given: person.given.overlap(other.given),
     surname: person.surname.overlap(other.surname),
@@ -75,7 +75,7 @@ pub type LookAlikes {
   // What one person has in common with the others. Thousands of them come down to a few amounts.
   overlaps: Set<Overlap> = Set(),
   // Those whom a label turned out to fit although its parts don't, each with their number.
-  rivals: List<(Person, Size)> = [],
+  rivals: List<(Card, Size)> = [],
 }
 
 pub fn LookAlikes.nobody() -> LookAlikes { LookAlikes {} }
@@ -84,7 +84,9 @@ pub fn LookAlikes.are_ruled_out_by(self, shown: Detail) -> Bool {
   @overlaps.all(common => shown.exceeds(common))
 }
 
-pub fn LookAlikes.add_rival(edit self, person: Person, number: Size) {
+pub fn LookAlikes.add_rival(edit self, person: Card, number: Size) {
+  from person
+
   @rivals.push((person, number))
 }
 
@@ -94,15 +96,14 @@ pub fn LookAlikes.has_rival_for(self, label: Str) -> Bool {
   })
 }
 
-// Compares each person on the page with all the other matches, including those on other pages.
-pub fn for_page(directory: Directory, matches: [Size], shown: [Size]) -> List<LookAlikes> {
+// Compares each of `shown`, which is the part of `matches` that begins at `offset`, with all the
+// other matches, including those on other pages.
+pub fn for_page(matches: [Match], shown: [Match], offset: Size) -> List<LookAlikes> {
   var rows = List.filled(shown.size, LookAlikes.nobody())
-  outlines = shown.map(at => directory.outlines[at])
-  for other_at in matches {
-    other_outline = directory.outlines[other_at]
-    for row, outline in outlines {
-      if could_look_alike(outline, other_outline) and shown[row] != other_at {
-        rows[row].overlaps.add(in_common(directory.people[shown[row]], directory.people[other_at]))
+  for place, other in matches {
+    for row, own in shown {
+      if could_look_alike(own.outline, other.outline) and offset + row != place {
+        rows[row].overlaps.add(in_common(own.card(), other.card()))
       }
     }
   }

@@ -1,3 +1,4 @@
+import ./directory { Person }
 import ./samples { employee }
 
 // Every way to split these into a given name, which may be blank, and a surname.
@@ -10,8 +11,9 @@ fn people_named(full_names: [Str]) -> List<Person> {
 test "outlines only rule out people whom the shortest label tells apart" {
   people = people_named(["a", "ab", "abc", "abcd", "abcde", "abcdef", "abcdf", "abd", "acb", "ba"])
   shortest = Detail { given: 1, surname: 1 }
-  for person in people {
-    for other in people {
+  cards = people.map(person => person.card())
+  for person in cards {
+    for other in cards {
       expect could_look_alike(person.outline(), other.outline())
         or shortest.exceeds(in_common(person, other))
     }

@@ -1,5 +1,5 @@
 // Answers a phone's query with one page of the directory.
-import ./directory { Directory }
+import ./directory { Directory, Match }
 import ./labels { Columns }
 import ./names { Name }
 import ./wording
@@ -31,18 +31,23 @@ fn matches_of(directory: Directory, office: Name, verb: Verb, pressed: [u8]) -> 
   }
 }
 
+fn as_shown(directory: Directory, found: [Size]) -> List<Match> {
+  found.map(at => directory.match_at(at))
+}
+
 // The matches that belong on the page at `offset`.
 spec fn share(matches: [Size], offset: Int, rows: Rows) -> [Size] {
   if 0 <= offset < matches.size { matches[offset..min(offset + rows, matches.size)] } else { [] }
 }
 
-fn window(matches: [Size], offset: Size, rows: Rows) -> [Size] {
+fn window(matches: [Match], offset: Size, rows: Rows) -> [Match] {
   if offset >= matches.size { [] } else { matches[offset..].first_items(rows) }
 }
 
 pub fn page(directory: Directory, office: Name, query: Query) -> Page {
   spec found = matches_of(directory, office, query.verb, query.pressed)
   spec shown = share(found, query.offset, query.rows)
+  spec named = as_shown(directory, found)
 
   // The page is its share of the matches, each with that person's own extension.
   claim result.total == found.size
@@ -52,8 +57,8 @@ pub fn page(directory: Directory, office: Name, query: Query) -> Page {
   }
 
   // Each label fits the screen, and describes the person whose extension is beside it.
-  claim every row, at in shown {
-    wording.describes(result.entries[row].label, directory.people[at], query.offset + row + 1)
+  claim every row, entry in result.entries {
+    wording.describes(entry.label, named[query.offset + row].card(), query.offset + row + 1)
   }
 
   claim every row, entry in result.entries {
@@ -62,7 +67,7 @@ pub fn page(directory: Directory, office: Name, query: Query) -> Page {
 
   // It could mean no other match, on any page, unless it begins with its own number.
   claim every row, entry in result.entries {
-    labels.means_no_other(entry.label, directory, found, query.offset + row)
+    labels.means_no_other(entry.label, named, query.offset + row)
       or labels.begins_with_number(entry.label, query.offset + row + 1)
   }
 
@@ -71,15 +76,15 @@ pub fn page(directory: Directory, office: Name, query: Query) -> Page {
 
   claim result.edition == directory.edition(office) and result.is_printable()
 
-  matches = matches_of(directory, office, query.verb, query.pressed)
+  matches = as_shown(directory, matches_of(directory, office, query.verb, query.pressed))
   on_page = window(matches, query.offset, query.rows)
-  texts = labels.for_page(directory, matches, on_page, query.offset, query.columns)
+  texts = labels.for_page(matches, on_page, query.offset, query.columns)
   prove every row, label in texts { names.is_one_line(label) } by {
-    wording.a_label_is_one_line(label, directory.people[on_page[row]], query.offset + row + 1)
+    wording.a_label_is_one_line(label, on_page[row].card(), query.offset + row + 1)
   }
 
   entries = List.filled_by(on_page.size, row => {
-    Entry { extension: directory.people[on_page[row]].extension, label: texts[row] }
+    Entry { extension: on_page[row].person.extension, label: texts[row] }
   })
 
   Page { edition: directory.edition(office), total: matches.size, entries }

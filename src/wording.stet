@@ -1,6 +1,6 @@
 // What a label says: whom someone who reads it could take it to mean.
 import unicode
-import ./directory { Outline, Person }
+import ./directory { Card, Outline }
 import ./names { is_form }
 import ./staff
 
@@ -8,18 +8,18 @@ import ./staff
 pub spec fn tag(number: Int) -> [u8] { signed_decimal(number) + [')'] }
 
 // A label is a person's name and perhaps an addition, or else it's numbered.
-pub spec fn describes(label: [u8], person: Person, number: Int) -> Bool {
+pub spec fn describes(label: [u8], person: Card, number: Int) -> Bool {
   is_name_onward(label, person) or is_numbered(label, person, number)
 }
 
 // Their number, and perhaps their name or just their surname.
-pub spec fn is_numbered(label: [u8], person: Person, number: Int) -> Bool {
+pub spec fn is_numbered(label: [u8], person: Card, number: Int) -> Bool {
   if not label.starts_with(tag(number)) { return false }
   rest = label[tag(number).size..]
   rest.is_empty() or (rest[0] == ' ' and is_name_or_surname(rest[1..], person))
 }
 
-pub spec fn is_name_or_surname(text: [u8], person: Person) -> Bool {
+pub spec fn is_name_or_surname(text: [u8], person: Card) -> Bool {
   is_form(text, person.surname.text) or any end in 0..text.size {
     is_form(text[..end], person.given.text)
       and text[end] == ' '
@@ -27,7 +27,7 @@ pub spec fn is_name_or_surname(text: [u8], person: Person) -> Bool {
   }
 }
 
-pub spec fn is_name_onward(text: [u8], person: Person) -> Bool {
+pub spec fn is_name_onward(text: [u8], person: Card) -> Bool {
   if person.given.text.is_empty() { return is_surname_onward(text, person) }
   any end in 0..text.size {
     is_form(text[..end], person.given.text)
@@ -36,20 +36,20 @@ pub spec fn is_name_onward(text: [u8], person: Person) -> Bool {
   }
 }
 
-pub spec fn is_surname_onward(text: [u8], person: Person) -> Bool {
+pub spec fn is_surname_onward(text: [u8], person: Card) -> Bool {
   any end in 0..=text.size {
     is_form(text[..end], person.surname.text) and is_addition(text[end..], person)
   }
 }
 
-pub spec fn is_addition(text: [u8], person: Person) -> Bool {
+pub spec fn is_addition(text: [u8], person: Card) -> Bool {
   text.is_empty()
     or text == " x" + person.extension
     or (text[0] == '/' and is_place(text[1..], person))
 }
 
 // A department, a site, or both.
-pub spec fn is_place(text: [u8], person: Person) -> Bool {
+pub spec fn is_place(text: [u8], person: Card) -> Bool {
   is_form(text, person.department.text)
     or is_form(text, person.site.text)
     or any end in 0..text.size {
@@ -60,7 +60,7 @@ pub spec fn is_place(text: [u8], person: Person) -> Bool {
 }
 
 // No name can put a line break in a label.
-pub proof fn a_label_is_one_line(label: [u8], person: Person, number: Int) {
+pub proof fn a_label_is_one_line(label: [u8], person: Card, number: Int) {
   require describes(label, person, number), staff.is_extension(person.extension)
 
   claim names.is_one_line(label)
@@ -84,7 +84,7 @@ fn reads_as_form(text: [u8], name: [u8]) -> Bool {
   after_form(text, name, rest => rest.is_empty())
 }
 
-fn reads_as_place(text: [u8], person: Person) -> Bool {
+fn reads_as_place(text: [u8], person: Card) -> Bool {
   claim result == is_place(text, person)
 
   reads_as_form(text, person.site.text) or after_form(text, person.department.text, rest => {
@@ -92,7 +92,7 @@ fn reads_as_place(text: [u8], person: Person) -> Bool {
   })
 }
 
-fn reads_as_addition(text: [u8], person: Person) -> Bool {
+fn reads_as_addition(text: [u8], person: Card) -> Bool {
   claim result == is_addition(text, person)
 
   if text.is_empty() { return true }
@@ -100,13 +100,13 @@ fn reads_as_addition(text: [u8], person: Person) -> Bool {
   text.starts_with(" x") and text[2..] == person.extension
 }
 
-fn reads_from_surname(text: [u8], person: Person) -> Bool {
+fn reads_from_surname(text: [u8], person: Card) -> Bool {
   claim result == is_surname_onward(text, person)
 
   after_form(text, person.surname.text, rest => reads_as_addition(rest, person))
 }
 
-fn reads_as_name_or_surname(text: [u8], person: Person) -> Bool {
+fn reads_as_name_or_surname(text: [u8], person: Card) -> Bool {
   claim result == is_name_or_surname(text, person)
 
   reads_as_form(text, person.surname.text) or after_form(text, person.given.text, rest => {
@@ -114,7 +114,7 @@ fn reads_as_name_or_surname(text: [u8], person: Person) -> Bool {
   })
 }
 
-pub fn reads_as_numbered(label: [u8], person: Person, number: Size) -> Bool {
+pub fn reads_as_numbered(label: [u8], person: Card, number: Size) -> Bool {
   claim result == is_numbered(label, person, number)
 
   if label.is_empty() or not label[0].is_digit() { return false }  // This saves building the tag.
@@ -132,7 +132,7 @@ pub inline fn could_hold(label: [u8], outline: Outline) -> Bool {
   label.has(outline.surname_byte) or outline.surname_byte == 0 or label.has(')')
 }
 
-pub fn could_mean(label: [u8], person: Person, number: Size) -> Bool {
+pub fn could_mean(label: [u8], person: Card, number: Size) -> Bool {
   claim result == describes(label, person, number)
 
   if reads_as_numbered(label, person, number) { return true }
