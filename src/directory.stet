@@ -14,7 +14,6 @@ pub data Person {
   surname: Name,  // Someone who has only one name has it here.
   department: Name,
   site: Name,
-  full_key: Text,  // the keys of both names, run together
   spellings: Spellings,
 }
 
@@ -37,7 +36,6 @@ pub fn Person.new(employee: Employee) -> Person {
     surname,
     department: Name(employee.department),
     site: Name(employee.site),
-    full_key: given.key + surname.key,
     spellings: Spellings(employee.given, employee.nicknames.split(';').list(), employee.surname),
   }
 }
@@ -50,7 +48,6 @@ pub data Card {
   surname: read Name,
   department: read Name,
   site: read Name,
-  full_key: Str,
 }
 
 pub fn Person.card(self) -> Card {
@@ -60,7 +57,6 @@ pub fn Person.card(self) -> Card {
     surname: @surname,
     department: @department,
     site: @site,
-    full_key: @full_key,
   }
 }
 
@@ -68,7 +64,7 @@ pub fn Person.card(self) -> Card {
 // for a letter that the name doesn't have.
 pub data Outline {
   initials: (u32, u32),
-  opening: u32,    // the first four bytes of `full_key`, lowest first
+  opening: u32,    // the first four bytes of both names' keys, run together, lowest first
   given_size: u8,  // how many of those are from the given name
   given_byte: u8,  // the first byte of each name, as it's shown
   surname_byte: u8,
@@ -76,11 +72,21 @@ pub data Outline {
   has_marks: Bool,
 }
 
+fn opening_of(given: [u8], surname: [u8]) -> u32 {
+  var opening: u32 = 0
+  for at in reverse 0..4 {
+    byte = given.get(at) else surname.get(at - given.size) else 0
+    opening = (opening << 8) | u32(byte)
+  }
+
+  opening
+}
+
 pub fn Card.outline(self) -> Outline {
   plain_surname_byte = @surname.plain.get(0) else 0
   Outline {
     initials: (@given.initial(), @surname.initial()),
-    opening: concat([@full_key.bytes.first_items(4), [0; 4]]).le32(0) else panic("it's padded"),
+    opening: opening_of(@given.key, @surname.key),
     given_size: u8(min(@given.key.size, 4)),
     given_byte: @given.text.get(0) else 0,
     surname_byte: @surname.text.get(0) else 0,

@@ -45,10 +45,10 @@ fn Detail.place_exceeds(self, common: Overlap) -> Bool {
 
 // "Mary Ann" Lee reads just as Mary "Ann Lee" does, and begins as Mary "Ann Lewis" does.
 fn overlap_run_together(person: Card, other: Card) -> Int {
-  common = names.key_overlap(person.full_key, other.full_key)
-
   // A label always shows some of the surname.
-  if common <= max(person.given.key.size, other.given.key.size) { return 0 }
+  common = names.joined_overlap(
+    person.given.key, person.surname.key, other.given.key, other.surname.key,
+  ) else return 0
   common - person.given.key.size
 }
 

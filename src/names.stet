@@ -57,10 +57,22 @@ pub fn key_overlap(key: [u8], other: [u8]) -> Int {
   if size == key.size and size == other.size { size + 1 } else { size }
 }
 
+// The same, for two people's given names and surnames run together. It's none unless they agree
+// past both given names.
+pub fn joined_overlap(given: [u8], surname: [u8], other_given: [u8], other_surname: [u8]) -> Int? {
+  if given.size > other_given.size {
+    return joined_overlap(other_given, other_surname, given, surname)
+  }
+
+  rest = try surname.strip_prefix(try other_given.strip_prefix(given))
+  common = key_overlap(rest, other_surname)
+  if common == 0 { none } else { other_given.size + common }
+}
+
 pub fn Name.overlap(self, other: Name) -> Int { key_overlap(@key, other.key) }
 
 // The code of the key's first character, or 0 if it's blank.
-pub fn Name.initial(self) -> u32 { @key.char_list().first().map(c => u32(Int(c))) else 0 }
+pub fn Name.initial(self) -> u32 { @key.decode_char(0).map(((c, _)) => u32(Int(c))) else 0 }
 
 // Whether the text is the whole name, or else some of its start and then a period.
 pub spec fn is_form(text: [u8], name: [u8]) -> Bool {

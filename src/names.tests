@@ -10,3 +10,17 @@ fn forms_of(name: Str) -> List<Text> { Name(name).forms(80).map(form => form.tex
 expect forms_of("Jo-Anne") == ["Jo-Anne", "Jo-An.", "Jo-A.", "Jo.", "J."]
 expect forms_of("Al") == ["Al"]
 expect forms_of("Q\u{301}uy") == ["Q\u{301}uy", "Q\u{301}."]
+
+expect ["", "Éa", "王伟"].map(name => Name(name).initial()) == [0, 0x65, 0x738b]
+
+test "two names overlap just as they would if each were joined up first" {
+  keys: List<Text> = ["", "a", "b", "aa", "ab", "aab", "aba"]
+  pairs = keys.flat_map(given => keys.map(surname => (copy given, copy surname)))
+  for (given, surname) in pairs {
+    for (other_given, other_surname) in pairs {
+      common = key_overlap(given + surname, other_given + other_surname)
+      expected = if common > max(given.size, other_given.size) { some(common) } else { none }
+      expect joined_overlap(given, surname, other_given, other_surname) == expected
+    }
+  }
+}
