@@ -6,12 +6,14 @@ import ./filters { Filters, Workplace }
 import ./keypad { Spellings }
 import ./name_keys { Group, NameKeys }
 import ./names { Name }
+import ./nicknames { Keys, Nicknames }
 import ./staff { Employee, Identity, Roster, Row }
 
 pub data Person {
   extension: Text,
   given: Name,
-  surname: Name,  // Someone who has only one name has it here.
+  surname: Name,    // Someone who has only one name has it here.
+  nicknames: Text,  // as in the staff file
   department: Name,
   site: Name,
   spellings: Spellings,
@@ -34,9 +36,10 @@ pub fn Person.new(employee: Employee) -> Person {
     extension: employee.extension,
     given,
     surname,
+    nicknames: employee.nicknames,
     department: Name(employee.department),
     site: Name(employee.site),
-    spellings: Spellings(employee.given, employee.nicknames.split(';').list(), employee.surname),
+    spellings: Spellings(employee.given, nicknames.split(employee.nicknames), employee.surname),
   }
 }
 
@@ -147,6 +150,7 @@ pub type Directory {
   pub readonly people: List<Person>,
   outlines: List<Outline>,
   workplaces: Workplaces,
+  nicknames: Nicknames,
   digest: [u8; 32],
 }
   claim @outlines == @people.map(person => person.card().outline())
@@ -167,6 +171,7 @@ pub fn Directory.new(listed: [Employee]) -> Directory {
   Directory {
     outlines: people.map(person => person.card().outline()),
     workplaces: Workplaces(people),
+    nicknames: Nicknames(people),
     people,
     digest: digest_of(listed),
   }
@@ -175,16 +180,21 @@ pub fn Directory.new(listed: [Employee]) -> Directory {
 // Someone whom a request found, as its labels show them.
 pub type Match {
   pub readonly person: read Person,
+  pub readonly given: read Name,  // their given name, or the nickname that stands in its place
   pub readonly outline: Outline,  // A scan of these is far faster than one of cards.
 }
-  claim @outline == @person.card().outline()
+  claim @outline == @card().outline()
 
-pub fn Match.card(self) -> Card { @person.card() }
+pub fn Match.card(self) -> Card { Card { ..@person.card(), given: @given } }
 
-pub fn Directory.match_at(self, at: Size) -> Match {
+pub fn Directory.match_at(self, at: Size, keys: Keys) -> Match {
+  from self
   claim result.person == @people[at]
 
-  Match { person: @people[at], outline: @outlines[at] }
+  person = @people[at]
+  given = @nicknames.shown_for(at, person, keys)
+    else return Match { person, given: person.given, outline: @outlines[at] }
+  Match { person, given, outline: Card { ..person.card(), given }.outline() }
 }
 
 fn digest_of(listed: [Employee]) -> [u8; 32] {
@@ -311,7 +321,7 @@ fn Directory.ranks(self, pressed: [u8], office: Name) -> List<Rank?> {
     if not passing[@workplaces.of_person[at]] { return none }
     person = @people[at]
     proof name_keys.groups_follow_the_rule(pressed, person.spellings)
-    group = try typed.group_of(person.spellings)
+    group = try typed.group_of(person.spellings.given, person.spellings.surname)
     some(rank_of(person.works_at(office), group))
   })
 }

@@ -42,7 +42,7 @@ pub fn spell_words(name: Str) -> List<Digits> {
 
 // A name of several words can be spelled by any one of them, or from any one to the end. So "van
 // der Berg" is also "Berg", and "García Márquez" is also "García".
-fn ways_to_spell(name: Str) -> List<Digits> {
+pub fn ways_to_spell(name: Str) -> List<Digits> {
   var ways = List<Digits>(), to_the_end = Digits()
   for word in reverse spell_words(name) {
     to_the_end = word + to_the_end
@@ -53,15 +53,25 @@ fn ways_to_spell(name: Str) -> List<Digits> {
   ways
 }
 
-// All the ways to spell one person. `given` covers the nicknames too.
-pub type Spellings { pub readonly given: List<Digits>, pub readonly surname: List<Digits> }
+// All the ways to spell one person. `given` has `own_count` for the given name, and then those for
+// the nicknames.
+pub type Spellings {
+  pub readonly given: List<Digits>,
+  pub readonly surname: List<Digits>,
+  own_count: Size,
+}
+  claim @own_count <= @given.size
 
 pub fn Spellings.new(given: Str, nicknames: [Str], surname: Str) -> Spellings {
+  own = ways_to_spell(given)
   Spellings {
-    given: ways_to_spell(given) + nicknames.flat_map(nickname => ways_to_spell(nickname)),
+    own_count: own.size,
+    given: own + nicknames.flat_map(nickname => ways_to_spell(nickname)),
     surname: ways_to_spell(surname),
   }
 }
+
+pub fn Spellings.own(self) -> [Digits] { @given[..@own_count] }
 
 pub fn begins_any(digits: [u8], spellings: [Digits]) -> Bool {
   spellings.any(spelling => spelling.starts_with(digits))
@@ -71,6 +81,12 @@ pub fn begins_any(digits: [u8], spellings: [Digits]) -> Bool {
 fn begin(digits: [u8], first: [u8], seconds: [Digits]) -> Bool {
   first.starts_with(digits)
     or (digits.starts_with(first) and begins_any(digits[first.size..], seconds))
+}
+
+pub fn begin_names(digits: [u8], given: [Digits], surname: [Digits]) -> Bool {
+  digits.is_empty()
+    or given.any(first => begin(digits, first, surname))
+    or surname.any(first => begin(digits, first, given))
 }
 
 pub fn Spellings.matches(self, digits: [u8]) -> Bool {
@@ -85,9 +101,7 @@ pub fn Spellings.matches(self, digits: [u8]) -> Bool {
         }
       })
 
-  digits.is_empty()
-    or @given.any(first => begin(digits, first, @surname))
-    or @surname.any(first => begin(digits, first, @given))
+  begin_names(digits, @given, @surname)
 }
 
 // Whoever matches after more keys are pressed also matched before.

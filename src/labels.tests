@@ -3,7 +3,7 @@ import ./samples { employee }
 import ./staff { Employee }
 
 fn everyone_in(directory: Directory) -> List<Match> {
-  directory.search("", Name("")).map(at => directory.match_at(at))
+  directory.search("", Name("")).map(at => directory.match_at(at, :find([])))
 }
 
 fn labels_of(employees: [Employee], columns: Columns) -> List<Text> {

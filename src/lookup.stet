@@ -1,7 +1,10 @@
 // Answers a phone's query with one page of the directory.
 import ./directory { Directory, Match }
+import ./keypad
 import ./labels { Columns }
+import ./name_keys { NameKeys }
 import ./names { Name }
+import ./nicknames { Keys }
 import ./wording
 
 pub type Rows = Int where 1 <= it <= 32
@@ -31,8 +34,16 @@ fn matches_of(directory: Directory, office: Name, verb: Verb, pressed: [u8]) -> 
   }
 }
 
-fn as_shown(directory: Directory, found: [Size]) -> List<Match> {
-  found.map(at => directory.match_at(at))
+// Gives each of those who were found the name that this request shows them by.
+fn as_shown(directory: Directory, found: [Size], verb: Verb, pressed: [u8]) -> List<Match> {
+  from directory
+
+  keys: Keys = match verb {
+    :find => :find(keypad.letter_keys(pressed))
+    :seek => :seek(NameKeys(pressed))
+  }
+
+  found.map(at => directory.match_at(at, keys))
 }
 
 // The matches that belong on the page at `offset`.
@@ -47,7 +58,7 @@ fn window(matches: [Match], offset: Size, rows: Rows) -> [Match] {
 pub fn page(directory: Directory, office: Name, query: Query) -> Page {
   spec found = matches_of(directory, office, query.verb, query.pressed)
   spec shown = share(found, query.offset, query.rows)
-  spec named = as_shown(directory, found)
+  spec named = as_shown(directory, found, query.verb, query.pressed)
 
   // The page is its share of the matches, each with that person's own extension.
   claim result.total == found.size
@@ -76,7 +87,8 @@ pub fn page(directory: Directory, office: Name, query: Query) -> Page {
 
   claim result.edition == directory.edition(office) and result.is_printable()
 
-  matches = as_shown(directory, matches_of(directory, office, query.verb, query.pressed))
+  positions = matches_of(directory, office, query.verb, query.pressed)
+  matches = as_shown(directory, positions, query.verb, query.pressed)
   on_page = window(matches, query.offset, query.rows)
   texts = labels.for_page(matches, on_page, query.offset, query.columns)
   prove every row, label in texts { names.is_one_line(label) } by {

@@ -54,7 +54,7 @@ test "each key narrows the matches" {
     expect ask("FIND 1 20 4 0 56") == "PAGE 1 0 2\n104 Robert Jones\n101 John Smith\n"
     expect ask("FIND 2 20 4 0 564") == "PAGE 2 0 1\n101 John Smith\n"
     expect ask("FIND 3 20 4 0 5642") == "PAGE 3 0 0\n"
-    expect ask("FIND 4 20 4 0 26205") == "PAGE 4 0 1\n104 Robert Jones\n"
+    expect ask("FIND 4 20 4 0 26205") == "PAGE 4 0 1\n104 Bob Jones\n"
   })
 }
 
@@ -732,5 +732,84 @@ test "an address has one burst for both requests together" {
     })
 
     for id, reply in replies { expect reply.is_empty() == (id >= 200) }
+  })
+}
+
+const nickname_rows: List<Text> = [
+  "101,John,Smith,Jack,Sales,London,yes",
+  "102,Robert,Jones,Bob; Bobby,IT,London,yes",
+  "103,Margaret,Featherstone,Peggy;Meg,Legal,Paris,yes",
+  "104,William,Cobb,Bill,Finance,London,yes",
+  "105,Edward,Okafor,Big Ted,Sales,Paris,yes",
+  "106,,Reception,Front Desk,,London,yes",
+  "107,伟,王,Wei,Finance,Paris,yes",
+]
+
+fn shown_by(verb: Str, keys: Str, columns: Int = 24) -> List<Text> {
+  send("{verb} 1 {columns} 16 0 {keys}").lines()[1..].map(line => copy line)
+}
+
+test "someone whom only a nickname finds is shown by it" {
+  verb = each("FIND", "SEEK")
+  with_london_phone(nickname_rows, () => {
+    for keys in ["5225", "52"] { expect shown_by(verb, keys) == ["101 Jack Smith"] }
+    expect shown_by(verb, "5") == ["102 Robert Jones", "101 John Smith"]
+    expect shown_by(verb, "56637") == ["102 Robert Jones"]
+    expect shown_by(verb, "56637262") == ["102 Bob Jones"]
+    expect shown_by(verb, "") == [
+      "104 William Cobb",
+      "102 Robert Jones",
+      "106 Reception",
+      "101 John Smith",
+      "103 Margaret Featherstone",
+      "105 Edward Okafor",
+      "107 伟 王",
+    ]
+  })
+}
+
+test "the first nickname that finds someone is shown, and all of it" {
+  with_london_phone(nickname_rows, () => {
+    expect shown_by("FIND", "262") == ["104 William Cobb", "102 Bob Jones"]
+    expect shown_by("SEEK", "262") == ["102 Bob Jones", "104 William Cobb"]
+    for verb in ["FIND", "SEEK"] {
+      expect shown_by(verb, "2622") == ["104 William Cobb", "102 Bobby Jones"]
+      expect shown_by(verb, "24") == ["104 Bill Cobb", "105 Big Ted Okafor"]
+      expect shown_by(verb, "833") == ["105 Big Ted Okafor"]
+    }
+  })
+}
+
+test "SEEK shows a nickname that was typed as an initial, around a * or before a filter" {
+  with_london_phone(nickname_rows, () => {
+    for keys in ["256637", "26*56", "56*26"] { expect shown_by("SEEK", keys) == ["102 Bob Jones"] }
+    expect shown_by("SEEK", "756637") == ["102 Robert Jones"]
+    expect shown_by("SEEK", "576484") == ["101 John Smith"]
+    expect shown_by("SEEK", "5225#725") == ["101 Jack Smith"]
+    expect shown_by("SEEK", "#725") == ["101 John Smith", "105 Edward Okafor"]
+  })
+}
+
+test "a nickname is shortened as a given name is" {
+  verb = each("FIND", "SEEK")
+  with_london_phone(nickname_rows, () => {
+    expect shown_by(verb, "734", 16) == ["103 Pe. Featherstone"]
+    expect shown_by(verb, "634", 16) == ["103 Meg Featherstone"]
+    expect shown_by(verb, "6", 16) == ["103 Ma. Featherstone", "105 Edward Okafor"]
+    expect shown_by(verb, "734", 8) == ["103 P. Feat."]
+  })
+}
+
+test "a nickname doesn't replace an only name, or a given name that's not on the keypad" {
+  verb = each("FIND", "SEEK")
+  others: List<Text> = [
+    "108,Cher,-,Queen,,,yes", "109,-,Prince,Nelson,,,yes", "110,10,Lab,Ten,,,yes",
+  ]
+  with_london_phone(nickname_rows + others, () => {
+    expect shown_by(verb, "37668") == ["106 Reception"]
+    expect shown_by(verb, "934") == ["107 伟 王"]
+    expect shown_by(verb, "78336") == ["108 Cher"]
+    expect shown_by(verb, "635766") == ["109 Prince"]
+    expect shown_by(verb, "836") == ["110 10 Lab"]
   })
 }

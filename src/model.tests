@@ -319,6 +319,26 @@ test "after each key, SEEK's pages hold just the matches, in order, and nobody n
   }
 }
 
+fn Colleague.is_found_by(self, verb: Verb, pressed: [u8]) -> Bool {
+  match verb {
+    :find => begins_one(pressed.filter(key => '2' <= key <= '9'), @full_spellings())
+    :seek => @seek_group(pressed) is not none
+  }
+}
+
+// A match, with the name that this request shows them by as their given name.
+fn Colleague.as_shown(self, verb: Verb, pressed: [u8]) -> Colleague {
+  if @given is :blank or @surname is :blank { return self }
+  if Colleague { ..self, nicknames: (:blank, :blank) }.is_found_by(verb, pressed) { return self }
+  for nickname in [@nicknames.0, @nicknames.1] {
+    if Colleague { ..self, nicknames: (nickname, :blank) }.is_found_by(verb, pressed) {
+      return Colleague { ..self, given: nickname }
+    }
+  }
+
+  panic("no one nickname finds this match")
+}
+
 // The ways to write one part of a label.
 type Part = List<Text>
 
@@ -394,7 +414,7 @@ fn rows_of(groups: [Namesakes], typed: Typed, columns: Columns, rows: Rows) -> L
   entries = all_pages(directory_of(colleagues), "Oslo", typed.verb, pressed, columns, rows)
   List.filled_by(entries.size, at => {
     entry = entries[at]
-    colleague = colleagues[entry.position()]
+    colleague = colleagues[entry.position()].as_shown(typed.verb, pressed)
     layouts = colleague.layouts(entry.extension)
     plain_layouts = layouts.map(parts => parts.map(ways => as_read(ways)))
     Row { colleague, number: at + 1, label: entry.label, layouts, plain_layouts }

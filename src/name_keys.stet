@@ -99,18 +99,16 @@ fn NameKeys.can_be_cut_to(self, firsts: [Digits], seconds: [Digits]) -> Bool {
   false
 }
 
-// Returns none if the keys don't fit this person.
-pub fn NameKeys.group_of(self, person: Spellings) -> Group? {
-  if person.matches(@digits) {
-    is_whole = person.given.has(@digits) or person.surname.has(@digits)
+// Returns none if the keys don't fit someone with these spellings.
+pub fn NameKeys.group_of(self, given: [Digits], surname: [Digits]) -> Group? {
+  if keypad.begin_names(@digits, given, surname) {
+    is_whole = given.has(@digits) or surname.has(@digits)
     return if is_whole { :whole_name } else { :part_of_name }
   }
 
-  if @can_be_cut_to(person.given, person.surname) or @can_be_cut_to(person.surname, person.given) {
-    return :part_of_name
-  }
+  if @can_be_cut_to(given, surname) or @can_be_cut_to(surname, given) { return :part_of_name }
 
-  if begins_any(@digits[..1], person.given) and begins_any(@digits[1..], person.surname) {
+  if begins_any(@digits[..1], given) and begins_any(@digits[1..], surname) {
     return :initial_and_surname
   }
 
@@ -118,7 +116,7 @@ pub fn NameKeys.group_of(self, person: Spellings) -> Group? {
 }
 
 pub proof fn groups_follow_the_rule(pressed: [u8], person: Spellings) {
-  claim NameKeys(pressed).group_of(person) == group_for(pressed, person) by {
+  claim NameKeys(pressed).group_of(person.given, person.surname) == group_for(pressed, person) by {
     unfold group_for(pressed, person)
   }
 }

@@ -49,7 +49,7 @@ fn check_paging(phone: Phone) {
 fn check_lookup(phone: Phone, id: Int) {
   reply = ask(phone, "FIND {id} 40 4 0 522576484")
   if not reply.starts_with("PAGE {id} 0 {people - long_names} ") { panic("wrong count") }
-  if reply.lines()[1] != "207 John Smith/Team 2/Site 7" { panic("wrong first entry") }
+  if reply.lines()[1] != "207 Jack Smith/Team 2/Site 7" { panic("wrong first entry") }
 }
 
 fn john_smiths(workplace: fn(Int) -> Text) -> Text {
