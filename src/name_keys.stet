@@ -68,6 +68,8 @@ pub fn NameKeys.new(pressed: [u8]) -> NameKeys {
   NameKeys { digits, cuts }
 }
 
+pub fn NameKeys.is_empty(self) -> Bool { @digits.is_empty() }
+
 // The most digits that begin one of the spellings, or none if there are no spellings.
 fn longest_start(digits: [u8], spellings: [Digits]) -> Size? {
   claim every size in 0..=digits.size {

@@ -7,6 +7,13 @@ import ./names { Name }
 // What a request asks of a name. A SEEK's filters are left out, since no nickname affects them.
 pub type Keys = find(Digits) | seek(NameKeys)
 
+fn Keys.is_empty(self) -> Bool {
+  match self {
+    :find(digits) => digits.is_empty()
+    :seek(typed) => typed.is_empty()
+  }
+}
+
 fn Keys.fit(self, given: [Digits], surname: [Digits]) -> Bool {
   match self {
     :find(digits) => keypad.begin_names(digits, given, surname)
@@ -47,7 +54,8 @@ pub fn split(cell: Str) -> List<Str> {
 pub fn Nicknames.shown_for(self, at: Size, person: Person, keys: Keys) -> read Name? {
   from self
 
-  if @of_person[at].is_empty() { return none }
+  // This saves reading the names of everyone in the directory.
+  if keys.is_empty() or @of_person[at].is_empty() { return none }
   (own, surname) = (person.spellings.own(), person.spellings.surname[..])
   if keys.fit(own, surname) or own.is_empty() or person.given.text.is_empty() { return none }
 

@@ -52,8 +52,8 @@ fn check_lookup(phone: Phone, id: Int) {
   if reply.lines()[1] != "207 Jack Smith/Team 2/Site 7" { panic("wrong first entry") }
 }
 
-fn john_smiths(workplace: fn(Int) -> Text) -> Text {
-  header + List.filled_by(people, n => "{n},John,Smith,,{workplace(n)},yes\n").join("")
+fn john_smiths(nicknames: Str = "", workplace: fn(Int) -> Text) -> Text {
+  header + List.filled_by(people, n => "{n},John,Smith,{nicknames},{workplace(n)},yes\n").join("")
 }
 
 // Everyone matches these keys. Each request's best time counts, since the machine may be busy.
@@ -88,6 +88,13 @@ const wordy_filters: List<Text> = [
 fn check_seek_speeds() {
   with_server(john_smiths(_ => "Sales,London"), port => {
     for keys in ["#7".repeat(500), "5{"*".repeat(990)}76", "#".repeat(1000), "5*6*4*6*7*6*4*8*4"] {
+      check_seek_speed(new_phone("127.0.0.1", port), keys)
+    }
+  })
+
+  // Only the last nickname finds anyone.
+  with_server(john_smiths("Johnny;Jock;Jack", _ => "Sales,London"), port => {
+    for keys in ["5*2*2*5*7*6*4*8*4", "76{"*".repeat(990)}52"] {
       check_seek_speed(new_phone("127.0.0.1", port), keys)
     }
   })
