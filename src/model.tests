@@ -339,6 +339,26 @@ fn Colleague.as_shown(self, verb: Verb, pressed: [u8]) -> Colleague {
   panic("no one nickname finds this match")
 }
 
+test "after each key, a label has a nickname just if only that finds its person" (
+  others: List<Colleague>,
+  sought: Colleague,
+  recalled: Recollection,
+  verb: Verb,
+) {
+  set_time_limit(120s)
+  colleagues = [sought] + others
+  directory = directory_of(colleagues)
+  all_keys = recalled.keys(colleagues)
+  for size in 0..=all_keys.size {
+    pressed = all_keys[..size]
+    for entry in all_pages(directory, "Oslo", verb, pressed, 80, 32) {
+      (given, surname) = colleagues[entry.position()].as_shown(verb, pressed).names()
+      name = if given.is_empty() { surname } else { "{given} {surname}" }
+      expect entry.label.starts_with(name) or entry.label.ends_with(") {name}")
+    }
+  }
+}
+
 // The ways to write one part of a label.
 type Part = List<Text>
 
@@ -614,4 +634,31 @@ test "labels fit and differ whatever the names are made of" (
     lookup.page(Directory(employees), Name(""), Query { pressed: [], columns, rows: 32, offset: 0 })
   for entry in page.entries { expect unicode.display_width(entry.label) <= columns }
   expect Set.of(page.entries.map(entry => entry.label)).size == page.entries.size
+}
+
+// Only a word on the 2 key finds anyone. The given names are such that the order is the same.
+test "a nickname is labeled just as a given name would be, whatever it's made of" (
+  people: List<(List<Piece>, List<Piece>, List<Piece>)>,
+  columns: Narrow,
+) {
+  var nicknamed = List<Employee>(), renamed = List<Employee>()
+  for (start, surname, department) in people {
+    nickname = "{odd_text(start)} a"
+    person = Employee {
+      extension: "1",
+      given: nickname,
+      surname: "{odd_text(surname).replace("a", "y").replace("b", "z").replace("2", "9")}z",
+      department: odd_text(department),
+      listed: :yes,
+    }
+
+    given = "z{names.key_of(nickname)}"
+    renamed.push(person)
+    nicknamed.push(Employee { ..person, given, nicknames: "Ted;{nickname}" })
+  }
+
+  query = Query { pressed: "2", columns, rows: 32, offset: 0 }
+  shown = lookup.page(Directory(nicknamed), Name(""), query)
+  expect shown.total == people.size
+  expect shown.entries == lookup.page(Directory(renamed), Name(""), query).entries
 }
