@@ -20,8 +20,10 @@ pub data Person {
 }
 
 pub fn Person.new(employee: Employee) -> Person {
-  claim result.extension == employee.extension
+  claim result.extension == employee.extension and result.nicknames == employee.nicknames
   claim result.department == Name(employee.department) and result.site == Name(employee.site)
+  claim result.spellings
+    == Spellings(employee.given, nicknames.split(employee.nicknames), employee.surname)
 
   // Their names are the employee's, in the same order, unless they have only one.
   spec first = Name(employee.given)
@@ -150,12 +152,19 @@ pub type Directory {
   pub readonly people: List<Person>,
   outlines: List<Outline>,
   workplaces: Workplaces,
-  nicknames: Nicknames,
+  pub readonly nicknames: Nicknames,
   digest: [u8; 32],
 }
   claim @outlines == @people.map(person => person.card().outline())
   claim every at, person in @people {
     @workplaces.of(at) == Workplace(person.department.text, person.site.text)
+  }
+  // Each person's nicknames are just those in their own cell, in order.
+  claim every at, person in @people {
+    @nicknames.of(at).size == nicknames.split(person.nicknames).size
+      and every place, written in nicknames.split(person.nicknames) {
+        @nicknames.of(at)[place].is_written_as(written)
+      }
   }
   claim @people.size <= staff.max_listed
   claim every person in @people { staff.is_extension(person.extension) }
@@ -185,11 +194,23 @@ pub type Match {
 }
   claim @outline == @card().outline()
 
-pub fn Match.card(self) -> Card { Card { ..@person.card(), given: @given } }
+pub fn Match.card(self) -> Card {
+  claim result.extension == @person.extension
+  claim result.given == @given and result.surname == @person.surname
+  claim result.department == @person.department and result.site == @person.site
+
+  Card { ..@person.card(), given: @given }
+}
 
 pub fn Directory.match_at(self, at: Size, keys: Keys) -> Match {
   from self
   claim result.person == @people[at]
+  claim result.given == keys.name_for(@people[at], @nicknames.of(at))
+
+  // A nickname in a label is that person's own, and the keys find them by it.
+  claim result.given == @people[at].given or any nickname in @nicknames.of(at) {
+    result.given == nickname.name and keys.fit(nickname.spellings, @people[at].spellings.surname)
+  }
 
   person = @people[at]
   given = @nicknames.shown_for(at, person, keys)

@@ -60,9 +60,17 @@ pub type Spellings {
   pub readonly surname: List<Digits>,
   own_count: Size,
 }
-  claim @own_count <= @given.size
 
 pub fn Spellings.new(given: Str, nicknames: [Str], surname: Str) -> Spellings {
+  claim result.own() == ways_to_spell(given) and result.surname == ways_to_spell(surname)
+  claim every written in nicknames {
+    every way in ways_to_spell(written) { result.given.has(way) }
+  }
+
+  claim every way in result.given {
+    result.own().has(way) or any written in nicknames { ways_to_spell(written).has(way) }
+  }
+
   own = ways_to_spell(given)
   Spellings {
     own_count: own.size,
@@ -71,7 +79,7 @@ pub fn Spellings.new(given: Str, nicknames: [Str], surname: Str) -> Spellings {
   }
 }
 
-pub fn Spellings.own(self) -> [Digits] { @given[..@own_count] }
+pub fn Spellings.own(self) -> [Digits] { @given.first_items(@own_count) }
 
 pub fn begins_any(digits: [u8], spellings: [Digits]) -> Bool {
   spellings.any(spelling => spelling.starts_with(digits))
@@ -83,23 +91,28 @@ fn begin(digits: [u8], first: [u8], seconds: [Digits]) -> Bool {
     or (digits.starts_with(first) and begins_any(digits[first.size..], seconds))
 }
 
+// The digits begin one name, or a given name and a surname run together in either order.
+spec fn begin_one_or_both(digits: [u8], givens: [Digits], surnames: [Digits]) -> Bool {
+  digits.is_empty()
+    or (any name in givens { name.starts_with(digits) })
+    or (any name in surnames { name.starts_with(digits) })
+    or any given in givens {
+      any surname in surnames {
+        (given + surname).starts_with(digits) or (surname + given).starts_with(digits)
+      }
+    }
+}
+
 pub fn begin_names(digits: [u8], given: [Digits], surname: [Digits]) -> Bool {
+  claim result == begin_one_or_both(digits, given, surname)
+
   digits.is_empty()
     or given.any(first => begin(digits, first, surname))
     or surname.any(first => begin(digits, first, given))
 }
 
 pub fn Spellings.matches(self, digits: [u8]) -> Bool {
-  // The digits begin one name, or a given name and a surname run together in either order.
-  claim result
-    == (digits.is_empty()
-      or (any name in @given { name.starts_with(digits) })
-      or (any name in @surname { name.starts_with(digits) })
-      or any given in @given {
-        any surname in @surname {
-          (given + surname).starts_with(digits) or (surname + given).starts_with(digits)
-        }
-      })
+  claim result == begin_one_or_both(digits, @given, @surname)
 
   begin_names(digits, @given, @surname)
 }

@@ -1,6 +1,6 @@
 // Answers a phone's query with one page of the directory.
 import ./directory { Directory, Match }
-import ./keypad
+import ./keypad { Spellings }
 import ./labels { Columns }
 import ./name_keys { NameKeys }
 import ./names { Name }
@@ -34,15 +34,34 @@ fn matches_of(directory: Directory, office: Name, verb: Verb, pressed: [u8]) -> 
   }
 }
 
-// Gives each of those who were found the name that this request shows them by.
-fn as_shown(directory: Directory, found: [Size], verb: Verb, pressed: [u8]) -> List<Match> {
-  from directory
-
-  keys: Keys = match verb {
+fn keys_of(verb: Verb, pressed: [u8]) -> Keys {
+  match verb {
     :find => :find(keypad.letter_keys(pressed))
     :seek => :seek(NameKeys(pressed))
   }
+}
 
+// The test that chooses a nickname is the one that decides whose names the request matches.
+pub proof fn keys_fit_as_they_match(pressed: [u8], person: Spellings) {
+  claim keys_of(:find, pressed).fit(person.given, person.surname)
+    == person.matches(keypad.letter_keys(pressed))
+  claim keys_of(:seek, pressed).fit(person.given, person.surname)
+    == (name_keys.group_for(pressed, person) is not none)
+
+  name_keys.groups_follow_the_rule(pressed, person)
+}
+
+// Gives each of those who were found the name that this request shows them by.
+fn as_shown(directory: Directory, found: [Size], verb: Verb, pressed: [u8]) -> List<Match> {
+  from directory
+  claim result.size == found.size
+  claim every place, at in found {
+    result[place].person == directory.people[at]
+      and result[place].given
+        == keys_of(verb, pressed).name_for(directory.people[at], directory.nicknames.of(at))
+  }
+
+  keys = keys_of(verb, pressed)
   found.map(at => directory.match_at(at, keys))
 }
 

@@ -60,13 +60,14 @@ pub fn key_overlap(key: [u8], other: [u8]) -> Int {
 // The same, for two people's given names and surnames run together. It's none unless they agree
 // past both given names.
 pub fn joined_overlap(given: [u8], surname: [u8], other_given: [u8], other_surname: [u8]) -> Int? {
-  if given.size > other_given.size {
-    return joined_overlap(other_given, other_surname, given, surname)
-  }
+  same = given.common_prefix(other_given).size
+  if same < min(given.size, other_given.size) { return none }
 
-  rest = try surname.strip_prefix(try other_given.strip_prefix(given))
-  common = key_overlap(rest, other_surname)
-  if common == 0 { none } else { other_given.size + common }
+  // The start of one surname has to make up for the shorter given name.
+  rest = try surname.strip_prefix(other_given[same..])
+  other_rest = try other_surname.strip_prefix(given[same..])
+  common = key_overlap(rest, other_rest)
+  if common == 0 { none } else { max(given.size, other_given.size) + common }
 }
 
 pub fn Name.overlap(self, other: Name) -> Int { key_overlap(@key, other.key) }

@@ -1,6 +1,6 @@
 // Which name a request shows a match by: their given name, or a nickname if only that finds them.
 import ./directory { Person }
-import ./keypad { Digits }
+import ./keypad { Digits, Spellings }
 import ./name_keys { NameKeys }
 import ./names { Name }
 
@@ -14,7 +14,7 @@ fn Keys.is_empty(self) -> Bool {
   }
 }
 
-fn Keys.fit(self, given: [Digits], surname: [Digits]) -> Bool {
+pub fn Keys.fit(self, given: [Digits], surname: [Digits]) -> Bool {
   match self {
     :find(digits) => keypad.begin_names(digits, given, surname)
     :seek(typed) => typed.group_of(given, surname) is not none
@@ -23,18 +23,51 @@ fn Keys.fit(self, given: [Digits], surname: [Digits]) -> Bool {
 
 pub data Nickname { name: Name, spellings: List<Digits> }
 
+pub spec fn Nickname.is_written_as(self, written: Str) -> Bool {
+  @name == Name(written) and @spellings == keypad.ways_to_spell(written)
+}
+
 pub fn Nickname.new(written: Str) -> Nickname {
+  claim result.is_written_as(written)
+
   Nickname { name: Name(written), spellings: keypad.ways_to_spell(written) }
 }
 
 // Many people share a nickname, so each is kept just once.
 pub type Nicknames { distinct: List<Nickname>, of_person: List<List<Size>> }
+  claim every indexes in @of_person {
+    every index in indexes { index < @distinct.size }
+  }
+
+pub spec fn Nicknames.of(self, at: Int) -> [Nickname] {
+  indexes = @of_person.get(at) else return []
+  indexes.map(index => @distinct[index])
+}
 
 pub fn Nicknames.new(people: [Person]) -> Nicknames {
+  claim every at, person in people { result.of(at).size == split(person.nicknames).size }
+  claim every at, person in people {
+    every place, written in split(person.nicknames) { result.of(at)[place].is_written_as(written) }
+  }
+
   var distinct = List<Nickname>(), of_person = List<List<Size>>(), seen = Map<Str, Size>()
-  for person in people {
+  for done, person in people {
+    invariant of_person.size == done and every at, indexes in of_person {
+      indexes.size == split(people[at].nicknames).size and every place, index in indexes {
+        index < distinct.size and distinct[index].is_written_as(split(people[at].nicknames)[place])
+      }
+    }
+
+    invariant every written, index in seen {
+      index < distinct.size and distinct[index].is_written_as(written)
+    }
+
     var indexes = List<Size>()
-    for written in split(person.nicknames) {
+    for place, written in split(person.nicknames) {
+      invariant indexes.size == place and every earlier, index in indexes {
+        index < distinct.size and distinct[index].is_written_as(split(person.nicknames)[earlier])
+      }
+
       index = seen.get_or_insert(written, distinct.size)
       if index == distinct.size { distinct.push(Nickname(written)) }
       indexes.push(index)
@@ -50,9 +83,20 @@ pub fn split(cell: Str) -> List<Str> {
   if cell.is_empty() { [] } else { cell.split(';').list() }
 }
 
+// The rule, for someone who matches. A nickname never replaces someone's only name, or a given name
+// that has nothing on the keypad.
+pub spec fn Keys.name_for(self, person: Person, nicknames: [Nickname]) -> Name {
+  (own, surname) = (person.spellings.own(), person.spellings.surname)
+  if person.given.text.is_empty() or own.is_empty() or @fit(own, surname) { return person.given }
+  first =
+    nicknames.find_where(nickname => @fit(nickname.spellings, surname)) else return person.given
+  nicknames[first].name
+}
+
 // Returns the nickname that stands in place of the given name of `person`, who is at `at`.
 pub fn Nicknames.shown_for(self, at: Size, person: Person, keys: Keys) -> read Name? {
   from self
+  claim (result else person.given) == keys.name_for(person, @of(at))
 
   // This saves reading the names of everyone in the directory.
   if keys.is_empty() or @of_person[at].is_empty() { return none }
@@ -66,4 +110,28 @@ pub fn Nicknames.shown_for(self, at: Size, person: Person, keys: Keys) -> read N
   }
 
   none
+}
+
+// Keys fit someone just if they'd fit with no nicknames, or with some one of them alone. So there's
+// always a nickname to show for someone whom only their nicknames find.
+pub proof fn one_name_is_enough(keys: Keys, given: Str, nicknames: [Str], surname: Str) {
+  spec person = Spellings(given, nicknames, surname)
+  claim keys.fit(person.given, person.surname)
+    == (keys.fit(person.own(), person.surname)
+      or any written in nicknames { keys.fit(keypad.ways_to_spell(written), person.surname) })
+
+  one_spelling_is_enough(keys, person.given, person.surname)
+  one_spelling_is_enough(keys, person.own(), person.surname)
+  prove every written in nicknames {
+    keys.fit(keypad.ways_to_spell(written), person.surname)
+      == (keys.fit([], person.surname)
+        or any way in keypad.ways_to_spell(written) { keys.fit([way], person.surname) })
+  } by {
+    one_spelling_is_enough(keys, keypad.ways_to_spell(written), person.surname)
+  }
+}
+
+proof fn one_spelling_is_enough(keys: Keys, given: [Digits], surname: [Digits]) {
+  claim keys.fit(given, surname)
+    == (keys.fit([], surname) or any way in given { keys.fit([way], surname) })
 }
