@@ -372,6 +372,7 @@ fn in_order_of_rank(ranks: [Rank?]) -> List<Size> {
 
   var found = List<Size>()
   for wanted in 0..6 {
+    // What has been found so far is in order.
     invariant every later in 0..found.size {
       every earlier in 0..later { is_ranked_before(found[earlier], found[later], ranks) }
     }

@@ -114,6 +114,15 @@ pub fn page(directory: Directory, office: Name, query: Query) -> Page {
     wording.a_label_is_one_line(label, on_page[row].card(), query.offset + row + 1)
   }
 
+  // Each label describes its own match, so one that means no other match can't be repeated.
+  prove every row, label in texts {
+    query.offset + row < matches.size
+      and wording.describes(label, matches[query.offset + row].card(), query.offset + row + 1)
+  }
+
+  // Two numbered labels begin differently.
+  prove texts.all_distinct(label => label) by { labels.a_label_begins_with_one_number() }
+
   entries = List.filled_by(on_page.size, row => {
     Entry { extension: on_page[row].person.extension, label: texts[row] }
   })

@@ -120,8 +120,8 @@ pub proof fn one_name_is_enough(keys: Keys, given: Str, nicknames: [Str], surnam
     == (keys.fit(person.own(), person.surname)
       or any written in nicknames { keys.fit(keypad.ways_to_spell(written), person.surname) })
 
+  // Each side of the claim comes down to whether the keys fit with some one spelling.
   one_spelling_is_enough(keys, person.given, person.surname)
-  one_spelling_is_enough(keys, person.own(), person.surname)
   prove every written in nicknames {
     keys.fit(keypad.ways_to_spell(written), person.surname)
       == (keys.fit([], person.surname)
