@@ -70,3 +70,6 @@
     0.5 s. That's about 3 times such a `FIND` with 4 rows, and 7 to 9 times one with 1 row.
   - If everyone has a department of their own, and it and their site have about 100 one-letter words
     each, 200 filters that they all pass take 0.1 s. That's about 11 times, or 17 with 1 row.
+- Choosing a nickname tries each one against each spelling of the surname. In a contrived file where
+  100,000 people have 100-word surnames, and only the last of 57 nicknames finds them, a lookup takes
+  1.5 to 4.5 s.
