@@ -63,3 +63,70 @@ Each was tried. README.md or NOTES.md names or allows it, but it could hurt some
 - The rate limit, and IPv4 phones on an IPv6 socket.
 - 100,000 people, also as namesakes and with open quotes: under 2 s to load, and under 0.7 s a page. On an
   ordinary file, the slowest `SEEK` took about three times a `FIND` with no keys.
+
+## 2027-01-08, of 4fbbe38
+A second review of the same code, which looked where the first didn't. Two more bugs, both in reading
+the staff file. The first review's are still open.
+
+### Bugs
+**1. One stray quote in a `no` row leaves its person on the phones, if another cell rightly has quotes.**
+
+    101,John,"Smith, Jr.",,Sales,London,yes
+    101,John,"Smith, Jr.","Jack,Sales,London,no
+
+- Right: `FIND 1 24 32 0` has no entries. NOTES.md says that a `no` row with a stray quote in another
+  cell "is logged as bad, and still unlists its person". It does if he's plain `Smith`.
+- Seen: `101 John Smith, Jr.`, after a reload and after a restart. The log has "line 3: a quote isn't
+  closed", just as when the unlisting works.
+- These `no` rows fail too, each after a plain `yes` row for John Smith. The first has a `notes` column
+  after `listed`, and the second has an `address` of two lines before it.
+
+      101,John,Smith,"Jack,"Sales, EMEA",London,no,"left, May"
+
+      101,John,Smith,Jack",Sales,London,"1 High St
+      London",no
+
+**2. A line break at the end of a column's name empties the directory, and the log blames good rows.**
+This is valid CSV, as a spreadsheet writes it if a heading ends in a line break. Start with just
+`site` in the first row, and rename this over it:
+
+    extension,given,surname,nicknames,department,"site
+    ",listed
+    101,John,Smith,,Sales,London,yes
+
+- Right: `FIND 1 24 32 0` still gives `101 John Smith`. Either the column is `site` and his row is good,
+  or the first row is bad, and README.md says that the last directory then stays in use.
+- Seen: `PAGE 1 0 0 …`, with nobody on any phone. The log says "line 3: listed is neither yes nor no"
+  of his row, which says `yes`, and then "reload: done". A restart serves the empty directory too, and
+  doesn't exit with 2. The offices file is refused for the same slip.
+
+### For the owner to decide
+Each was tried, and is allowed or left open by README.md and NOTES.md.
+1. **A reload in which every row is bad takes everyone off the phones.** An export that ends each row
+   but the first with a comma is enough. It's logged, but an empty file would have kept the last directory.
+2. **A `no` row leaves the person's `yes` row shown** if it has a stray comma on each side of `listed`
+   (`…,Sales, EMEA,London,no,left, May`), which is logged. Nothing is logged if its extension is blank,
+   or is `101` where the other row has `0101`, as when a spreadsheet drops the zero.
+3. **A `no` row can unlist someone else who shares the extension.** `100,Lê,Hạ,…,no` hides
+   `100,Lê,Hà,…,yes`, with nothing logged. In Vietnamese those are different names.
+4. **Some punctuation doesn't start a word.** `#MAR` misses `Sales&Marketing` and `"Sales,Marketing"`,
+   `#SUP` misses `IT_Support`, and BOB misses `Robert(Bob)`. No page says what separates words.
+5. **An office whose site is nobody's favors nobody, with nothing logged,** as when the offices file
+   says `London HQ` and the staff file says `London`.
+6. **An invisible direction mark (U+200E) after a name gets the row left out.** Text that's pasted from
+   mail can have one. The log speaks of a control character, which the administrator can't see.
+7. **An edit in place that keeps the file's size and time is missed until SIGHUP,** even an unlisting.
+   README.md does say to rename a new file over the old one.
+
+### Also tried, with no fault found
+- `no` rows that write the name another way: 35 pairs of apostrophes, case, accents and composed forms,
+  in seven scripts. Accented Latin letters are on the keypad, and only rare ones such as Ȝ and Ƣ aren't.
+- 12,000 lookups in 400 random files of marks, emoji, wide letters and cells of several lines. All were
+  answered, no page repeated a label, and each bad row was logged with the right line.
+- Padded headings, an ignored `Listed` beside `listed`, CR line endings (refused), and odd networks.
+- SIGHUP for both files and 300 in a row, SIGTERM during a load, a link to another folder, a pipe in the
+  staff file's place, a second server on the same port, and replies from a wildcard address.
+- One address sending 300,000 requests a second, and 300,000 addresses sending one each, with a small
+  directory. Another phone lost no reply.
+- 100,000 people with Vietnamese or Korean names, where up to 40% share a surname. A `SEEK` took at most
+  1.8 times a `FIND` with no keys. Over 25 reloads memory leveled off at 255 MB, with a peak of 336 MB.
