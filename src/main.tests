@@ -813,3 +813,37 @@ test "a nickname doesn't replace an only name, or a given name that's not on the
     expect shown_by(verb, "836") == ["110 10 Lab"]
   })
 }
+
+const usual_columns = "extension,given,surname,nicknames,department,site,listed"
+
+// Has the server take these files, at startup or by a reload. Returns what it logged about them.
+fn load_files(staff: [u8], offices: [u8] = "network,site\n127.0.0.0/8,\n") -> List<Text> {
+  since = checkpoint()
+  write_file("staff.csv", staff)
+  write_file("offices.csv", offices)
+  if each(true, false) { start([]) } else { wait(5s) }
+  since.log_lines().filter(line => line.contains("--staff") or line.contains("--offices"))
+}
+
+fn everyone_shown() -> List<Text> { shown_by("FIND", "") }
+
+test "a line break after a column's name doesn't empty the phones" {
+  first_row = usual_columns.replace("site", "\"site\n\"")
+  with_server(() => {
+    expect load_files("{first_row}\n101,John,Smith,,Sales,London,yes\n") == []
+    expect everyone_shown() == ["101 John Smith"]
+  })
+}
+
+// Checks that this offices file is accepted, and puts the phone in London.
+fn expect_london_office(offices: [u8]) {
+  staff = staff_of(["101,John,Smith,,Sales,London,yes", "102,Bo,Ng,,IT,Oslo,yes"])
+  with_server(networks: "127.0.0.0/8,Oslo", () => {
+    expect load_files(staff, offices) == []
+    expect everyone_shown() == ["101 John Smith", "102 Bo Ng"]
+  })
+}
+
+test "a line break after a column's name doesn't get the offices file refused" {
+  expect_london_office("network,\"site\n\"\n127.0.0.0/8,London\n")
+}
