@@ -847,3 +847,32 @@ fn expect_london_office(offices: [u8]) {
 test "a line break after a column's name doesn't get the offices file refused" {
   expect_london_office("network,\"site\n\"\n127.0.0.0/8,London\n")
 }
+
+const rows_with_two_phones =
+  "101,John,Smith,,Sales,London,no,555,556\n102,Bo,Ng,,IT,London,yes,557,558\n"
+
+test "two other columns with one name don't get the staff file refused" {
+  with_server(() => {
+    expect load_files("{usual_columns}{each(",phone,phone", ", , ")}\n{rows_with_two_phones}") == []
+    expect everyone_shown() == ["102 Bo Ng"]
+  })
+}
+
+test "a column that the server reads can't be named twice, and the log says which" {
+  with_server(() => {
+    reply = send("FIND 1 20 4 0")
+    since = checkpoint()
+    write_file("staff.csv", "{usual_columns},site,note\n{rows_with_two_phones}")
+    wait(5s)
+    expect send("FIND 1 20 4 0") == reply
+    expect since.was_logged("the column site,") and not since.was_logged("extension")
+
+    outcome = run_command(arguments)
+    expect outcome.exit_code == 2
+    expect outcome.stderr.contains("the column site,") and not outcome.stderr.contains("extension")
+  })
+}
+
+test "two other columns with one name don't get the offices file refused" {
+  expect_london_office("network,site,note,note\n127.0.0.0/8,London,a,b\n")
+}
