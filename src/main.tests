@@ -876,3 +876,15 @@ test "a column that the server reads can't be named twice, and the log says whic
 test "two other columns with one name don't get the offices file refused" {
   expect_london_office("network,site,note,note\n127.0.0.0/8,London,a,b\n")
 }
+
+test "another column's name doesn't even have to be UTF-8" {
+  name = "Téléphone".bytes.replace("é", [0xe9])
+  if each(true, false) {
+    expect_london_office(concat([name, ",network,site\n555,127.0.0.0/8,London\n"]))
+  } else {
+    with_server(() => {
+      expect load_files(concat([usual_columns, ",", name, ",note\n", rows_with_two_phones])) == []
+      expect everyone_shown() == ["102 Bo Ng"]
+    })
+  }
+}

@@ -71,3 +71,65 @@ test "blank space around a column's name doesn't count" (paddings: [Padding; 7])
   expect_usual_staff(staff_sheet().padded(paddings))
   expect_usual_offices(offices_sheet().padded(paddings))
 }
+
+// The name of a column that the server doesn't read, as it's written.
+table OtherName | cell: Str {
+  phone         | "phone"
+  padded_phone  | " phone"
+  empty         | ""
+  space         | " "
+  upper_site    | "Site"
+  comma         | `"site,listed"`
+  quote         | `"""site"""`
+  two_lines     | "\"si\nte\""
+}
+
+fn Sheet.with_column(self, place: Size, name: Str) -> Sheet {
+  at = place % (@names.size + 1)
+  var wider = self
+  wider.names.insert(at, name)
+  wider.good.insert(at, "no")
+  wider.bad.insert(at, "")
+  wider
+}
+
+fn Sheet.with_others(self, others: [(Size, OtherName)]) -> Sheet {
+  var wider = self
+  for (place, name) in others { wider = wider.with_column(place, name.cell) }
+  wider
+}
+
+test "other columns are ignored, whatever their names" (others: List<(Size, OtherName)>) {
+  expect_usual_staff(staff_sheet().with_others(others))
+  expect_usual_offices(offices_sheet().with_others(others))
+}
+
+// The sheet with one column named twice, or else not at all.
+fn Sheet.misnamed(self, which: Size, again: (Size, Padding)?) -> Sheet {
+  (place, padding) = again else {
+    var renamed = self
+    renamed.names[which] = "other"
+    return renamed
+  }
+
+  @with_column(place, padding.around(@names[which]))
+}
+
+test "a file is refused for just the column that's missing or repeated" (
+  which: Size,
+  again: (Size, Padding)?,
+  others: List<(Size, OtherName)>,
+) {
+  for usual in [staff_sheet(), offices_sheet()] {
+    at = which % usual.names.size
+    file = usual.misnamed(at, again).with_others(others).good_file()
+    outcome = {
+      if usual == staff_sheet() { _ = staff.parse(file) } else { _ = offices.parse(file) }
+      "accepted"
+    } catch e {
+      "{e}"
+    }
+
+    expect outcome == "the first row doesn't name the column {usual.names[at]}, or names it twice"
+  }
+}
