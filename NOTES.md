@@ -4,6 +4,9 @@
 - Should a label also differ from the given name of a match who is shown by a nickname? For now, rule 3
   compares matches by the names that they're shown by. So if 26 finds Robert Jones as Bob, and Ruth Ann
   Jones, a narrow phone shows `B. Jones` and `R. Jones`, though he's an R. Jones too.
+- Should a first row that isn't valid CSV be accepted, if its stray quote is in an ignored column's name,
+  as in `monitor 24"`? For now the file is refused, and the log says why. Rule 14 holds for any name
+  that's written as CSV, as `"monitor 24"""` is, even one that isn't UTF-8.
 
 ## Rules that must always hold
 1. Pressing another key, `*` and `#` included, never adds a person to my matches.
@@ -24,6 +27,7 @@
     times as long as a `FIND`, however many `*` and `#` it holds.
 12. A nickname in a label is that person's own, and my keys find them by it.
 13. The name that someone is shown by never affects who matches, or their order.
+14. Columns that the server ignores never get a file refused by their names.
 
 ## Other rules
 - The office comes from the phone's address, and decides only the order. There's no sign-in.

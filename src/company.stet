@@ -80,13 +80,13 @@ fn log_bad_rows(rows: [BadRow]) {
 }
 
 fn load_offices(path: Path) -> Frozen<Offices> fails settings.Invalid | io.Error {
-  Frozen.of(parse_offices(io.read_text(path)))
+  Frozen.of(parse_offices(io.read(path)))
 }
 
-fn parse_offices(text: Str) -> Offices fails settings.Invalid {
-  claim if succeeds { identical(result, offices.parse(text)) }
+fn parse_offices(file: [u8]) -> Offices fails settings.Invalid {
+  claim if succeeds { identical(result, offices.parse(file)) }
 
-  offices.parse(text) catch e { fail invalid("--offices", "{e}") }
+  offices.parse(file) catch e { fail invalid("--offices", "{e}") }
 }
 
 fn invalid(option: Literal, reason: Str) -> settings.Invalid {

@@ -13,11 +13,18 @@ pub RepeatedNetwork is Shown {
   fn text(self) -> Text { "line {@line}: this network is already in the file" }
 }
 
+pub data NotUtf8 {}
+
+pub NotUtf8 is Shown {
+  fn text(self) -> Text { "it isn't UTF-8 text" }
+}
+
 pub type Offices { sites: addr.Table<Name> }
 
-pub fn parse(text: Str) -> Offices {
-  var reader = csv.named_reader(text, ','), sites = addr.Table.new<Name>()
-  sheet.check_header<Row>(reader.names)
+pub fn parse(file: [u8]) -> Offices {
+  (header, body) = sheet.split_header<Row>(file)
+  tidied = header + (body.utf8() else fail NotUtf8 {})
+  var reader = csv.named_reader(tidied, ','), sites = addr.Table.new<Name>()
   while reader.next() {
     row = reader.decode<Row>(csv.RecordOptions { trim_cells: true })
     if sites.put(row.network, Name(row.site)) is not none {

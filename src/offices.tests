@@ -18,6 +18,10 @@ test "a mistyped or repeated network is refused" {
   }
 }
 
+test "a row that isn't UTF-8 is refused" {
+  expect parse(concat(["network,site\n10.0.0.0/8,Malm", [0xf6]])) fails NotUtf8 {}
+}
+
 test "a file with no rows is accepted just when it has every column" {
   cells = [each("network", " site", "10.0.0.0/8", ""), each("network", " site", "Oslo", "")]
   is_accepted = (parse(cells.join(",")).site_at("10.0.0.1") is none) catch _ { false }

@@ -205,7 +205,9 @@ pub fn parse(file: [u8]) -> Roster {
 }
 
 fn read_rows(file: [u8]) -> (List<Row>, List<BadRow>) {
-  var lines = file.split('\n'), reader = csv.named_line_reader(',')
+  (header, body) = sheet.split_header<Employee>(file)
+  tidied = concat([header, body])
+  var lines = tidied.split('\n'), reader = csv.named_line_reader(',')
   var rows = List<Row>(), unreadable = List<BadRow>()
 
   // A quote that's never closed then costs only its own line.
@@ -233,7 +235,6 @@ fn read_rows(file: [u8]) -> (List<Row>, List<BadRow>) {
     rows.push(Row { line: reader.line, employee })
   }
 
-  sheet.check_header<Employee>(reader.names)
   (rows, unreadable)
 }
 
