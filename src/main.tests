@@ -888,3 +888,53 @@ test "another column's name doesn't even have to be UTF-8" {
     })
   }
 }
+
+test "a stray quote doesn't keep someone on the phones whose name has a comma" {
+  file = staff_of([
+    `101,John,"Smith, Jr.",,Sales,London,yes`,
+    `101,John,"Smith, Jr.","Jack,Sales,London,no`,
+    "101,Mary,Smith,,Sales,London,yes",
+    "102,Bo,Ng,,IT,London,yes",
+  ])
+  with_server(() => {
+    expect load_files(file)
+      == ["--staff: 1 row was left out", "--staff: line 3: a quote isn't closed"]
+    expect everyone_shown() == ["102 Bo Ng", "101 Mary Smith"]
+  })
+}
+
+test "a damaged row unlists its person, whatever the damage and whatever it says" {
+  damaged = each(
+    `101,John,Smith,"Jack,"Sales, EMEA",London,no,"left, May"`,
+    "101,John,Smith,,Sales, EMEA,London,no,left, May",
+    "101,JOHN,SMITH,Sales,London,no,",
+    "101,John,Smith,,Sales,London,maybe,",
+  )
+  file = """
+    {usual_columns},notes
+    101,John,Smith,,Sales,London,yes,
+    {damaged}
+    105,John,Smith,,IT,London,yes,
+    101,Jo,Smith,,IT,London,yes,
+
+    """
+  with_server(() => {
+    logged = load_files(file)
+    expect logged.size == 2 and logged[1].starts_with("--staff: line 3: ")
+    expect everyone_shown() == ["101 Jo Smith", "105 John Smith"]
+  })
+}
+
+test "a stray quote doesn't keep someone on the phones whose address has two lines" {
+  file = """
+    extension,given,surname,nicknames,department,site,address,listed
+    101,John,Smith,,Sales,London,,yes
+    101,John,Smith,Jack",Sales,London,"1 High St
+    London",no
+
+    """
+  with_server(() => {
+    expect load_files(file).has("--staff: line 3: an unquoted cell contains a quote")
+    expect everyone_shown() == []
+  })
+}
