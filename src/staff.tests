@@ -117,3 +117,123 @@ test "a file with a bad header isn't taken for one with no good rows" {
   )
   expect parse("{start}1,Ann,Ng,,,,yes\n") fails _
 }
+
+// One mistake in a cell that isn't the extension or a name.
+table Slip     | cell: Str {
+  open_quote   | `"Jack`
+  end_quote    | `Jack"`
+  inner_quotes | `"Big "J", Jack"`
+  stray_comma  | "left, May"
+  lone_return  | "a\rb"
+  in_latin_1   | "Renÿ"
+  quoted_comma | `"Sales, EMEA"`
+  mistyped     | "maybe"
+}
+
+table Surname | cell: Str {
+  plain       | "Smith"
+  with_comma  | `"Smith, Jr."`
+  with_quotes | `"""Smithy"" Smith"`
+  blank       | ""
+}
+
+type Column = Int where 0 <= it < 8
+type OtherColumn = Int where 3 <= it < 8
+
+test "no slip in the rest of a row leaves its person listed, or costs anyone else" (
+  surname: Surname,
+  slips: List<(OtherColumn, Slip?)>,
+  swaps: List<(Column, Column)>,
+  is_first: Bool,
+) {
+  var order = [0, 1, 2, 3, 4, 5, 6, 7]
+  for (one, other) in swaps { order.swap(one, other) }
+  var mistyped: List<Str?> = ["101", "John", surname.cell, "", "Sales", "London", "no", ""]
+  for (column, slip) in slips { mistyped[column] = slip.map(kind => kind.cell) }
+  written = order.filter_map(column => mistyped[column]).join(",")
+
+  // Slips can cancel out. What's left is then a good row, and may be someone else's.
+  as_read = csv.rows(written, ',')[0] catch _ { List<Text>() }
+  if as_read.size == 8 and order.find(6) == as_read.find("no") and not written.contains("ÿ") {
+    return
+  }
+
+  columns = header.trim().split(',').list() + ["notes"]
+  var rows = [("101", "John"), ("105", "John"), ("101", "Jo")].map(((extension, given)) => {
+    cells = [extension, given, surname.cell, "", `"IT"`, "Oslo", "yes", ""]
+    order.map(column => cells[column]).join(",")
+  })
+
+  rows.insert(if is_first { 0 } else { 3 }, written)
+  file = "{order.map(column => columns[column]).join(",")}\n{rows.join("\n")}"
+  roster = parse(file.bytes.replace("ÿ", [0xff]))
+  expect roster.employees.map(employee => "{employee.extension} {employee.given}")
+    == ["105 John", "101 Jo"]
+  expect roster.bad_rows.map(row => row.line) == [if is_first { 2 } else { 5 }]
+}
+
+// What may stand between two commas, and how it reads as an extension and as part of a name.
+table Piece    | text: Str | extension: Str | letters: Str {
+  one          | "1"       | "1"            | "1"
+  quoted_one   | ` " 1" `  | "1"            | "1"
+  one_pound    | "1#"      | "1#"           | "1"
+  twelve       | "12"      | "12"           | "12"
+  one_and_name | "1 Al"    | ""             | "1al"
+  al           | "Al"      | ""             | "al"
+  open_al      | `"AL`     | ""             | "al"
+  alan         | "Alan"    | ""             | "alan"
+  lee          | "Lée"     | ""             | "lee"
+  end_lee      | `Lee"`    | ""             | "lee"
+  junior       | " Jr."    | ""             | "jr"
+  lee_junior   | "lee jr"  | ""             | "leejr"
+  empty        | ""        | ""             | ""
+}
+
+// Whether the name stands whole between two of the line's commas, which needn't be neighbors.
+fn stands_on(line: [Piece], letters: Str) -> Bool {
+  for start in 0..=line.size {
+    for end in start..=line.size {
+      if line[start..end].map(piece => piece.letters).join("") == letters { return true }
+    }
+  }
+
+  false
+}
+
+const given_names = [("Al", "al"), ("Alan", "alan"), ("-", "")]
+const surnames = [("Lee", "lee"), (`"Lee, Jr."`, "leejr"), ("Al", "al"), ("12", "12")]
+
+// No piece is yes or no, so each of these lines is a damaged row, unless it's blank.
+test "damaged rows unlist just those who stand whole on one of their lines" (
+  lines: List<List<Piece>>,
+) {
+  var file: Text = header, expected = List<Text>(), damaged = List<Int>()
+  for line in lines {
+    if line.any(piece => piece is not :empty) { damaged.push(file.count("\n") + 1) }
+    ending = if line.size % 2 == 0 { "\n" } else { "\r\n" }
+
+    // The next row has quotes of its own, which don't close any on this line.
+    file += line.map(piece => piece.text).join(",") + ending + `9,"Bo",Ng,,,,no` + "\n"
+  }
+
+  for extension in ["1", "1#", "12"] {
+    for (given, given_letters) in given_names {
+      for (surname, surname_letters) in surnames {
+        file += "{extension},{given},{surname},,,,yes\n"
+        is_named = lines.any(line => {
+          line.any(piece => piece.extension == extension)
+            and stands_on(line, given_letters)
+            and stands_on(line, surname_letters)
+        })
+
+        if not is_named {
+          expected.push("{extension} {given} {surname.replace("\"", "")}")
+        }
+      }
+    }
+  }
+
+  roster = parse(file)
+  expect roster.employees.map(one => "{one.extension} {one.given} {one.surname}") == expected
+  expect roster.bad_rows.map(row => row.line) == damaged
+}
