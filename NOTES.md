@@ -28,6 +28,7 @@
 12. A nickname in a label is that person's own, and my keys find them by it.
 13. The name that someone is shown by never affects who matches, or their order.
 14. Columns that the server ignores never get a file refused by their names.
+15. A damaged row never puts anyone on the phones, and is always counted in the log.
 
 ## Other rules
 - The office comes from the phone's address, and decides only the order. There's no sign-in.
@@ -64,8 +65,9 @@
   character. An unlisted person's rows only have to be valid CSV, and to say `yes` or `no`.
 - Once 100,000 rows are listed, any further listed row is bad. An unlisted person's don't count.
 - Someone who has only one name is the same person whichever column it's in.
-- A `no` row with a stray quote, comma or non-UTF-8 byte in another cell is logged as bad, and still
-  unlists its person. One with too few cells is only logged.
+- A damaged row counts as nobody's own, so it may unlist several people who share an extension. One
+  piece of its line can stand for both of someone's names, and the names may be in any order.
+- A row with no extension or no name is logged for that, whatever a damaged row holds.
 - A quote that's left open costs just its own line, unless a later line has one that can close it.
   Those lines, and the ones between, are then one row.
 - Rule 11 is measured against a `FIND` with no keys on the same screen. Two contrived files of 100,000

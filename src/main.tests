@@ -253,11 +253,26 @@ fn StaffRow.person(self) -> (Str, Int) { (@extension.cell.trim(), @spelling.grou
 
 fn StaffRow.says(self, word: Str) -> Bool { @listed.cell.trim().lower_ascii() == word }
 
+fn StaffRow.is_damaged(self) -> Bool {
+  @listed is :mistyped or @others is not :plain | :quoted | :line_break
+}
+
+// Whether the names of one group of spellings all stand on a line with another's.
+table stands_on(person: Int, line: Int) -> Bool {
+  1 or 2 | 1 or 2      => true
+  6      | 1 or 2 or 4 => true
+  _      | _           => person == line
+}
+
+fn StaffRow.unlists(self, other: StaffRow) -> Bool {
+  if not @is_damaged() { return @says("no") and @person() == other.person() }
+  @person().0 == other.person().0 and stands_on(other.spelling.group, @spelling.group)
+}
+
 test "a reply is what it would be if none of an unlisted person's rows were in the file" (
   rows: List<StaffRow>,
 ) {
-  kept =
-    rows.filter(row => not rows.any(other => other.says("no") and other.person() == row.person()))
+  kept = rows.filter(row => not rows.any(other => other.unlists(row)))
   shown = Set.of(
     kept
       .filter(row => row.says("yes") and row.others.are_good and row.extension is not :blank)
@@ -422,6 +437,7 @@ test "a reload and a restart serve the same good rows, and log the same bad ones
     }
   }
 
+  if extras.has(:bad(:misspelled_no)) { total -= 1 }  // That's John Smith's row.
   if not left_out.is_empty() { left_out.insert(0, "--staff: {left_out.size} row") }
   left_out.truncate(1 + 100)
   with_server(() => {
@@ -467,6 +483,10 @@ test "after any edit, phones are shown just the good rows that say yes" (
   }
 
   for (at, mistake) in mistakes { rows.insert(at % (rows.size + 1), mistake.row) }
+  if mistakes.any(((_, mistake)) => mistake is :misspelled_no) {
+    expected.retain(extension => extension != "101")
+  }
+
   rows.insert(0, staff_file.lines()[0])
   with_server(() => {
     match offices_edit {

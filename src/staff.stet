@@ -1,12 +1,12 @@
 // Reads the administrator's staff file, which is CSV with a row for each person.
 import csv
+import ./damage
 import ./names
 import ./sheet
 
 pub const max_listed = 100_000
 pub const max_cell_bytes = 200
 const max_extension_bytes = 32
-const padding = ascii_set(" \t\"")
 
 pub type Listed = yes | no
 
@@ -208,7 +208,7 @@ fn read_rows(file: [u8]) -> (List<Row>, List<BadRow>) {
   (header, body) = sheet.split_header<Employee>(file)
   tidied = concat([header, body])
   var lines = tidied.split('\n'), reader = csv.named_line_reader(',')
-  var rows = List<Row>(), unreadable = List<BadRow>()
+  var rows = List<Row>(), unreadable = List<BadRow>(), damaged_lines = List<Text>()
 
   // A quote that's never closed then costs only its own line.
   reader.reread_after_error = true
@@ -228,13 +228,14 @@ fn read_rows(file: [u8]) -> (List<Row>, List<BadRow>) {
     employee = decode(reader, step) catch problem {
       if is_blank_row(reader.raw_lines()) { continue }
       unreadable.push(BadRow { line: reader.line, problem })
-      if problem is :not_csv(_) { rows += guess_unlisted(reader) }
+      for line in reader.raw_lines().utf8_lossy().lines() { damaged_lines.push(line) }
       continue
     }
 
     rows.push(Row { line: reader.line, employee })
   }
 
+  rows += damage.unlistings(damaged_lines, rows)
   (rows, unreadable)
 }
 
@@ -253,38 +254,4 @@ fn decode(reader: csv.LineReader, step: csv.LineResult) -> Employee fails Proble
 fn is_blank_row(written: [u8]) -> Bool {
   rows = csv.rows(written.utf8_lossy(), ',') catch _ { return false }
   rows.all(cells => cells.all(cell => cell.is_blank()))
-}
-
-// Guesses at a row that isn't valid CSV, so that a stray quote, comma or byte in another cell can't
-// keep someone on the phones. A guess never lists anyone.
-fn guess_unlisted(reader: csv.LineReader) -> List<Row> {
-  columns = ["extension", "given", "surname", "listed"].filter_map(
-    name => reader.names.find_where(cell => cell.trim() == name)
-  )
-  var guesses = Set<Row>()
-  for cells in loose_readings(reader.raw_lines()) {
-    surplus = Size.of(cells.size - reader.names.size) else continue
-
-    // The commas that made the surplus may be in any other column, or after the last.
-    for split in 0..=reader.names.size {
-      if columns.has(split) { continue }
-      found =
-        columns.map(at => cells[if at < split { at } else { at + surplus }].trim_chars(padding))
-      if found is [extension, given, surname, listed] and listed.equals_no_case_ascii("no") {
-        employee = Employee { extension, given, surname, listed: :no }
-        guesses.add(Row { line: reader.line, employee })
-      }
-    }
-  }
-
-  guesses.keys()
-}
-
-// The row's cells if stray quotes are overlooked, and if all quotes are.
-fn loose_readings(written: [u8]) -> List<List<Text>> {
-  text = written.utf8_lossy().replace("\r", "")
-  [csv.QuoteMode.allow_stray, :off].flat_map(quotes => {
-    repaired = csv.repair(text, ',', csv.Leniency { quotes, trim_around_quotes: true })
-    csv.rows(repaired, ',') catch _ { [] }
-  })
 }

@@ -67,14 +67,14 @@ test "a row with no extension that says no doesn't hide a bad one that says yes"
 
 test "a row that says no but isn't valid CSV unlists just its person, and is still reported" {
   start = "notes,surname,given,site,listed,department,extension,nicknames\n"
-    + ",\"Li, Jr.\",Bo,,yes,,1,\n,,Bo,,yes,,1,\n"
+    + ",\"Li, Jr.\",Bo,,yes,,1,\n,Ng,Bo,,yes,,1,\n"
   (row, kind) = each(
     (`,"Li, Jr.",Bo,,no,,1,Big "B"`, csv.ErrorKind.bare_quote),
     (`left, in May,"Li, Jr.",Bo,,no,,1,`, csv.ErrorKind.wrong_cell_count),
     (`,"Li, Jr.",Bo,,no,Sales, North,1,`, csv.ErrorKind.wrong_cell_count),
   )
   roster = parse(start + row)
-  expect roster.employees == [Employee { extension: "1", given: "Bo", surname: "", listed: :yes }]
+  expect roster.employees == [Employee { extension: "1", given: "Bo", surname: "Ng", listed: :yes }]
   expect roster.bad_rows == [BadRow { line: 4, problem: :not_csv(kind) }]
 }
 
