@@ -958,3 +958,24 @@ test "a stray quote doesn't keep someone on the phones whose address has two lin
     expect everyone_shown() == []
   })
 }
+
+test "two stray quotes don't lose an unlisting, and are logged" {
+  file = """
+    {usual_columns},notes
+    101,John,Smith,,Sales,London,yes,
+    102,Ann,Lee,,IT,London,yes,"temp
+    101,John,Smith,,Sales,London,no,
+    103,Bo,Ng,,IT,London,yes,monitor 24"
+    104,Cy,Oh,,IT,London,yes,"Desk 4, floor 2
+    Away on Fridays"
+
+    """
+  with_server(() => {
+    logged = load_files(file)
+    expect everyone_shown() == ["104 Cy Oh"]
+    expect logged == [
+      "--staff: 1 row was left out",
+      "--staff: line 3: a cell seems to hold other rows, so look for a stray quote",
+    ]
+  })
+}
