@@ -237,3 +237,87 @@ test "damaged rows unlist just those who stand whole on one of their lines" (
   expect roster.employees.map(one => "{one.extension} {one.given} {one.surname}") == expected
   expect roster.bad_rows.map(row => row.line) == damaged
 }
+
+fn extensions_of(roster: Roster) -> List<Text> { roster.employees.map(one => copy one.extension) }
+
+const stray_quote_reason = "a cell seems to hold other rows, so look for a stray quote"
+
+// Another mistake in the same rows, which makes them invalid CSV as well.
+type AlsoWrong = nothing | quote_before | quote_after | latin_1
+
+test "two stray quotes are logged, and take everyone between them off the phones" (
+  says_yes: List<Bool>,
+  opens: Column,
+  closes: Column,
+  also: AlsoWrong,
+  has_returns: Bool,
+) {
+  var rows = List.filled_by(says_yes.size + 3, at => {
+    listed = if says_yes.get(at - 2) == false { "No" } else { "yes" }
+    "x,{at},Al,Ng,,IT,Oslo,{listed},,x".split(',').map(cell => copy cell)
+  })
+
+  // Everyone has a row elsewhere too, and the last of them isn't between the quotes.
+  others = List.filled_by(rows.size + 1, at => "x,{at},Al,Ng,,HR,Oslo,yes,,x")
+  last = rows.size - 1
+  rows[0][1 + opens].insert(0, "\"")
+  rows[last][1 + closes].add("\"")
+  match also {
+    :nothing => {}
+    :quote_before => rows[0][0] = `24"`
+    :quote_after => rows[last][9] = `24"`
+    :latin_1 => rows[1][0] = "ÿ"
+  }
+
+  lines = ["first,{header.trim()},notes,last"] + rows.map(cells => cells.join(",")) + others
+  roster = parse(lines.join(if has_returns { "\r\n" } else { "\n" }).bytes.replace("ÿ", [0xff]))
+  expect extensions_of(roster) == ["{rows.size}"]
+  expect roster.bad_rows.map(row => "{row}") == ["line 2: {stray_quote_reason}"]
+}
+
+table NotePart | text: Str {
+  comma        | ","
+  commas       | ",,,"
+  line_break   | "\n"
+  space        | " "
+  quote        | `""`
+  yes          | "Yes"
+  no           | "NO"
+  word         | "w"
+}
+
+test "a note damages its row just if it has a line break, a row's commas, and a whole yes or no" (
+  parts: List<NotePart>,
+) {
+  note = parts.map(part => part.text).join("")
+  framed = ",{note.replace("\n", ",").replace("\"", "")},"
+  is_damaged = note.has('\n')
+    and note.count(",") >= 7
+    and framed.split(',').any(piece => piece.trim() is "Yes" | "NO")
+
+  roster = parse("notes,{header}\"{note}\",1,Al,Ng,,,,yes\n,2,Bo,Li,,,,yes\n,3,,,,,,yes")
+  expect extensions_of(roster) == if is_damaged { ["2"] } else { ["1", "2"] }
+  expect roster.bad_rows.map(row => row.line)
+    == if is_damaged { [2, 4 + note.count("\n")] } else { [4 + note.count("\n")] }
+}
+
+test "one cell has to have all three signs of a stray quote" {
+  (cells, is_damaged) = each(
+    ("\"no\n,,,,,,,,\",", true),
+    ("\",,,,,,,,\n \"\"yEs\"\" \",", true),
+    ("\"no\n,,,,,,,\",", false),
+    ("\"no,,,,,,,,\",", false),
+    ("\"no way\n,,,,,,,,\",", false),
+    ("\"no\n\",\"\n,,,,,,,,\"", false),
+  )
+  roster = parse("notes,more,{header}{cells},1,Al,Ng,,,,yes")
+  expect roster.employees.is_empty() == is_damaged
+  expect roster.bad_rows.is_empty() != is_damaged
+}
+
+test "a stray quote in another column's name is logged too, and the file is still used" {
+  file = "{header.trim()},\"notes\n1,Al,Ng,,,,no,24\"\n1,Al,Ng,,,,yes,\n2,Bo,Li,,,,yes,"
+  roster = parse(file)
+  expect extensions_of(roster) == ["2"]
+  expect roster.bad_rows.map(row => "{row}") == ["line 1: {stray_quote_reason}"]
+}
