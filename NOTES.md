@@ -68,8 +68,11 @@
 - A damaged row counts as nobody's own, so it may unlist several people who share an extension. One
   piece of its line can stand for both of someone's names, and the names may be in any order.
 - A row with no extension or no name is logged for that, whatever a damaged row holds.
-- A quote that's left open costs just its own line, unless a later line has one that can close it.
-  Those lines, and the ones between, are then one row.
+- A quote at the start of a cell is closed if the next one that isn't doubled ends a cell, on any
+  line. If a row of several lines has a stray quote too, each line is read and logged by itself, unless
+  one cell seems to hold other rows.
+- For that test, the first row's commas are those between its columns. The first row is tested too. If
+  it's damaged in that way, it's logged and unlists as any other does, and its columns are still used.
 - Rule 11 is measured against a `FIND` with no keys on the same screen. Two contrived files of 100,000
   people are beyond it, and the owner accepts that limit:
   - If everyone's two names begin with 194 letters on one key, a `*` after every key takes 0.3 to

@@ -5,7 +5,7 @@ import ./names
 import ./staff { Employee, Identity, Row }
 
 // What stands between a line's commas, without quotes or the spaces around it.
-fn pieces(line: Str) -> List<Text> {
+pub fn pieces(line: Str) -> List<Text> {
   line.replace("\"", "").split(',').map(piece => copy unicode.trim(piece))
 }
 

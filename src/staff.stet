@@ -2,6 +2,7 @@
 import csv
 import ./damage
 import ./names
+import ./raw_rows { RawRow }
 import ./sheet
 
 pub const max_listed = 100_000
@@ -44,6 +45,7 @@ pub fn Row.identity(self) -> Identity {
 
 pub type Problem =
   | not_csv(csv.ErrorKind)
+  | holds_rows
   | bad_listed
   | bad_extension
   | no_name
@@ -55,6 +57,7 @@ pub type Problem =
 // No reason quotes a cell, since a bad row may be an unlisted person's.
 table reason(problem: Problem) -> Text {
   :not_csv(kind) => "{kind.message()}"
+  :holds_rows    => "a cell seems to hold other rows, so look for a stray quote"
   :bad_listed    => "listed is neither yes nor no"
   :bad_extension => "an extension is 1 to 32 of the characters 0-9 * # +"
   :no_name       => "there is neither a given name nor a surname"
@@ -197,51 +200,49 @@ fn Roster.add(edit self, take employee: Employee) fails Problem {
 pub fn parse(file: [u8]) -> Roster {
   claim if succeeds { result.employees == Roster(read_rows(file).0).employees }
 
-  (rows, unreadable) = read_rows(file)
+  (rows, damaged) = read_rows(file)
   var roster = Roster(rows)
-  roster.bad_rows += unreadable
+  roster.bad_rows += damaged
   roster.bad_rows.sort_by(row => row.line)
   roster
 }
 
 fn read_rows(file: [u8]) -> (List<Row>, List<BadRow>) {
-  (header, body) = sheet.split_header<Employee>(file)
-  tidied = concat([header, body])
-  var lines = tidied.split('\n'), reader = csv.named_line_reader(',')
-  var rows = List<Row>(), unreadable = List<BadRow>(), damaged_lines = List<Text>()
-
-  // A quote that's never closed then costs only its own line.
-  reader.reread_after_error = true
+  var reader = csv.named_line_reader(',')
   reader.max_row_bytes = file.size + 1
-  loop {
-    step = if reader.reread_next() is some(reread) {
-      reread
-    } else if lines.next() is some(line) {
-      reader.add_line(concat([line, "\n"]))
-    } else if reader.is_mid_row() {
-      reader.end()
-    } else {
-      break
-    }
+  _ = add_row(edit reader, sheet.split_header<Employee>(file).0)
 
-    if step is :need_input { continue }
-    employee = decode(reader, step) catch problem {
-      if is_blank_row(reader.raw_lines()) { continue }
-      unreadable.push(BadRow { line: reader.line, problem })
-      for line in reader.raw_lines().utf8_lossy().lines() { damaged_lines.push(line) }
+  var rows = List<Row>(), damaged = List<BadRow>(), damaged_lines = List<Text>()
+  for at, raw in raw_rows.split(file, commas: reader.names.size - 1) {
+    // A stray quote in the first row can hide other rows too.
+    if at == 0 and not raw.holds_rows { continue }
+    employee = decode(edit reader, raw) catch problem {
+      if is_blank_row(raw.text) { continue }
+      damaged.push(BadRow { line: raw.line, problem })
+      for line in raw.text.utf8_lossy().lines() { damaged_lines.push(line) }
       continue
     }
 
-    rows.push(Row { line: reader.line, employee })
+    rows.push(Row { line: raw.line, employee })
   }
 
   rows += damage.unlistings(damaged_lines, rows)
-  (rows, unreadable)
+  (rows, damaged)
 }
 
-fn decode(reader: csv.LineReader, step: csv.LineResult) -> Employee fails Problem {
-  if step is :invalid(kind) {
-    // If a quote is left open, `kind` may be about a later row's. So the row is read by itself.
+fn add_row(edit reader: csv.LineReader, text: [u8]) -> csv.LineResult {
+  for line in text.split('\n') {
+    step = reader.add_line(concat([line, "\n"]))
+    if step is not :need_input { return step }
+  }
+
+  reader.end()
+}
+
+fn decode(edit reader: csv.LineReader, raw: RawRow) -> Employee fails Problem {
+  if raw.holds_rows { fail :holds_rows }
+  if add_row(edit reader, raw.text) is :invalid(kind) {
+    // If a quote is left open, `kind` is that, even if the row has an earlier mistake.
     _ = csv.rows(reader.raw_lines().utf8_lossy(), ',') catch e { fail :not_csv(e.kind) }
     fail :not_csv(kind)
   }
@@ -252,6 +253,6 @@ fn decode(reader: csv.LineReader, step: csv.LineResult) -> Employee fails Proble
 
 // It may have any number of cells.
 fn is_blank_row(written: [u8]) -> Bool {
-  rows = csv.rows(written.utf8_lossy(), ',') catch _ { return false }
+  rows = csv.rows("{written.utf8_lossy()}\n", ',') catch _ { return false }
   rows.all(cells => cells.all(cell => cell.is_blank()))
 }

@@ -82,7 +82,7 @@ test "a row that says no counts even if stray quotes make it part of an invalid 
   rows = "1,Bo,Li,,,,yes\n2,\"Al,Ng,,,,yes\n1,Bo,Li,,,,no\n3,Cy,Cole,,Screens 24\",,yes"
   roster = parse(header + rows)
   expect roster.employees == []
-  expect roster.bad_rows == [BadRow { line: 3, problem: :not_csv(:wrong_cell_count) }]
+  expect roster.bad_rows == [BadRow { line: 3, problem: :holds_rows }]
 }
 
 test "a file with no rows is accepted just when it has every column" {
@@ -264,8 +264,8 @@ test "two stray quotes are logged, and take everyone between them off the phones
   rows[last][1 + closes].add("\"")
   match also {
     :nothing => {}
-    :quote_before => rows[0][0] = `24"`
-    :quote_after => rows[last][9] = `24"`
+    :quote_before => rows[0][0] = `x"`
+    :quote_after => rows[last][9] = `x"`
     :latin_1 => rows[1][0] = "ÿ"
   }
 

@@ -106,6 +106,23 @@ fn check_seek_speeds() {
   })
 }
 
+// Everyone shares an extension, and as many rows again are damaged. Those unlist every other
+// person.
+fn check_damaged_rows() {
+  var text: Text = header
+  for n in 0..people {
+    text.add("1,John,Smith{n},,,,yes\n1,{if n % 2 == 0 { "John" } else { "Jo" }},Smith{n},no\n")
+  }
+
+  // Two stray quotes take the last of them off too.
+  between = "1,John,Smith{people - 1},,,,yes\n".repeat(people)
+  text.add("2,Al,Ng,\"Big,,,yes\n{between}3,Bo,Li,B\",,,yes\n")
+  with_server(text, port => {
+    reply = ask(new_phone("127.0.0.1", port), "FIND 1 24 1 0")
+    if not reply.starts_with("PAGE 1 0 {people / 2 - 1} ") { panic("wrong count") }
+  })
+}
+
 // The flood is within the rate limit, and is seconds of work. Another phone doesn't wait for it.
 fn check_flood(flooders: [Phone], other: Phone) {
   flood(flooders, flood_size, "40 4 0 5")
@@ -205,6 +222,7 @@ fn main() {
   })
 
   check_seek_speeds()
+  check_damaged_rows()
 
   // The largest flood has more requests than the server will hold.
   for addresses in [1, 10, 60] {
