@@ -979,3 +979,14 @@ test "two stray quotes don't lose an unlisting, and are logged" {
     ]
   })
 }
+
+test "nobody loses their name just because it runs together like another match's" {
+  eric = staff_of(["101,Eric,Alexander,,IT,London,yes", "102,Erica,Lexington,,IT,London,yes"])
+  maria = staff_of(["101,Maria,Nelson,,IT,London,yes", "102,Marian,Elsom,,Sales,London,yes"])
+  with_server(() => {
+    expect load_files(eric) == []
+    expect shown_by("FIND", "3742", 8) == ["101 E. Alex.", "102 E. Lexi."]
+    expect load_files(maria) == []
+    expect shown_by("FIND", "", 8) == ["102 M. Elsom", "101 M. Nels."]
+  })
+}
