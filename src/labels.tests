@@ -198,3 +198,72 @@ test "a name with a number of any other kind is shown as it is" {
   people = [twin, twin, employee(2, "Al", "Ng #2"), employee(3, "2 Al", "Ng")]
   expect labels_of(people, 16) == ["2 Al Ng", "2) Al Ng", "3) Al Ng", "Al Ng #2"]
 }
+
+type Letters = Int where 0 <= it <= 7
+type Width = Int where 8 <= it <= 16
+
+table Ending | text: Str {
+  short      | ""
+  ander      | "ander"
+  ington     | "ington"
+}
+
+// A name that begins "ericalex". So many letters are the given name, and a word also ends at `gap`.
+data Division { given: Letters, gap: Letters, ending: Ending }
+
+fn Division.letters(self) -> Text { "ericalex{@ending.text}" }
+
+fn Division.employee(self, extension: Int) -> Employee {
+  var parts: [Text; 2] = ["", ""]
+  for at, letter in @letters().char_list() {
+    parts[if at < @given { 0 } else { 1 }].add(if at == @gap { " {letter}" } else { "{letter}" })
+  }
+
+  employee(extension, parts[0], parts[1])
+}
+
+fn Division.has_break_at(self, at: Int) -> Bool { at == 0 or at == @given or at == @gap }
+
+fn writings(name: Str) -> List<Text> {
+  List.filled_by(name.size + 1, size => if size == 0 { copy name } else { "{name[..size]}." })
+}
+
+// Whether someone who overlooks spacing could take the label for this name.
+fn Division.could_be(self, label: Str) -> Bool {
+  letters = @letters()
+  writings(letters[..@given]).any(given => {
+    writings(letters[@given..]).any(surname => given + surname == label.replace(" ", ""))
+  })
+}
+
+test "a name that runs together like another keeps its label just if that can't be the other" (
+  one: Division,
+  other: Division,
+  columns: Width,
+) {
+  [alone] = labels_of([one.employee(1)], columns) else panic("there's one match")
+  directory = Directory([one.employee(1), other.employee(2)])
+  matches = everyone_in(directory)
+  place = matches.find_where(found => found.person.extension == "1") else panic("both match")
+  label = for_page(matches, matches, 0, columns)[place]
+  expect not other.could_be(label)
+
+  // Jo "Ann Lewis" and "Jo Ann" Lee look alike in more ways, since just a whole word has moved.
+  if one.given != other.given and one.has_break_at(other.given) and other.has_break_at(one.given) {
+    return
+  }
+
+  expect (label == alone) == not other.could_be(alone)
+}
+
+test "names that differ in which column has a word look alike, even with an initial" {
+  pair = [employee(1, "Jo", "Ann Lewis"), employee(2, each("Jo Ann", "Jo-Ann"), "Lee")]
+  expect [8, 9, 10, 11, 12].map(columns => labels_of(pair, columns)[0])
+    == ["Jo A. x1", "Jo An. x1", "Jo Ann. x1", "Jo Ann Lew.", "Jo Ann Lewis"]
+  expect labels_of(pair, 8)[1] == "Jo. Lee"
+}
+
+test "a name isn't cut short just to differ from one that has the same letters" {
+  pair = [employee(1, "Mary", "Annlee", "IT"), employee(2, "Maryann", "Lee", "HR")]
+  expect labels_of(pair, 20) == ["Mary Annlee/IT", "Maryann Lee/HR"]
+}

@@ -10,6 +10,7 @@ import ./staff { Employee, Listed }
 table Given  | text: Str {
   jo         | "Jo"
   john       | "John"
+  johns      | "Johns"
   joanna     | "Joanna"
   jonathan   | "Jonathan"
   jose       | "José"
@@ -24,6 +25,7 @@ table Surname  | text: Str {
   lee          | "Lee"
   smith        | "Smith"
   smithson     | "Smithson"
+  mithers      | "Mithers"
   smyth        | "Smyth"
   accent_smyth | "Smýth"
   john         | "John"
@@ -545,6 +547,21 @@ fn Row.could_be_cut_to(self, label: Str) -> Bool {
   @plain_layouts.any(parts => read(plain(label), [as_one] + parts[name.size..]) is not none)
 }
 
+// How many letters come before each word of the whole name.
+fn Colleague.word_starts(self) -> List<Int> {
+  (given, surname) = @names()
+  words = "{given} {surname}".replace("/", " ").split_in(word_breaks).list()
+  List.filled_by(words.size, at => letters(words[..at].join("")).size)
+}
+
+// Whether one's given name would end in the middle of a word of the other's name, as John Smith's
+// does in Johns Mithers.
+fn Colleague.splits_a_word_with(self, other: Colleague) -> Bool {
+  (own, others) = (letters(@names().0), letters(other.names().0))
+  (own.starts_with(others) or others.starts_with(own))
+    and not (other.word_starts().has(own.size) and @word_starts().has(others.size))
+}
+
 fn expect_numbers_to_be_needed(rows: [Row], columns: Columns) {
   for row in rows {
     if not row.is_numbered() { continue }
@@ -552,10 +569,15 @@ fn expect_numbers_to_be_needed(rows: [Row], columns: Columns) {
     for parts in row.layouts {
       for label in writings(parts, columns) {
         in_full = row.in_full(label, parts)
-        expect not row.is_alone_in(rows, label)
-          or not row.is_alone_in(rows, in_full)
-          or (has_two_names
-            and rows.any(other => other.number != row.number and other.could_be_cut_to(in_full)))
+
+        // Names that just run together alike don't excuse passing over a label that's as full as
+        // fits.
+        is_full = is_fullest(label, parts, columns)
+        expect not row.is_alone_in(rows, label) or rows.any(other => {
+          other.number != row.number
+            and (other.could_be(in_full) or (has_two_names and other.could_be_cut_to(in_full)))
+            and not (is_full and row.colleague.splits_a_word_with(other.colleague))
+        })
       }
     }
   }
