@@ -1,9 +1,6 @@
 # Notes
 
 ## Open questions
-- Should a label also differ from the given name of a match who is shown by a nickname? For now, rule 3
-  compares matches by the names that they're shown by. So if 26 finds Robert Jones as Bob, and Ruth Ann
-  Jones, a narrow phone shows `B. Jones` and `R. Jones`, though he's an R. Jones too.
 - Should a first row that isn't valid CSV be accepted, if its stray quote is in an ignored column's name,
   as in `monitor 24"`? For now the file is refused, and the log says why. Rule 14 holds for any name
   that's written as CSV, as `"monitor 24"""` is, even one that isn't UTF-8.
@@ -45,6 +42,12 @@
   combined with a nickname if it's in the surname column.
 - Case, accents, spaces and punctuation don't count when names are spelled, sorted or compared. That
   goes for departments and sites too.
+- Labels compare matches by the names that they're shown by. So if 26 finds Robert Jones as Bob, and
+  Ruth Ann Jones, a narrow phone shows `B. Jones` and `R. Jones`, though he's an R. Jones too.
+- Names that differ in which column has a whole word, as Jo "Ann Lewis" and "Jo Ann" Lee do, look alike
+  as far as their letters agree, even with an initial. Other names that run together alike only do in a
+  label with the whole given name. So beside Erica Lexington, Eric Alexander may be `E. Alex.`, but not
+  `Eric Alex.`. A space, a dash, a period or a slash ends a word.
 - A name that ends with a period, as "J." does, looks like any name that it could be short for.
 - A name or a department can read like several parts of a label, as "Sales/Marketing" does. A label
   that could then be taken for another match's is passed over for the next best, and after eight such
@@ -81,4 +84,4 @@
     each, 200 filters that they all pass take 0.1 s. That's about 11 times, or 17 with 1 row.
 - Choosing a nickname tries each one against each spelling of the surname. In a contrived file where
   100,000 people have 100-word surnames, and only the last of 57 nicknames finds them, a lookup takes
-  1.5 to 4.5 s.
+  1.5 to 4.5 s. The owner accepts that limit, and the other gaps in REVIEWS.md.

@@ -29,13 +29,9 @@ fn spell(word: Str) -> Digits {
   names.key_of(word).bytes.filter_map(letter => key_for(letter))
 }
 
-fn is_word_break(c: Char) -> Bool {
-  c.is_space() or c is '.' | '/' or unicode.category(c) is :dash_punctuation
-}
-
 // Leaves out any word that has no letter on the keypad.
 pub fn spell_words(name: Str) -> List<Digits> {
-  var words = unicode.split_where(name, is_word_break).map(word => spell(word))
+  var words = unicode.split_where(name, names.is_word_break).map(word => spell(word))
   words.retain(word => not word.is_empty())
   words
 }

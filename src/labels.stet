@@ -110,19 +110,23 @@ fn fit(person: Card, addition: Addition, others: LookAlikes, columns: Int) -> Fi
       if ambiguous_given == too_wide { continue }
       rank = (legibility(surname) + suffix.legibility, surname.width, given.width, suffix.width)
       detail = Detail { ..suffix.detail, given: given.reveals, surname: surname.reveals }
-      if (best is none or rank > best_rank) and others.are_ruled_out_by(detail) {
-        label = compose(given, surname, suffix)
-
-        // Characters can combine, so the parts' widths are no guarantee of the label's.
-        if unicode.display_width(label) > columns { continue }
-        if others.has_rival_for(label) {
-          ambiguous_given = too_wide
-          continue
-        }
-
-        best = Fitted { label, surname_legibility: legibility(surname) }
-        best_rank = rank
+      if best is not none and rank <= best_rank { continue }
+      if not others.are_ruled_out_by(detail) {
+        ambiguous_given = too_wide
+        continue
       }
+
+      label = compose(given, surname, suffix)
+
+      // Characters can combine, so the parts' widths are no guarantee of the label's.
+      if unicode.display_width(label) > columns { continue }
+      if others.has_rival_for(label) {
+        ambiguous_given = too_wide
+        continue
+      }
+
+      best = Fitted { label, surname_legibility: legibility(surname) }
+      best_rank = rank
     }
   }
 

@@ -17,7 +17,7 @@ pub data Detail {
 data Overlap {
   given: Int,
   surname: Int,
-  run_together: Int,  // of the surname, if the names are read without the break between them
+  run_together: RunTogether,
   department: Int,
   site: Int,
   department_with_site: Int,  // this person's department, against the other's site
@@ -25,12 +25,20 @@ data Overlap {
   extension: Bool,
 }
 
+// The labels that could be taken for the other person if the break between the names is overlooked,
+// by how much of each name they show. The default is none, since a label has some surname.
+data RunTogether { min_given: Int = 0, min_surname: Int = 0, max_surname: Int = 0 }
+
+fn RunTogether.includes(self, shown: Detail) -> Bool {
+  shown.given >= @min_given and @min_surname <= shown.surname <= @max_surname
+}
+
 fn Detail.exceeds(self, common: Overlap) -> Bool {
   @name_exceeds(common) or @place_exceeds(common) or (@extension and not common.extension)
 }
 
 fn Detail.name_exceeds(self, common: Overlap) -> Bool {
-  (@given > common.given or @surname > common.surname) and @surname > common.run_together
+  (@given > common.given or @surname > common.surname) and not common.run_together.includes(self)
 }
 
 // A label that adds a department or a site doesn't say which, so it has to differ from both.
@@ -43,13 +51,29 @@ fn Detail.place_exceeds(self, common: Overlap) -> Bool {
   @department > common.department or @site > common.site
 }
 
-// "Mary Ann" Lee reads just as Mary "Ann Lee" does, and begins as Mary "Ann Lewis" does.
-fn overlap_run_together(person: Card, other: Card) -> Int {
-  // A label always shows some of the surname.
+fn run_together(person: Card, other: Card) -> RunTogether {
+  (own_size, other_size) = (person.given.key.size, other.given.key.size)
+  if own_size == other_size { return RunTogether {} }  // Comparing them part by part is enough.
   common = names.joined_overlap(
     person.given.key, person.surname.key, other.given.key, other.surname.key,
-  ) else return 0
-  common - person.given.key.size
+  ) else return RunTogether {}
+  max_surname = common - own_size
+
+  // Jo "Ann Lewis" begins word for word as "Jo Ann" Lee does, so even "J. Ann Le." could be either.
+  if has_taken_words(person, other) or has_taken_words(other, person) {
+    return RunTogether { max_surname }
+  }
+
+  // "Eric Alex." has the letters of "Erica Lex.", but only because it has all of his given name,
+  // and goes on past hers.
+  RunTogether { min_given: own_size + 1, min_surname: other_size - own_size + 1, max_surname }
+}
+
+// Of two names that run together alike, whether whole words that end one's given name begin the
+// other's surname.
+fn has_taken_words(one: Card, other: Card) -> Bool {
+  one.given.has_word_at(other.given.key.size)
+    and other.surname.has_word_at(one.given.key.size - other.given.key.size)
 }
 
 // No label shows less than the initials, and names that run together agree past both given names.
@@ -62,7 +86,7 @@ fn in_common(person: Card, other: Card) -> Overlap {
   Overlap {
     given: person.given.overlap(other.given),
     surname: person.surname.overlap(other.surname),
-    run_together: overlap_run_together(person, other),
+    run_together: run_together(person, other),
     department: person.department.overlap(other.department),
     site: person.site.overlap(other.site),
     department_with_site: person.department.overlap(other.site),

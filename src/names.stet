@@ -5,14 +5,33 @@ import unicode
 pub spec fn is_one_line(text: [u8]) -> Bool { not text.has('\n') and not text.has('\r') }
 
 // Two names with the same key look alike at a glance, as O'Brien and Obrien do.
-pub type Name { pub readonly text: Text, pub readonly key: Text, pub readonly plain: Text }
+pub type Name {
+  pub readonly text: Text,
+  pub readonly key: Text,
+  pub readonly plain: Text,
+  word_starts: List<Int>,  // in the key, of each word but the first
+}
   claim is_one_line(@text)
 
 pub fn Name.new(written: Str) -> Name {
   spaced = unicode.split_where(written, c => c.is_space()).join(" ")
   text = unicode.nfc(spaced).words().list().join(" ")
-  Name { key: key_of(text), plain: plain_of(text), text }
+  Name { key: key_of(text), plain: plain_of(text), word_starts: word_starts_of(text), text }
 }
+
+pub fn is_word_break(c: Char) -> Bool {
+  c.is_space() or c is '.' | '/' or unicode.category(c) is :dash_punctuation
+}
+
+fn word_starts_of(text: Str) -> List<Int> {
+  var starts = List<Int>(), words = unicode.split_where(text, is_word_break)
+  _ = words.pop()
+  for word in words { starts.push((starts.last() else 0) + key_of(word).size) }
+  starts
+}
+
+// Whether a word begins after so many bytes of the key.
+pub fn Name.has_word_at(self, at: Int) -> Bool { at == 0 or @word_starts.has(at) }
 
 // Leaves out case, accents, spaces, punctuation and whatever is invisible.
 pub fn key_of(text: Str) -> Text { fold(text, is_significant) }
