@@ -251,7 +251,7 @@ fn decode(edit reader: csv.LineReader, raw: RawRow) -> Employee fails Problem {
   reader.decode<Employee>(csv.RecordOptions { trim_cells: true }) catch _ { fail :bad_listed }
 }
 
-// It may have any number of cells.
+// It may have any number of cells. The line feed is put back, since a CR alone isn't valid CSV.
 fn is_blank_row(written: [u8]) -> Bool {
   rows = csv.rows("{written.utf8_lossy()}\n", ',') catch _ { return false }
   rows.all(cells => cells.all(cell => cell.is_blank()))
