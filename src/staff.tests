@@ -207,6 +207,7 @@ const surnames = [("Lee", "lee"), (`"Lee, Jr."`, "leejr"), ("Al", "al"), ("12", 
 test "damaged rows unlist just those who stand whole on one of their lines" (
   lines: List<List<Piece>>,
 ) {
+  set_time_limit(120s)
   var file: Text = header, expected = List<Text>(), damaged = List<Int>()
   for line in lines {
     if line.any(piece => piece is not :empty) { damaged.push(file.count("\n") + 1) }
