@@ -1,10 +1,5 @@
 # Notes
 
-## Open questions
-- Should a first row that isn't valid CSV be accepted, if its stray quote is in an ignored column's name,
-  as in `monitor 24"`? For now the file is refused, and the log says why. Rule 14 holds for any name
-  that's written as CSV, as `"monitor 24"""` is, even one that isn't UTF-8.
-
 ## Rules that must always hold
 1. Pressing another key, `*` and `#` included, never adds a person to my matches.
 2. Paging through an unchanged directory shows me every match exactly once.
@@ -24,10 +19,12 @@
     times as long as a `FIND`, however many `*` and `#` it holds.
 12. A nickname in a label is that person's own, and my keys find them by it.
 13. The name that someone is shown by never affects who matches, or their order.
-14. Columns that the server ignores never get a file refused by their names.
+14. Columns that the server ignores never get a file refused by their names, if those are valid CSV.
 15. A damaged row never puts anyone on the phones, and is always counted in the log.
 
 ## Other rules
+- A first row that isn't valid CSV is refused, wherever the stray quote is. So an ignored column can be
+  named `"monitor 24"""`, but not `monitor 24"`. A name that isn't UTF-8 is accepted.
 - The office comes from the phone's address, and decides only the order. There's no sign-in.
 - Any two matches can look alike, even on different pages. Letters of different scripts don't, so an
   Anna Kim with a Cyrillic А and one without get no department.
