@@ -4,11 +4,12 @@ import server/scenarios {
   checkpoint, run_command, send_sigterm, udp_connect_to, write_bytes, write_file, wait,
   reload_config, remove_file, start, host, TestHost,
 }
+import ./samples { first_row, raw_bytes }
 
 with scenarios
 
 const staff_file = """
-  extension,given,surname,nicknames,department,site,listed
+  {first_row}
   101,John,Smith,Jack,Sales,London,yes
   102,Ann,Ng,,Legal,Paris,yes
   103,Sam,Secret,,Legal,London,no
@@ -124,7 +125,7 @@ test "the server doesn't start with any mistake in the offices file" {
   })
 }
 
-fn staff_of(rows: [Text]) -> Text { "{staff_file.lines()[0]}\n{rows.join("\n")}\n" }
+fn staff_of(rows: [Text]) -> Text { "{first_row}\n{rows.join("\n")}\n" }
 
 test "startup leaves out the bad rows and logs them, just as a reload does" {
   file = staff_of([
@@ -228,7 +229,7 @@ table OtherCells  | cells: Str                   | are_good: Bool {
   line_break      | ",\"Sales\nNorth\","         | false
   bare_comma      | ",Sales, North,Oslo"         | false
   bare_cr         | ",Sales\rNorth,"             | false
-  in_latin_1      | `,"Sales, North",Aÿ`         | false
+  in_latin_1      | `,"Sales, North",A%FF`       | false
   bare_quote      | `Big "A","Sales, North",`    | false
   stray_quote     | `"Big" A,,`                  | false
   undoubled_quote | `"Big "A", Annie",,`         | false
@@ -294,10 +295,9 @@ test "a row that says no unlists its person, whatever its other cells hold" {
   })
 }
 
-// Has the server reload a staff file of these rows, and asks for everyone. Any ÿ is written in
-// Latin-1.
+// Has the server reload a staff file of these rows, and asks for everyone.
 fn reply_for(rows: [Text]) -> Text {
-  write_file("staff.csv", staff_of(rows).bytes.replace("ÿ", [0xff]))
+  write_file("staff.csv", raw_bytes(staff_of(rows)))
   wait(5s)
   send("FIND 1 16 32 0")
 }
@@ -404,7 +404,7 @@ table Mistake    | row: Str                               | reason: Str {
   too_many_cells | "105,New,Hire,,,,yes,no"               | "a row has a different number of cells"
   bare_quote     | `105,New "Guy",Hire,,,,yes`            | "an unquoted cell contains a quote"
   unclosed_quote | `105,"New,Hire,,,,yes`                 | "a quote isn't closed"
-  in_latin_1     | "105,René,Hire,,,,yes"                 | "the data isn't valid UTF-8"
+  in_latin_1     | "105,Ren%E9,Hire,,,,yes"               | "the data isn't valid UTF-8"
 }
 
 // None of these rows is bad.
@@ -447,7 +447,7 @@ test "a reload and a restart serve the same good rows, and log the same bad ones
       if is_restart {
         start([])
       } else {
-        write_file("staff.csv", file.bytes.replace("é", [0xe9]))
+        write_file("staff.csv", raw_bytes(file))
         wait(5s)
       }
 
@@ -487,7 +487,7 @@ test "after any edit, phones are shown just the good rows that say yes" (
     expected.retain(extension => extension != "101")
   }
 
-  rows.insert(0, staff_file.lines()[0])
+  rows.insert(0, first_row)
   with_server(() => {
     match offices_edit {
       :unchanged => {}
@@ -496,7 +496,7 @@ test "after any edit, phones are shown just the good rows that say yes" (
     }
 
     since = checkpoint()
-    write_file("staff.csv", rows.join("\n").bytes.replace("é", [0xe9]))
+    write_file("staff.csv", raw_bytes(rows.join("\n")))
     wait(5s)
     expect extensions_in(send("FIND 1 20 32 0")).sorted() == expected
     expect since.was_logged("--staff") == not mistakes.is_empty()
@@ -834,8 +834,6 @@ test "a nickname doesn't replace an only name, or a given name that's not on the
   })
 }
 
-const usual_columns = "extension,given,surname,nicknames,department,site,listed"
-
 // Has the server take these files, at startup or by a reload. Returns what it logged about them.
 fn load_files(staff: [u8], offices: [u8] = "network,site\n127.0.0.0/8,\n") -> List<Text> {
   since = checkpoint()
@@ -848,9 +846,9 @@ fn load_files(staff: [u8], offices: [u8] = "network,site\n127.0.0.0/8,\n") -> Li
 fn everyone_shown() -> List<Text> { shown_by("FIND", "") }
 
 test "a line break after a column's name doesn't empty the phones" {
-  first_row = usual_columns.replace("site", "\"site\n\"")
+  broken = first_row.replace("site", "\"site\n\"")
   with_server(() => {
-    expect load_files("{first_row}\n101,John,Smith,,Sales,London,yes\n") == []
+    expect load_files("{broken}\n101,John,Smith,,Sales,London,yes\n") == []
     expect everyone_shown() == ["101 John Smith"]
   })
 }
@@ -873,7 +871,7 @@ const rows_with_two_phones =
 
 test "two other columns with one name don't get the staff file refused" {
   with_server(() => {
-    expect load_files("{usual_columns}{each(",phone,phone", ", , ")}\n{rows_with_two_phones}") == []
+    expect load_files("{first_row}{each(",phone,phone", ", , ")}\n{rows_with_two_phones}") == []
     expect everyone_shown() == ["102 Bo Ng"]
   })
 }
@@ -882,7 +880,7 @@ test "a column that the server reads can't be named twice, and the log says whic
   with_server(() => {
     reply = send("FIND 1 20 4 0")
     since = checkpoint()
-    write_file("staff.csv", "{usual_columns},site,note\n{rows_with_two_phones}")
+    write_file("staff.csv", "{first_row},site,note\n{rows_with_two_phones}")
     wait(5s)
     expect send("FIND 1 20 4 0") == reply
     expect since.was_logged("the column site,") and not since.was_logged("extension")
@@ -898,12 +896,11 @@ test "two other columns with one name don't get the offices file refused" {
 }
 
 test "another column's name doesn't even have to be UTF-8" {
-  name = "Téléphone".bytes.replace("é", [0xe9])
   if each(true, false) {
-    expect_london_office(concat([name, ",network,site\n555,127.0.0.0/8,London\n"]))
+    expect_london_office(raw_bytes("T%E9l%E9phone,network,site\n555,127.0.0.0/8,London\n"))
   } else {
     with_server(() => {
-      expect load_files(concat([usual_columns, ",", name, ",note\n", rows_with_two_phones])) == []
+      expect load_files(raw_bytes("{first_row},T%E9l%E9phone,note\n{rows_with_two_phones}")) == []
       expect everyone_shown() == ["102 Bo Ng"]
     })
   }
@@ -931,7 +928,7 @@ test "a damaged row unlists its person, whatever the damage and whatever it says
     "101,John,Smith,,Sales,London,maybe,",
   )
   file = """
-    {usual_columns},notes
+    {first_row},notes
     101,John,Smith,,Sales,London,yes,
     {damaged}
     105,John,Smith,,IT,London,yes,
@@ -961,7 +958,7 @@ test "a stray quote doesn't keep someone on the phones whose address has two lin
 
 test "two stray quotes don't lose an unlisting, and are logged" {
   file = """
-    {usual_columns},notes
+    {first_row},notes
     101,John,Smith,,Sales,London,yes,
     102,Ann,Lee,,IT,London,yes,"temp
     101,John,Smith,,Sales,London,no,

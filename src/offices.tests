@@ -1,3 +1,5 @@
+import ./samples { raw_bytes }
+
 fn Offices.site_at(self, address: Str) -> Text? {
   @site_of(addr.parse(address) else panic("that's an address")).map(site => copy site.text)
 }
@@ -19,7 +21,7 @@ test "a mistyped or repeated network is refused" {
 }
 
 test "a row that isn't UTF-8 is refused" {
-  expect parse(concat(["network,site\n10.0.0.0/8,Malm", [0xf6]])) fails NotUtf8 {}
+  expect parse(raw_bytes("network,site\n10.0.0.0/8,Malm%F6")) fails NotUtf8 {}
 }
 
 test "a file with no rows is accepted just when it has every column" {

@@ -1,6 +1,7 @@
 // However its first row is written, each file is read as it is with the plainest one.
 import addr
 import ./offices
+import ./samples
 import ./staff
 
 table Blank      | text: Str {
@@ -27,7 +28,7 @@ fn cells(row: Str) -> List<Text> { row.split(',').map(cell => copy cell) }
 
 fn staff_sheet() -> Sheet {
   Sheet {
-    names: cells("extension,given,surname,nicknames,department,site,listed"),
+    names: cells(samples.first_row),
     good: cells("101,John,Smith,Jack,Sales,London,yes"),
     bad: cells("102,,,,IT,Oslo,yes"),
   }

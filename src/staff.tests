@@ -1,4 +1,6 @@
-const header = "extension,given,surname,nicknames,department,site,listed\n"
+import ./samples { first_row, raw_bytes }
+
+const header = "{first_row}\n"
 
 test "columns are found by name, and cells are trimmed" {
   text = "listed,surname,given,badge,site,department,nicknames,extension\r\n"
@@ -86,7 +88,7 @@ test "a row that says no counts even if stray quotes make it part of an invalid 
 }
 
 test "a file with no rows is accepted just when it has every column" {
-  columns = header.trim().split(',').list()
+  columns = first_row.split(',').list()
   var kept = List<Str>()
   for column in columns {
     if each(true, false) { kept.push(column) }
@@ -125,7 +127,7 @@ table Slip     | cell: Str {
   inner_quotes | `"Big "J", Jack"`
   stray_comma  | "left, May"
   lone_return  | "a\rb"
-  in_latin_1   | "Renÿ"
+  in_latin_1   | "Ren%FF"
   quoted_comma | `"Sales, EMEA"`
   mistyped     | "maybe"
 }
@@ -154,11 +156,11 @@ test "no slip in the rest of a row leaves its person listed, or costs anyone els
 
   // Slips can cancel out. What's left is then a good row, and may be someone else's.
   as_read = csv.rows(written, ',')[0] catch _ { List<Text>() }
-  if as_read.size == 8 and order.find(6) == as_read.find("no") and not written.contains("ÿ") {
+  if as_read.size == 8 and order.find(6) == as_read.find("no") and not written.contains("%FF") {
     return
   }
 
-  columns = header.trim().split(',').list() + ["notes"]
+  columns = first_row.split(',').list() + ["notes"]
   var rows = [("101", "John"), ("105", "John"), ("101", "Jo")].map(((extension, given)) => {
     cells = [extension, given, surname.cell, "", `"IT"`, "Oslo", "yes", ""]
     order.map(column => cells[column]).join(",")
@@ -166,7 +168,7 @@ test "no slip in the rest of a row leaves its person listed, or costs anyone els
 
   rows.insert(if is_first { 0 } else { 3 }, written)
   file = "{order.map(column => columns[column]).join(",")}\n{rows.join("\n")}"
-  roster = parse(file.bytes.replace("ÿ", [0xff]))
+  roster = parse(raw_bytes(file))
   expect roster.employees.map(employee => "{employee.extension} {employee.given}")
     == ["105 John", "101 Jo"]
   expect roster.bad_rows.map(row => row.line) == [if is_first { 2 } else { 5 }]
@@ -267,11 +269,11 @@ test "two stray quotes are logged, and take everyone between them off the phones
     :nothing => {}
     :quote_before => rows[0][0] = `x"`
     :quote_after => rows[last][9] = `x"`
-    :latin_1 => rows[1][0] = "ÿ"
+    :latin_1 => rows[1][0] = "%FF"
   }
 
-  lines = ["first,{header.trim()},notes,last"] + rows.map(cells => cells.join(",")) + others
-  roster = parse(lines.join(if has_returns { "\r\n" } else { "\n" }).bytes.replace("ÿ", [0xff]))
+  lines = ["first,{first_row},notes,last"] + rows.map(cells => cells.join(",")) + others
+  roster = parse(raw_bytes(lines.join(if has_returns { "\r\n" } else { "\n" })))
   expect extensions_of(roster) == ["{rows.size}"]
   expect roster.bad_rows.map(row => "{row}") == ["line 2: {stray_quote_reason}"]
 }
@@ -317,7 +319,7 @@ test "one cell has to have all three signs of a stray quote" {
 }
 
 test "a stray quote in another column's name is logged too, and the file is still used" {
-  file = "{header.trim()},\"notes\n1,Al,Ng,,,,no,24\"\n1,Al,Ng,,,,yes,\n2,Bo,Li,,,,yes,"
+  file = "{first_row},\"notes\n1,Al,Ng,,,,no,24\"\n1,Al,Ng,,,,yes,\n2,Bo,Li,,,,yes,"
   roster = parse(file)
   expect extensions_of(roster) == ["2"]
   expect roster.bad_rows.map(row => "{row}") == ["line 1: {stray_quote_reason}"]

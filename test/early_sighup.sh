@@ -10,7 +10,7 @@ server=$!
 exec 3< output 4> staff.csv
 
 kill -HUP $server
-echo extension,given,surname,nicknames,department,site,listed >&4
+cat "$(dirname "$0")/../sample/staff.csv" >&4
 exec 4>&-
 read -r listening <&3 || { echo "SIGHUP ended the server"; exit 1; }
 

@@ -6,7 +6,8 @@ import net
 import settings
 import tasks
 
-const header = "extension,given,surname,nicknames,department,site,listed\n"
+const sample_staff: Str = embed "../sample/staff.csv"
+const header = "{sample_staff.lines()[0]}\n"
 
 const people = 100_000
 const long_names = 200
