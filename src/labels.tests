@@ -1,5 +1,5 @@
 import ./directory { Directory, Person }
-import ./samples { employee }
+import ./samples { employee, labels_page_by_page }
 import ./staff { Employee }
 
 fn everyone_in(directory: Directory) -> List<Match> {
@@ -54,13 +54,6 @@ test "namesakes get a department, or else a site, or else both" {
   ]
   expect labels_of(people, 20)
     == ["John Smith/Legal", "John Smith/Paris", "John Smith/IT/Oslo", "John Smithson"]
-}
-
-// Gives each person a page of their own, so that nothing but the look-alike rule separates them.
-fn labels_page_by_page(employees: [Employee], columns: Columns) -> List<Text> {
-  directory = Directory(employees)
-  matches = everyone_in(directory)
-  List.filled_by(matches.size, at => for_page(matches, [matches[at]], at, columns)[0])
 }
 
 test "one person's department can't be taken for another's site" {

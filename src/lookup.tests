@@ -1,4 +1,4 @@
-import ./samples { employee }
+import ./samples { employee, labels_page_by_page }
 import ./staff { Employee }
 
 test "paging shows every match once, whatever the screen's height" {
@@ -45,29 +45,10 @@ fn nicknamed(
   Employee { ..employee(extension, given, surname, department), nicknames }
 }
 
-// Each match gets a page of their own.
-fn labels_for(
-  people: [Employee],
-  pressed: Str,
-  columns: Columns,
-  verb: Verb = :find,
-) -> List<Text> {
-  directory = Directory(people)
-  List.filled_by(people.size, at => at).flat_map(offset => {
-    page(directory, Name(""), Query {
-      verb,
-      pressed: pressed.bytes,
-      columns,
-      rows: 1,
-      offset,
-    }).entries.map(entry => copy entry.label)
-  })
-}
-
 test "a nickname is told apart from another match's given name, or nickname" {
   robert = nicknamed(2, "Robert", "Bob", "Jones", "IT")
   other = each(nicknamed(1, "Bob", "", "Jones", "HR"), nicknamed(1, "Rob", "Bob", "Jones", "HR"))
-  expect labels_for([other, robert], "262", 16) == ["Bob Jones/HR", "Bob Jones/IT"]
+  expect labels_page_by_page([other, robert], 16, "262") == ["Bob Jones/HR", "Bob Jones/IT"]
 }
 
 test "namesakes who are shown by different nicknames need nothing added" {
@@ -75,28 +56,28 @@ test "namesakes who are shown by different nicknames need nothing added" {
     nicknamed(1, "Robert", "Bob", "Jones", "HR"),
     nicknamed(2, "Robert", "Bert", "Jones", "IT"),
   ]
-  expect labels_for(pair, "2", 16) == ["Bob Jones", "Bert Jones"]
-  expect labels_for(pair, "2", 9) == ["Bob Jones", "Be. Jones"]
-  expect labels_for(pair, "7", 16) == ["Robert Jones/HR", "Robert Jones/IT"]
+  expect labels_page_by_page(pair, 16, "2") == ["Bob Jones", "Bert Jones"]
+  expect labels_page_by_page(pair, 9, "2") == ["Bob Jones", "Be. Jones"]
+  expect labels_page_by_page(pair, 16, "7") == ["Robert Jones/HR", "Robert Jones/IT"]
 }
 
 test "someone who is shown by a nickname keeps their given name's place" {
   pair = [nicknamed(1, "Robert", "Bob", "Jones"), nicknamed(2, "Carl", "", "Jones")]
-  expect labels_for(pair, "2", 16, each(Verb.all)) == ["Carl Jones", "Bob Jones"]
+  expect labels_page_by_page(pair, 16, "2", each(Verb.all)) == ["Carl Jones", "Bob Jones"]
 }
 
 test "a numbered label has the nickname too" {
   pair = [nicknamed(4001, "Robert", "Bob", "Jones"), nicknamed(4002, "Bob", "", "Jones")]
-  expect labels_for(pair, "262", 9) == ["1) B. Jo.", "2) B. Jo."]
+  expect labels_page_by_page(pair, 9, "262") == ["1) B. Jo.", "2) B. Jo."]
 }
 
 test "a nickname is written as in the file, with its spacing tidied, and blank ones are skipped" {
   edward = nicknamed(1, "Edward", "; - ;小;  big \u{a0} Te\u{301}d ;Ted", "Okafor")
-  expect labels_for([edward], "833", 24) == ["big Téd Okafor"]
+  expect labels_page_by_page([edward], 24, "833") == ["big Téd Okafor"]
 }
 
 test "a given name that SEEK takes for an initial is shown, though FIND needs the nickname" {
   john = nicknamed(1, "John", "Joy", "Owens")
-  expect labels_for([john], "569", 16, :seek) == ["John Owens"]
-  expect labels_for([john], "569", 16, :find) == ["Joy Owens"]
+  expect labels_page_by_page([john], 16, "569", :seek) == ["John Owens"]
+  expect labels_page_by_page([john], 16, "569", :find) == ["Joy Owens"]
 }

@@ -1,4 +1,8 @@
-// People and staff files for the other tests to use.
+// People, staff files and helpers for the other tests to use.
+import ./directory { Directory }
+import ./labels { Columns }
+import ./lookup { Query, Verb }
+import ./names { Name }
 import ./staff { Employee }
 
 pub const first_row = "extension,given,surname,nicknames,department,site,listed"
@@ -16,4 +20,18 @@ pub fn employee(
   site: Str = "",
 ) -> Employee {
   Employee { extension: "{extension}", given, surname, department, site, listed: :yes }
+}
+
+// Gives each match a page of their own, so that no label can depend on who shares its page.
+pub fn labels_page_by_page(
+  people: [Employee],
+  columns: Columns,
+  pressed: Str = "",
+  verb: Verb = :find,
+) -> List<Text> {
+  directory = Directory(people)
+  List.filled_by(people.size, at => at).flat_map(offset => {
+    query = Query { verb, pressed: pressed.bytes, columns, rows: 1, offset }
+    lookup.page(directory, Name(""), query).entries.map(entry => copy entry.label)
+  })
 }
