@@ -1,131 +1,89 @@
 // These tests run the real main on a simulated network and clock.
 import tasks
 import server/scenarios {
-  checkpoint, run_command, send_sigterm, udp_connect_to, write_bytes, write_file, wait,
-  reload_config, remove_file, start, host, TestHost,
+  checkpoint, run_command, write_file, send_sigterm, wait, reload_config, remove_file, start, host,
+  TestHost,
 }
-import ./samples { first_row, raw_bytes }
+import ./samples { first_row }
+import ./scenes/helpers {
+  Load, Page, arguments, ask, load, look_up, phone_in, read_page, refusal_of, send, staff_of,
+  usual_staff, with_server,
+}
 
 with scenarios
 
-const staff_file = """
-  {first_row}
-  101,John,Smith,Jack,Sales,London,yes
-  102,Ann,Ng,,Legal,Paris,yes
-  103,Sam,Secret,,Legal,London,no
-  104,Robert,Jones,Bob,IT,Paris,yes
-
-  """
-
-const arguments = "--listen 0.0.0.0:8090 --staff staff.csv --offices offices.csv"
-
-fn with_server(networks: Str = "127.0.0.0/8,Paris", scenario: fn()) {
-  scenarios.run(
-    main,
-    settings: arguments.words().list(),
-    files: [("staff.csv", staff_file), ("offices.csv", "network,site\n{networks}\n")],
-    scenario,
-  )
-}
-
-// Sends a datagram, and returns the reply, which is empty if none came.
-fn send(request: [u8], phone: Str = "phone") -> Text {
-  udp_connect_to(phone, 8090)
-  write_bytes(phone, request, 100ms).bytes().utf8_lossy()
-}
-
-fn edition_in(reply: Str) -> Text { reply.words().get(4) else panic("a page has an edition") }
-
-// Like `send`, but leaves out a page's edition.
-fn ask(request: [u8], phone: Str = "phone") -> Text {
-  reply = send(request, phone)
-  if reply.starts_with("PAGE ") { reply.replace(" {edition_in(reply)}\n", "\n") } else { reply }
-}
-
 test "a phone pages through the listed staff" {
   with_server(() => {
-    expect ask("FIND 1 20 2 0") == "PAGE 1 0 3\n104 Robert Jones\n102 Ann Ng\n"
-    expect ask("FIND 2 20 2 2\r\n") == "PAGE 2 2 3\n101 John Smith\n"
-    expect ask("FIND 3 20 2 4") == "PAGE 3 4 3\n"
+    pages = ["FIND 1 20 2 0", "FIND 2 20 2 2\r\n", "FIND 3 20 2 4"].map(request => ask(request))
+    expect pages.all(page => page.total == 3)
+    expect pages[0].entries == ["104 Robert Jones", "102 Ann Ng"]
+    expect pages[1].entries == ["101 John Smith"]
+    expect pages[2].entries == []
   })
 }
 
 test "each key narrows the matches" {
   with_server(() => {
-    expect ask("FIND 1 20 4 0 56") == "PAGE 1 0 2\n104 Robert Jones\n101 John Smith\n"
-    expect ask("FIND 2 20 4 0 564") == "PAGE 2 0 1\n101 John Smith\n"
-    expect ask("FIND 3 20 4 0 5642") == "PAGE 3 0 0\n"
-    expect ask("FIND 4 20 4 0 26205") == "PAGE 4 0 1\n104 Bob Jones\n"
+    expect ask("FIND 1 20 4 0 56").entries == ["104 Robert Jones", "101 John Smith"]
+    expect ask("FIND 2 20 4 0 564").entries == ["101 John Smith"]
+    expect ask("FIND 3 20 4 0 5642").entries == []
+    expect ask("FIND 4 20 4 0 26205").entries == ["104 Bob Jones"]
   })
 }
 
 test "people in the phone's own office come first" {
-  with_server(networks: "127.0.0.0/8,London", () => {
-    expect ask("FIND 1 20 4 0 56") == "PAGE 1 0 2\n101 John Smith\n104 Robert Jones\n"
+  with_server(offices: phone_in("London"), () => {
+    expect ask("FIND 1 20 4 0 56").entries == ["101 John Smith", "104 Robert Jones"]
   })
 }
 
 test "a stranger gets no reply" {
-  with_server(networks: "10.0.0.0/8,London", () => {
-    expect ask("FIND 1 20 4 0") == ""
-    expect ask("FIND 2 bad") == ""
-    expect ask("SEEK 3 20 4 0 5") == ""
+  with_server(offices: "network,site\n10.0.0.0/8,London", () => {
+    expect send("FIND 1 20 4 0") == ""
+    expect send("FIND 2 bad") == ""
+    expect send("SEEK 3 20 4 0 5") == ""
   })
 }
 
 test "an unlisted person can't be found" {
-  with_server(() => { expect ask("FIND 1 20 4 0 732738") == "PAGE 1 0 0\n" })
+  with_server(() => { expect ask("FIND 1 20 4 0 732738").entries == [] })
 }
 
 test "a bad request is refused with its reason" {
   with_server(() => {
-    expect ask("FIND 1 20 2") == "ERROR 1 bad_request\n"
-    expect ask("FIND 2 7 2 0") == "ERROR 2 bad_columns\n"
-    expect ask("FIND 3 81 2 0") == "ERROR 3 bad_columns\n"
-    expect ask("FIND 4 20 0 0") == "ERROR 4 bad_rows\n"
-    expect ask("FIND 5 20 33 0") == "ERROR 5 bad_rows\n"
-    expect ask("FIND 6 20 2 -1") == "ERROR 6 bad_offset\n"
-    expect ask("FIND 7 20 2 99999999999999999999") == "ERROR 7 bad_offset\n"
-    expect ask("FIND 8 20 2 0 56a") == "ERROR 8 bad_digits\n"
-    expect ask("FIND 9 20 2 0 56 4") == "ERROR 9 bad_request\n"
+    expect send("FIND 1 20 2") == "ERROR 1 bad_request\n"
+    expect send("FIND 2 7 2 0") == "ERROR 2 bad_columns\n"
+    expect send("FIND 3 81 2 0") == "ERROR 3 bad_columns\n"
+    expect send("FIND 4 20 0 0") == "ERROR 4 bad_rows\n"
+    expect send("FIND 5 20 33 0") == "ERROR 5 bad_rows\n"
+    expect send("FIND 6 20 2 -1") == "ERROR 6 bad_offset\n"
+    expect send("FIND 7 20 2 99999999999999999999") == "ERROR 7 bad_offset\n"
+    expect send("FIND 8 20 2 0 56a") == "ERROR 8 bad_digits\n"
+    expect send("FIND 9 20 2 0 56 4") == "ERROR 9 bad_request\n"
   })
 }
 
 test "a datagram that isn't a request gets no reply" {
   with_server(() => {
     for text in ["ERROR 1 bad_request\n", "PAGE 1 0 0\n", "FIND", "FIND x 20 2 0"] {
-      expect ask(text) == ""
+      expect send(text) == ""
     }
 
-    expect ask([0, 255]) == ""
-    expect ask("FIND 1 20 2 0".pad_end(1025)) == ""
-    expect ask("FIND 1 20 2 0".pad_end(1024)).starts_with("PAGE 1 ")
+    expect send([0, 255]) == ""
+    expect send("FIND 1 20 2 0".pad_end(1025)) == ""
+    expect ask("FIND 1 20 2 0".pad_end(1024)).total == 3
   })
 }
 
 test "the server doesn't start if the staff file is missing or has a bad first row" {
-  scenarios.run(main, autostart: false, () => {
-    is_missing = each(false, true)
-    if not is_missing { write_file("staff.csv", each("export failed\n", "")) }
-    write_file("offices.csv", "network,site\n")
-    outcome = run_command(arguments)
-    expect outcome.exit_code == 2
-    expect outcome.stderr.contains(if is_missing { "staff.csv" } else { "--staff: the first row" })
-  })
+  expect refusal_of(staff: none).contains("staff.csv")
+  expect refusal_of(staff: each("export failed\n", "")).contains("--staff: the first row")
 }
 
 test "the server doesn't start with any mistake in the offices file" {
-  scenarios.run(main, autostart: false, () => {
-    write_file("staff.csv", staff_file)
-    mistake = each("10.0.0.1/8,Oslo", "127.0.0.0/8,Oslo", "Oslo", ",")
-    write_file("offices.csv", "network,site\n127.0.0.0/8,Paris\n{mistake}\n")
-    outcome = run_command(arguments)
-    expect outcome.exit_code == 2
-    expect outcome.stderr.contains("--offices: ")
-  })
+  mistake = each("10.0.0.1/8,Oslo", "127.0.0.0/8,Oslo", "Oslo", ",")
+  expect refusal_of(usual_staff, "{phone_in("Paris")}{mistake}\n").contains("--offices: ")
 }
-
-fn staff_of(rows: [Text]) -> Text { "{first_row}\n{rows.join("\n")}\n" }
 
 test "startup leaves out the bad rows and logs them, just as a reload does" {
   file = staff_of([
@@ -137,24 +95,19 @@ test "startup leaves out the bad rows and logs them, just as a reload does" {
   ])
   with_server(() => {
     since = checkpoint()
-    write_file("staff.csv", file)
-    if each(true, false) { start([]) } else { wait(5s) }
-    expect ask("FIND 1 16 8 0") == "PAGE 1 0 2\n103 Bo Ng\n101 John Smith\n"
-    expect since.log_lines().filter(line => line.contains("--staff")) == [
+    expect load(file, by: each(Load.all)) == [
       "--staff: 2 rows were left out",
       "--staff: line 3: an extension is 1 to 32 of the characters 0-9 * # +",
       "--staff: line 5: listed is neither yes nor no",
     ]
+    expect ask("FIND 1 16 8 0").entries == ["103 Bo Ng", "101 John Smith"]
     expect not ["Hire", "Ann", "maybe"].any(cell => since.was_logged(cell))
   })
 }
 
 test "the log counts all of the bad rows, and gives the first 100" {
   with_server(() => {
-    since = checkpoint()
-    write_file("staff.csv", staff_file + ",New,Hire,,,,yes\nx\n".repeat(60))
-    wait(5s)
-    logged = since.log_lines().filter(line => line.contains("--staff"))
+    logged = load(usual_staff + ",New,Hire,,,,yes\nx\n".repeat(60))
     expect logged.size == 101 and logged[0] == "--staff: 120 rows were left out"
     for at, line in logged[1..] { expect line.starts_with("--staff: line {6 + at}: ") }
   })
@@ -170,35 +123,35 @@ test "the server stops cleanly when it's told to" {
 
 test "someone who becomes unlisted disappears, and the edition changes" {
   with_server(() => {
-    edition = edition_in(send("FIND 1 20 4 0"))
-    write_file("staff.csv", staff_file.replace("London,yes", "London,no"))
-    wait(5s)
-    expect ask("FIND 2 20 4 0") == "PAGE 2 0 2\n104 Robert Jones\n102 Ann Ng\n"
-    expect edition_in(send("FIND 3 20 4 0")) != edition
+    edition = ask("FIND 1 20 4 0").edition
+    _ = load(usual_staff.replace("London,yes", "London,no"))
+    expect ask("FIND 2 20 4 0").entries == ["104 Robert Jones", "102 Ann Ng"]
+    expect ask("FIND 3 20 4 0").edition != edition
   })
 }
 
 test "a row that says no unlists the same person's other row, in any order" {
   var rows: List<Text> = ["101,John,Smith,,Sales,Oslo,yes"]
-  with_server(() => {
-    alone = reply_for(rows)
+  with_server(staff_of(rows), () => {
+    alone = ask("FIND 1 16 8 0")
+    expect alone.entries == ["101 John Smith"]
     rows.insert(each(0..2), "102,Ann,Lee,,IT,Oslo,yes")
     rows.insert(each(0..3), "102,ANN,Lée,Annie,Legal,Paris,NO")
-    expect reply_for(rows) == alone
-    expect ask("FIND 1 16 8 0") == "PAGE 1 0 1\n101 John Smith\n"
+    expect load(staff_of(rows)) == []
+    expect ask("FIND 1 16 8 0") == alone
   })
 }
 
 test "an unlisted person's namesake stays, and so does whoever shares their extension" {
   with_server(() => {
-    _ = reply_for([
+    _ = load(staff_of([
       "102,Ann,Lee,,IT,Oslo,yes",
       "102,Ann,Lee,,IT,Oslo,no",
       "105,Ann,Lee,,Sales,Oslo,yes",
       "102,Bo,Ng,,IT,Oslo,yes",
       ",Bo,Ng,,IT,Oslo,no",
-    ])
-    expect ask("FIND 1 16 8 0") == "PAGE 1 0 2\n105 Ann Lee\n102 Bo Ng\n"
+    ]))
+    expect ask("FIND 1 16 8 0").entries == ["105 Ann Lee", "102 Bo Ng"]
   })
 }
 
@@ -280,33 +233,27 @@ test "a reply is what it would be if none of an unlisted person's rows were in t
       .map(row => (row.extension is :second, row.spelling, row.others))
   )
   with_server(() => {
-    reply = reply_for(rows.map(row => row.text()))
-    expect reply == reply_for(kept.map(row => row.text()))
-    expect reply.starts_with("PAGE 1 0 {shown.size} ")
+    _ = load(staff_of(rows.map(row => row.text())))
+    page = look_up(columns: 16)
+    expect page.total == shown.size
+    _ = load(staff_of(kept.map(row => row.text())))
+    expect look_up(columns: 16) == page
   })
 }
 
 test "a row that says no unlists its person, whatever its other cells hold" {
   with_server(() => {
     for others in OtherCells.all {
-      expect reply_for(["102,Ann,Lee,{others.cells},no", "102,Ann,Lee,,,,yes"])
-        .starts_with("PAGE 1 0 0 ")
+      _ = load(staff_of(["102,Ann,Lee,{others.cells},no", "102,Ann,Lee,,,,yes"]))
+      expect look_up().total == 0
     }
   })
-}
-
-// Has the server reload a staff file of these rows, and asks for everyone.
-fn reply_for(rows: [Text]) -> Text {
-  write_file("staff.csv", raw_bytes(staff_of(rows)))
-  wait(5s)
-  send("FIND 1 16 32 0")
 }
 
 test "an unlisted namesake changes no byte of a reply, even after a restart" {
   with_server(() => {
     reply = send("FIND 1 20 4 0")
-    reload_config([("staff.csv", "{staff_file}105,John,Smith,,Legal,Paris,no\n")])
-    wait(5s)
+    expect load("{usual_staff}105,John,Smith,,Legal,Paris,no\n", by: :sighup) == []
     expect send("FIND 1 20 4 0") == reply
 
     send_sigterm()
@@ -317,9 +264,9 @@ test "an unlisted namesake changes no byte of a reply, even after a restart" {
 
 test "no reply tells that there are unlisted staff, whatever is asked" {
   // They come before and after the others, and would be look-alikes or share an extension.
-  crowded = staff_file.replace("listed\n", "listed\n100,Ann,Ng,,IT,Paris,no\n")
+  crowded = usual_staff.replace("listed\n", "listed\n100,Ann,Ng,,IT,Paris,no\n")
     + "101,Jon,Smyth,Bob,Sales,London,no\n,,,,,,no\n"
-  bare = staff_file.replace("103,Sam,Secret,,Legal,London,no\n", "")
+  bare = usual_staff.replace("103,Sam,Secret,,Legal,London,no\n", "")
   var requests: List<Text> = ["FIND 1 7 1 0 732738", "FIND 1 20 1 0 Secret"]
   for digits in ["", "2", "266", "5", "566", "7", "726", "732738"] {
     for screen in ["8 1 0", "8 1 1", "8 1 3", "20 32 0"] {
@@ -334,9 +281,7 @@ test "no reply tells that there are unlisted staff, whatever is asked" {
   with_server(() => {
     worlds = [bare, crowded].map(file => {
       since = checkpoint()
-      reload_config([("staff.csv", file)])
-      wait(5s)
-      expect not since.was_logged("failed") and not since.was_logged("--staff")
+      expect load(file, by: :sighup) == [] and not since.was_logged("failed")
       requests.map(request => send(request))
     })
 
@@ -347,11 +292,11 @@ test "no reply tells that there are unlisted staff, whatever is asked" {
 
 test "a phone that moves to another office sees a new edition" {
   with_server(() => {
-    edition = edition_in(send("FIND 1 20 1 0"))
-    write_file("offices.csv", "network,site\n127.0.0.0/8,London\n")
-    wait(5s)
-    expect ask("FIND 2 20 1 0") == "PAGE 2 0 3\n101 John Smith\n"
-    expect edition_in(send("FIND 3 20 1 0")) != edition
+    edition = ask("FIND 1 20 1 0").edition
+    expect load(offices: phone_in("London")) == []
+    page = ask("FIND 2 20 1 0")
+    expect page.total == 3 and page.entries == ["101 John Smith"]
+    expect page.edition != edition
   })
 }
 
@@ -359,8 +304,7 @@ test "a bad row is logged, and the rest of the directory stays in use" {
   with_server(() => {
     reply = send("FIND 1 20 4 0")
     since = checkpoint()
-    write_file("staff.csv", "{staff_file}x,A,B,,,,yes")
-    wait(5s)
+    _ = load("{usual_staff}x,A,B,,,,yes")
     expect since.was_logged("line 6: an extension is")
     expect send("FIND 1 20 4 0") == reply
   })
@@ -368,8 +312,7 @@ test "a bad row is logged, and the rest of the directory stays in use" {
 
 test "a restart serves the file that the running server took" {
   with_server(() => {
-    write_file("staff.csv", "{staff_file},New,Hire,,,,yes\n")
-    wait(5s)
+    _ = load("{usual_staff},New,Hire,,,,yes\n")
     reply = send("FIND 1 20 4 0")
     start([])
     expect send("FIND 1 20 4 0") == reply
@@ -379,8 +322,7 @@ test "a restart serves the file that the running server took" {
 test "the log gives every row that was left out" {
   with_server(() => {
     since = checkpoint()
-    write_file("staff.csv", "{staff_file},New,Hire,,,,yes\n105,,,,,,yes\n")
-    wait(5s)
+    _ = load("{usual_staff},New,Hire,,,,yes\n105,,,,,,yes\n")
     expect since.was_logged("line 6: an extension is")
     expect since.was_logged("line 7: there is neither")
   })
@@ -388,9 +330,8 @@ test "the log gives every row that was left out" {
 
 test "a mistake elsewhere in an edit doesn't keep an unlisted person on the phones" {
   with_server(() => {
-    write_file("staff.csv", staff_file.replace("London,yes", "London,no") + ",New,Hire,,,,yes\n")
-    wait(5s)
-    expect ask("FIND 1 20 4 0") == "PAGE 1 0 2\n104 Robert Jones\n102 Ann Ng\n"
+    _ = load(usual_staff.replace("London,yes", "London,no") + ",New,Hire,,,,yes\n")
+    expect ask("FIND 1 20 4 0").entries == ["104 Robert Jones", "102 Ann Ng"]
   })
 }
 
@@ -422,7 +363,7 @@ type ExtraRow = bad(Mistake) | odd(Oddity) | mixed_case_yes
 test "a reload and a restart serve the same good rows, and log the same bad ones" (
   extras: List<ExtraRow>,
 ) {
-  var file: Text = staff_file, total = 3, left_out = List<Text>()
+  var file: Text = usual_staff, total = 3, left_out = List<Text>()
   for at, extra in extras {
     match extra {
       :bad(mistake) => {
@@ -441,24 +382,17 @@ test "a reload and a restart serve the same good rows, and log the same bad ones
   if not left_out.is_empty() { left_out.insert(0, "--staff: {left_out.size} row") }
   left_out.truncate(1 + 100)
   with_server(() => {
-    var replies = List<Text>()
-    for is_restart in [false, true] {
+    var pages = List<Page>()
+    for way in [Load.noticing, :restart] {
       since = checkpoint()
-      if is_restart {
-        start([])
-      } else {
-        write_file("staff.csv", raw_bytes(file))
-        wait(5s)
-      }
-
-      replies.push(send("FIND 1 20 32 0"))
-      logged = since.log_lines().filter(line => line.contains("--staff"))
+      logged = load(file, by: way)
+      pages.push(look_up(columns: 20))
       expect logged.size == left_out.size
       for at, line in logged { expect line.contains(left_out[at]) }
       expect not ["New", "Hire", "Smith", "Noo", "Guy"].any(cell => since.was_logged(cell))
     }
 
-    expect replies[0].starts_with("PAGE 1 0 {total} ") and replies[1] == replies[0]
+    expect pages[0].total == total and pages[1] == pages[0]
   })
 }
 
@@ -471,7 +405,7 @@ test "after any edit, phones are shown just the good rows that say yes" (
   offices_edit: OfficesEdit,
 ) {
   var rows = List<Text>(), expected = List<Text>()
-  for at, row in staff_file.lines().filter(line => line.ends_with("yes")) {
+  for at, row in usual_staff.lines().filter(line => line.ends_with("yes")) {
     match fates[at] {
       :stays => {
         rows.push(row)
@@ -496,18 +430,15 @@ test "after any edit, phones are shown just the good rows that say yes" (
     }
 
     since = checkpoint()
-    write_file("staff.csv", raw_bytes(rows.join("\n")))
-    wait(5s)
-    expect extensions_in(send("FIND 1 20 32 0")).sorted() == expected
+    _ = load(rows.join("\n"))
+    expect look_up(columns: 20).extensions().words().list().sorted().join(" ") == expected.join(" ")
     expect since.was_logged("--staff") == not mistakes.is_empty()
   })
 }
 
 test "a network that's removed is shut out, however bad the staff file is" {
   with_server(() => {
-    write_file("staff.csv", each("", "export failed", "{staff_file}x"))
-    write_file("offices.csv", "network,site\n10.0.0.0/8,Paris\n")
-    wait(5s)
+    _ = load(each("", "export failed", "{usual_staff}x"), "network,site\n10.0.0.0/8,Paris\n")
     expect send("FIND 1 20 4 0") == ""
   })
 }
@@ -516,8 +447,7 @@ test "a failed export isn't taken for a company with no staff" {
   with_server(() => {
     reply = send("FIND 1 20 4 0")
     since = checkpoint()
-    write_file("staff.csv", "export failed: timeout\n")
-    wait(5s)
+    _ = load("export failed: timeout\n")
     expect send("FIND 1 20 4 0") == reply
     expect since.was_logged("--staff: the first row doesn't name the column extension")
   })
@@ -526,8 +456,7 @@ test "a failed export isn't taken for a company with no staff" {
 test "a staff file that has lost its first row puts no name in the log" {
   with_server(() => {
     since = checkpoint()
-    write_file("staff.csv", staff_file.lines()[3..].join("\n"))
-    wait(5s)
+    _ = load(usual_staff.lines()[3..].join("\n"))
     expect since.was_logged("--staff") and not since.was_logged("Secret")
   })
 }
@@ -539,7 +468,7 @@ test "phones that ask during a reload each get the old page or the new one" {
       only: [],
       () => tasks.all(
         () => tasks.map_index(3, phone => send("FIND 1 20 4 0", "phone-{phone}")),
-        () => reload_config([("staff.csv", "{staff_file}105,Ann,Ng,,IT,Paris,yes\n")]),
+        () => reload_config([("staff.csv", "{usual_staff}105,Ann,Ng,,IT,Paris,yes\n")]),
       ),
     )
     wait(5s)
@@ -551,10 +480,11 @@ test "phones that ask during a reload each get the old page or the new one" {
 
 test "an address that floods the server is ignored until it slows down" {
   with_server(() => {
-    replies = tasks.map_index(250, port => ask("FIND {port} 20 1 0", "port-{port}"))
+    replies = tasks.map_index(250, port => send("FIND {port} 20 1 0", "port-{port}"))
     expect replies.count(reply => not reply.is_empty()) == 200
     wait(1s)
-    expect ask("FIND 1 20 1 0") == "PAGE 1 0 3\n104 Robert Jones\n"
+    page = ask("FIND 1 20 1 0")
+    expect page.total == 3 and page.entries == ["104 Robert Jones"]
   })
 }
 
@@ -569,13 +499,11 @@ fn send_from(machine: TestHost, request: Str) -> Text {
   })
 }
 
-fn extensions_in(reply: Str) -> List<Text> { reply.lines()[1..].map(line => copy line.cut(' ').0) }
-
 // A scene's machines are 10.0.0.1 for the server, and then the next addresses as they're named.
 data Phones { london: TestHost, paris: TestHost, also_paris: TestHost, stranger: TestHost }
 
 fn with_two_offices(scenario: fn(Phones)) {
-  with_server(networks: "10.0.0.2/31,Paris\n10.0.0.4/32,London", () => {
+  with_server(offices: "network,site\n10.0.0.2/31,Paris\n10.0.0.4/32,London", () => {
     (paris, also_paris, london) = (host("paris"), host("also-paris"), host("london"))
     scenario(Phones { london, paris, also_paris, stranger: host("stranger") })
   })
@@ -584,12 +512,13 @@ fn with_two_offices(scenario: fn(Phones)) {
 test "phones that ask at once each get their own office's order, and a stranger nothing" {
   with_two_offices(phones => {
     machines = [phones.london, phones.paris, phones.stranger, phones.also_paris, phones.london]
-    replies =
-      simulate(only: [], () => tasks.map(machines, machine => send_from(machine, "FIND 1 20 4 0")))
-    expect extensions_in(replies[0]) == ["101", "104", "102"]
-    expect extensions_in(replies[1]) == ["104", "102", "101"]
+    request = "FIND 1 20 4 0"
+    replies = simulate(only: [], () => tasks.map(machines, machine => send_from(machine, request)))
+    (london, paris) = (read_page(replies[0], request), read_page(replies[1], request))
+    expect london.extensions() == "101 104 102"
+    expect paris.extensions() == "104 102 101"
     expect replies[2..] == ["", replies[1], replies[0]]
-    expect edition_in(replies[0]) != edition_in(replies[1])
+    expect london.edition != paris.edition
   })
 }
 
@@ -606,7 +535,8 @@ test "a flood from one address leaves the others answered, even on its own netwo
     var answered = 0
     for id, reply in replies {
       if id % 5 == 4 {
-        expect reply.starts_with("PAGE {id} 0 3 ") and extensions_in(reply) == ["104"]
+        page = read_page(reply, "FIND {id} 20 1 0")
+        expect page.total == 3 and page.extensions() == "104"
       } else if not reply.is_empty() {
         answered += 1
       }
@@ -625,7 +555,7 @@ test "after its burst, an address is answered 50 times a second" {
   })
 }
 
-const seek_rows: List<Text> = [
+const seek_staff = staff_of([
   "101,John,Smith,Jack,Sales,London,yes",
   "102,John,Smith,,Engineering,London,yes",
   "103,Jane,Smith,,Finance,Paris,yes",
@@ -637,93 +567,88 @@ const seek_rows: List<Text> = [
   "109,Rita,Mitchell,,,London,yes",
   "110,Joe,Smith,,Finance,London,no",
   "111,,Reception,,,Paris,yes",
-]
-
-fn with_london_phone(rows: [Text] = seek_rows, scenario: fn()) {
-  with_server(networks: "127.0.0.0/8,London", () => {
-    _ = reply_for(rows)
-    scenario()
-  })
-}
-
-// The extensions of all the matches, in order.
-fn found_by(keys: Str, verb: Str = "SEEK") -> Text {
-  reply = send("{verb} 1 24 16 0 {keys}")
-  extensions = extensions_in(reply)
-  expect reply.starts_with("PAGE 1 0 {extensions.size} ")
-  extensions.join(" ")
-}
+])
 
 test "SEEK finds someone from an initial and a surname, and FIND doesn't" {
-  with_london_phone(() => {
+  with_server(seek_staff, phone_in("London"), () => {
     for keys in ["576484", "576484*"] {
-      expect ask("SEEK 1 24 16 0 {keys}")
-        == "PAGE 1 0 3\n101 John Smith/Sales\n102 John Smith/Engineering\n103 Jane Smith\n"
+      expect ask("SEEK 1 24 16 0 {keys}").entries
+        == ["101 John Smith/Sales", "102 John Smith/Engineering", "103 Jane Smith"]
     }
 
-    expect found_by("256637") == "107"
-    for keys in ["576484", "576484*", "256637"] { expect found_by(keys, "FIND") == "" }
+    expect look_up("SEEK", "256637").extensions() == "107"
+    for keys in ["576484", "576484*", "256637"] { expect look_up("FIND", keys).extensions() == "" }
   })
 }
 
 test "a * goes between the starts of two names, in either order" {
-  with_london_phone(() => {
-    for keys in ["56*76", "76*56", "56**076"] { expect found_by(keys) == "101 102 107" }
-    expect found_by("52*76") == "101 103"
-    for keys in ["6279*266*2", "6279*22"] { expect found_by(keys) == "108" }
-    expect found_by("732*") == "111"
-    expect found_by("732*7") == ""
-    expect found_by("563*76484") == ""
+  with_server(seek_staff, phone_in("London"), () => {
+    for keys in ["56*76", "76*56", "56**076"] {
+      expect look_up("SEEK", keys).extensions() == "101 102 107"
+    }
+
+    expect look_up("SEEK", "52*76").extensions() == "101 103"
+    for keys in ["6279*266*2", "6279*22"] { expect look_up("SEEK", keys).extensions() == "108" }
+    expect look_up("SEEK", "732*").extensions() == "111"
+    expect look_up("SEEK", "732*7").extensions() == ""
+    expect look_up("SEEK", "563*76484").extensions() == ""
   })
 }
 
 test "a # keeps those whose department or site it begins" {
-  with_london_phone(() => {
-    expect found_by("76484#") == "101 102 103"
-    expect found_by("76484#346") == "103"
-    expect found_by("76484#566") == "101 102"
-    expect found_by("#346") == "105 103"
-    expect found_by("#787") == "104"
-    for keys in ["#639*9675", "#63909675", "#9675"] { expect found_by(keys) == "107" }
-    expect found_by("648#566") == "109"
-    expect found_by("648#7") == ""
+  with_server(seek_staff, phone_in("London"), () => {
+    expect look_up("SEEK", "76484#").extensions() == "101 102 103"
+    expect look_up("SEEK", "76484#346").extensions() == "103"
+    expect look_up("SEEK", "76484#566").extensions() == "101 102"
+    expect look_up("SEEK", "#346").extensions() == "105 103"
+    expect look_up("SEEK", "#787").extensions() == "104"
+    for keys in ["#639*9675", "#63909675", "#9675"] {
+      expect look_up("SEEK", keys).extensions() == "107"
+    }
+
+    expect look_up("SEEK", "648#566").extensions() == "109"
+    expect look_up("SEEK", "648#7").extensions() == ""
   })
 }
 
 test "a match passes every filter, in any order" {
-  with_london_phone(() => {
-    for keys in ["#346#727", "#727#346", "#7#346##727#3"] { expect found_by(keys) == "103" }
-    expect found_by("76484#346#566") == ""
-    expect found_by("#3462623727") == ""  // FINANCEPAR
+  with_server(seek_staff, phone_in("London"), () => {
+    for keys in ["#346#727", "#727#346", "#7#346##727#3"] {
+      expect look_up("SEEK", keys).extensions() == "103"
+    }
+
+    expect look_up("SEEK", "76484#346#566").extensions() == ""
+    expect look_up("SEEK", "#3462623727").extensions() == ""  // FINANCEPAR
   })
 }
 
 test "a filter adds nothing to a label" {
-  with_london_phone(() => {
-    expect ask("SEEK 1 24 16 0 76484#364") == "PAGE 1 0 1\n102 John Smith\n"
+  with_server(seek_staff, phone_in("London"), () => {
+    expect ask("SEEK 1 24 16 0 76484#364").entries == ["102 John Smith"]
   })
 }
 
 test "in each office, SEEK puts a whole name first, and an initial and a surname last" {
-  with_london_phone(() => {
-    expect found_by("54") == "105 104 106"
-    expect found_by("54", "FIND") == "104 105 106"
-    expect found_by("7648") == "101 102 109 103"
-    pages = [0, 3, 6].map(offset => send("SEEK 1 24 3 {offset} 7648"))
-    expect pages.map(page => extensions_in(page).join(" ")) == ["101 102 109", "103", ""]
-    for at, page in pages { expect page.starts_with("PAGE 1 {3 * at} 4 ") }
+  with_server(seek_staff, phone_in("London"), () => {
+    expect look_up("SEEK", "54").extensions() == "105 104 106"
+    expect look_up("FIND", "54").extensions() == "104 105 106"
+    expect look_up("SEEK", "7648").extensions() == "101 102 109 103"
+    pages = [0, 3, 6].map(offset => ask("SEEK 1 24 3 {offset} 7648"))
+    expect pages.map(page => page.extensions()) == ["101 102 109", "103", ""]
+    expect pages.all(page => page.total == 4)
   })
 }
 
 test "a numbered label gives its place in its own request's order" {
-  with_london_phone(["4200,Lisa,Allen,,,,yes", "4201,Wei,Li,,,,yes", "4202,Wei,Li,,,,yes"], () => {
-    expect ask("SEEK 1 8 4 0 54") == "PAGE 1 0 3\n4201 1) W. Li\n4202 2) W. Li\n4200 L. Allen\n"
-    expect ask("FIND 1 8 4 0 54") == "PAGE 1 0 3\n4200 L. Allen\n4201 2) W. Li\n4202 3) W. Li\n"
+  staff = staff_of(["4200,Lisa,Allen,,,,yes", "4201,Wei,Li,,,,yes", "4202,Wei,Li,,,,yes"])
+  with_server(staff, () => {
+    expect ask("SEEK 1 8 4 0 54").entries == ["4201 1) W. Li", "4202 2) W. Li", "4200 L. Allen"]
+    expect ask("FIND 1 8 4 0 54").entries == ["4200 L. Allen", "4201 2) W. Li", "4202 3) W. Li"]
   })
 }
 
 test "with nothing to look for, SEEK's whole reply is FIND's" {
-  with_london_phone(() => {
+  with_server(seek_staff, phone_in("London"), () => {
     for keys in ["", "#", "*", "0*1#*#"] {
       expect send("SEEK 1 24 16 0 {keys}") == send("FIND 1 24 16 0")
     }
@@ -732,14 +657,14 @@ test "with nothing to look for, SEEK's whole reply is FIND's" {
 
 test "a bad SEEK is refused as a bad FIND is" {
   with_server(() => {
-    expect ask("SEEK 9 7 4 0 5") == "ERROR 9 bad_columns\n"
-    expect ask("SEEK 9 16 33 0 5") == "ERROR 9 bad_rows\n"
-    expect ask("SEEK 9 16 4 -1 5") == "ERROR 9 bad_offset\n"
-    expect ask("SEEK 9 16 4 0 5a") == "ERROR 9 bad_digits\n"
-    expect ask("SEEK 9 16 4 0 5 6") == "ERROR 9 bad_request\n"
-    for text in ["SEEK", "SEEK x 16 4 0 5", "seek 9 16 4 0 5"] { expect ask(text) == "" }
-    expect ask("SEEK 9 16 4 0 ".pad_end(1025, '*')) == ""
-    expect ask("SEEK 9 16 4 0 ".pad_end(1024, '*')).starts_with("PAGE 9 0 3\n")
+    expect send("SEEK 9 7 4 0 5") == "ERROR 9 bad_columns\n"
+    expect send("SEEK 9 16 33 0 5") == "ERROR 9 bad_rows\n"
+    expect send("SEEK 9 16 4 -1 5") == "ERROR 9 bad_offset\n"
+    expect send("SEEK 9 16 4 0 5a") == "ERROR 9 bad_digits\n"
+    expect send("SEEK 9 16 4 0 5 6") == "ERROR 9 bad_request\n"
+    for text in ["SEEK", "SEEK x 16 4 0 5", "seek 9 16 4 0 5"] { expect send(text) == "" }
+    expect send("SEEK 9 16 4 0 ".pad_end(1025, '*')) == ""
+    expect ask("SEEK 9 16 4 0 ".pad_end(1024, '*')).total == 3
   })
 }
 
@@ -755,7 +680,7 @@ test "an address has one burst for both requests together" {
   })
 }
 
-const nickname_rows: List<Text> = [
+const nickname_staff = staff_of([
   "101,John,Smith,Jack,Sales,London,yes",
   "102,Robert,Jones,Bob; Bobby,IT,London,yes",
   "103,Margaret,Featherstone,Peggy;Meg,Legal,Paris,yes",
@@ -763,20 +688,16 @@ const nickname_rows: List<Text> = [
   "105,Edward,Okafor,Big Ted,Sales,Paris,yes",
   "106,,Reception,Front Desk,,London,yes",
   "107,伟,王,Wei,Finance,Paris,yes",
-]
-
-fn shown_by(verb: Str, keys: Str, columns: Int = 24) -> List<Text> {
-  send("{verb} 1 {columns} 16 0 {keys}").lines()[1..].map(line => copy line)
-}
+])
 
 test "someone whom only a nickname finds is shown by it" {
   verb = each("FIND", "SEEK")
-  with_london_phone(nickname_rows, () => {
-    for keys in ["5225", "52"] { expect shown_by(verb, keys) == ["101 Jack Smith"] }
-    expect shown_by(verb, "5") == ["102 Robert Jones", "101 John Smith"]
-    expect shown_by(verb, "56637") == ["102 Robert Jones"]
-    expect shown_by(verb, "56637262") == ["102 Bob Jones"]
-    expect shown_by(verb, "") == [
+  with_server(nickname_staff, phone_in("London"), () => {
+    for keys in ["5225", "52"] { expect look_up(verb, keys).entries == ["101 Jack Smith"] }
+    expect look_up(verb, "5").entries == ["102 Robert Jones", "101 John Smith"]
+    expect look_up(verb, "56637").entries == ["102 Robert Jones"]
+    expect look_up(verb, "56637262").entries == ["102 Bob Jones"]
+    expect look_up(verb, "").entries == [
       "104 William Cobb",
       "102 Robert Jones",
       "106 Reception",
@@ -789,76 +710,66 @@ test "someone whom only a nickname finds is shown by it" {
 }
 
 test "the first nickname that finds someone is shown, and all of it" {
-  with_london_phone(nickname_rows, () => {
-    expect shown_by("FIND", "262") == ["104 William Cobb", "102 Bob Jones"]
-    expect shown_by("SEEK", "262") == ["102 Bob Jones", "104 William Cobb"]
+  with_server(nickname_staff, phone_in("London"), () => {
+    expect look_up("FIND", "262").entries == ["104 William Cobb", "102 Bob Jones"]
+    expect look_up("SEEK", "262").entries == ["102 Bob Jones", "104 William Cobb"]
     for verb in ["FIND", "SEEK"] {
-      expect shown_by(verb, "2622") == ["104 William Cobb", "102 Bobby Jones"]
-      expect shown_by(verb, "24") == ["104 Bill Cobb", "105 Big Ted Okafor"]
-      expect shown_by(verb, "833") == ["105 Big Ted Okafor"]
+      expect look_up(verb, "2622").entries == ["104 William Cobb", "102 Bobby Jones"]
+      expect look_up(verb, "24").entries == ["104 Bill Cobb", "105 Big Ted Okafor"]
+      expect look_up(verb, "833").entries == ["105 Big Ted Okafor"]
     }
   })
 }
 
 test "SEEK shows a nickname that was typed as an initial, around a * or before a filter" {
-  with_london_phone(nickname_rows, () => {
-    for keys in ["256637", "26*56", "56*26"] { expect shown_by("SEEK", keys) == ["102 Bob Jones"] }
-    expect shown_by("SEEK", "756637") == ["102 Robert Jones"]
-    expect shown_by("SEEK", "576484") == ["101 John Smith"]
-    expect shown_by("SEEK", "5225#725") == ["101 Jack Smith"]
-    expect shown_by("SEEK", "#725") == ["101 John Smith", "105 Edward Okafor"]
+  with_server(nickname_staff, phone_in("London"), () => {
+    for keys in ["256637", "26*56", "56*26"] {
+      expect look_up("SEEK", keys).entries == ["102 Bob Jones"]
+    }
+
+    expect look_up("SEEK", "756637").entries == ["102 Robert Jones"]
+    expect look_up("SEEK", "576484").entries == ["101 John Smith"]
+    expect look_up("SEEK", "5225#725").entries == ["101 Jack Smith"]
+    expect look_up("SEEK", "#725").entries == ["101 John Smith", "105 Edward Okafor"]
   })
 }
 
 test "a nickname is shortened as a given name is" {
   verb = each("FIND", "SEEK")
-  with_london_phone(nickname_rows, () => {
-    expect shown_by(verb, "734", 16) == ["103 Pe. Featherstone"]
-    expect shown_by(verb, "634", 16) == ["103 Meg Featherstone"]
-    expect shown_by(verb, "6", 16) == ["103 Ma. Featherstone", "105 Edward Okafor"]
-    expect shown_by(verb, "734", 8) == ["103 P. Feat."]
+  with_server(nickname_staff, phone_in("London"), () => {
+    expect look_up(verb, "734", 16).entries == ["103 Pe. Featherstone"]
+    expect look_up(verb, "634", 16).entries == ["103 Meg Featherstone"]
+    expect look_up(verb, "6", 16).entries == ["103 Ma. Featherstone", "105 Edward Okafor"]
+    expect look_up(verb, "734", 8).entries == ["103 P. Feat."]
   })
 }
 
 test "a nickname doesn't replace an only name, or a given name that's not on the keypad" {
   verb = each("FIND", "SEEK")
-  others: List<Text> = [
-    "108,Cher,-,Queen,,,yes", "109,-,Prince,Nelson,,,yes", "110,10,Lab,Ten,,,yes",
-  ]
-  with_london_phone(nickname_rows + others, () => {
-    expect shown_by(verb, "37668") == ["106 Reception"]
-    expect shown_by(verb, "934") == ["107 伟 王"]
-    expect shown_by(verb, "78336") == ["108 Cher"]
-    expect shown_by(verb, "635766") == ["109 Prince"]
-    expect shown_by(verb, "836") == ["110 10 Lab"]
+  others = "108,Cher,-,Queen,,,yes\n109,-,Prince,Nelson,,,yes\n110,10,Lab,Ten,,,yes\n"
+  with_server(nickname_staff + others, phone_in("London"), () => {
+    expect look_up(verb, "37668").entries == ["106 Reception"]
+    expect look_up(verb, "934").entries == ["107 伟 王"]
+    expect look_up(verb, "78336").entries == ["108 Cher"]
+    expect look_up(verb, "635766").entries == ["109 Prince"]
+    expect look_up(verb, "836").entries == ["110 10 Lab"]
   })
 }
 
-// Has the server take these files, at startup or by a reload. Returns what it logged about them.
-fn load_files(staff: [u8], offices: [u8] = "network,site\n127.0.0.0/8,\n") -> List<Text> {
-  since = checkpoint()
-  write_file("staff.csv", staff)
-  write_file("offices.csv", offices)
-  if each(true, false) { start([]) } else { wait(5s) }
-  since.log_lines().filter(line => line.contains("--staff") or line.contains("--offices"))
-}
-
-fn everyone_shown() -> List<Text> { shown_by("FIND", "") }
-
 test "a line break after a column's name doesn't empty the phones" {
   broken = first_row.replace("site", "\"site\n\"")
-  with_server(() => {
-    expect load_files("{broken}\n101,John,Smith,,Sales,London,yes\n") == []
-    expect everyone_shown() == ["101 John Smith"]
+  with_server(offices: phone_in(""), () => {
+    expect load("{broken}\n101,John,Smith,,Sales,London,yes\n", by: each(Load.all)) == []
+    expect look_up().entries == ["101 John Smith"]
   })
 }
 
 // Checks that this offices file is accepted, and puts the phone in London.
-fn expect_london_office(offices: [u8]) {
+fn expect_london_office(offices: Str) {
   staff = staff_of(["101,John,Smith,,Sales,London,yes", "102,Bo,Ng,,IT,Oslo,yes"])
-  with_server(networks: "127.0.0.0/8,Oslo", () => {
-    expect load_files(staff, offices) == []
-    expect everyone_shown() == ["101 John Smith", "102 Bo Ng"]
+  with_server(offices: phone_in("Oslo"), () => {
+    expect load(staff, offices, by: each(Load.all)) == []
+    expect look_up().entries == ["101 John Smith", "102 Bo Ng"]
   })
 }
 
@@ -870,9 +781,12 @@ const rows_with_two_phones =
   "101,John,Smith,,Sales,London,no,555,556\n102,Bo,Ng,,IT,London,yes,557,558\n"
 
 test "two other columns with one name don't get the staff file refused" {
-  with_server(() => {
-    expect load_files("{first_row}{each(",phone,phone", ", , ")}\n{rows_with_two_phones}") == []
-    expect everyone_shown() == ["102 Bo Ng"]
+  with_server(offices: phone_in(""), () => {
+    expect load(
+      "{first_row}{each(",phone,phone", ", , ")}\n{rows_with_two_phones}",
+      by: each(Load.all),
+    ) == []
+    expect look_up().entries == ["102 Bo Ng"]
   })
 }
 
@@ -880,8 +794,7 @@ test "a column that the server reads can't be named twice, and the log says whic
   with_server(() => {
     reply = send("FIND 1 20 4 0")
     since = checkpoint()
-    write_file("staff.csv", "{first_row},site,note\n{rows_with_two_phones}")
-    wait(5s)
+    _ = load("{first_row},site,note\n{rows_with_two_phones}")
     expect send("FIND 1 20 4 0") == reply
     expect since.was_logged("the column site,") and not since.was_logged("extension")
 
@@ -897,11 +810,12 @@ test "two other columns with one name don't get the offices file refused" {
 
 test "another column's name doesn't even have to be UTF-8" {
   if each(true, false) {
-    expect_london_office(raw_bytes("T%E9l%E9phone,network,site\n555,127.0.0.0/8,London\n"))
+    expect_london_office("T%E9l%E9phone,network,site\n555,127.0.0.0/8,London\n")
   } else {
-    with_server(() => {
-      expect load_files(raw_bytes("{first_row},T%E9l%E9phone,note\n{rows_with_two_phones}")) == []
-      expect everyone_shown() == ["102 Bo Ng"]
+    with_server(offices: phone_in(""), () => {
+      expect load("{first_row},T%E9l%E9phone,note\n{rows_with_two_phones}", by: each(Load.all))
+        == []
+      expect look_up().entries == ["102 Bo Ng"]
     })
   }
 }
@@ -913,10 +827,10 @@ test "a stray quote doesn't keep someone on the phones whose name has a comma" {
     "101,Mary,Smith,,Sales,London,yes",
     "102,Bo,Ng,,IT,London,yes",
   ])
-  with_server(() => {
-    expect load_files(file)
+  with_server(offices: phone_in(""), () => {
+    expect load(file, by: each(Load.all))
       == ["--staff: 1 row was left out", "--staff: line 3: a quote isn't closed"]
-    expect everyone_shown() == ["102 Bo Ng", "101 Mary Smith"]
+    expect look_up().entries == ["102 Bo Ng", "101 Mary Smith"]
   })
 }
 
@@ -935,10 +849,10 @@ test "a damaged row unlists its person, whatever the damage and whatever it says
     101,Jo,Smith,,IT,London,yes,
 
     """
-  with_server(() => {
-    logged = load_files(file)
+  with_server(offices: phone_in(""), () => {
+    logged = load(file, by: each(Load.all))
     expect logged.size == 2 and logged[1].starts_with("--staff: line 3: ")
-    expect everyone_shown() == ["101 Jo Smith", "105 John Smith"]
+    expect look_up().entries == ["101 Jo Smith", "105 John Smith"]
   })
 }
 
@@ -950,9 +864,9 @@ test "a stray quote doesn't keep someone on the phones whose address has two lin
     London",no
 
     """
-  with_server(() => {
-    expect load_files(file).has("--staff: line 3: an unquoted cell contains a quote")
-    expect everyone_shown() == []
+  with_server(offices: phone_in(""), () => {
+    expect load(file, by: each(Load.all)).has("--staff: line 3: an unquoted cell contains a quote")
+    expect look_up().entries == []
   })
 }
 
@@ -967,9 +881,9 @@ test "two stray quotes don't lose an unlisting, and are logged" {
     Away on Fridays"
 
     """
-  with_server(() => {
-    logged = load_files(file)
-    expect everyone_shown() == ["104 Cy Oh"]
+  with_server(offices: phone_in(""), () => {
+    logged = load(file, by: each(Load.all))
+    expect look_up().entries == ["104 Cy Oh"]
     expect logged == [
       "--staff: 1 row was left out",
       "--staff: line 3: a cell seems to hold other rows, so look for a stray quote",
@@ -980,10 +894,10 @@ test "two stray quotes don't lose an unlisting, and are logged" {
 test "nobody loses their name just because it runs together like another match's" {
   eric = staff_of(["101,Eric,Alexander,,IT,London,yes", "102,Erica,Lexington,,IT,London,yes"])
   maria = staff_of(["101,Maria,Nelson,,IT,London,yes", "102,Marian,Elsom,,Sales,London,yes"])
-  with_server(() => {
-    expect load_files(eric) == []
-    expect shown_by("FIND", "3742", 8) == ["101 E. Alex.", "102 E. Lexi."]
-    expect load_files(maria) == []
-    expect shown_by("FIND", "", 8) == ["102 M. Elsom", "101 M. Nels."]
+  with_server(offices: phone_in(""), () => {
+    expect load(eric, by: each(Load.all)) == []
+    expect look_up("FIND", "3742", 8).entries == ["101 E. Alex.", "102 E. Lexi."]
+    expect load(maria, by: each(Load.all)) == []
+    expect look_up("FIND", "", 8).entries == ["102 M. Elsom", "101 M. Nels."]
   })
 }
