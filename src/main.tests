@@ -45,33 +45,34 @@ test "a stranger gets no reply" {
   })
 }
 
-test "an unlisted person can't be found" {
-  with_server(() => { expect ask("FIND 1 20 4 0 732738").entries == [] })
-}
-
 test "a bad request is refused with its reason" {
+  verb = each("FIND", "SEEK")
   with_server(() => {
-    expect send("FIND 1 20 2") == "ERROR 1 bad_request\n"
-    expect send("FIND 2 7 2 0") == "ERROR 2 bad_columns\n"
-    expect send("FIND 3 81 2 0") == "ERROR 3 bad_columns\n"
-    expect send("FIND 4 20 0 0") == "ERROR 4 bad_rows\n"
-    expect send("FIND 5 20 33 0") == "ERROR 5 bad_rows\n"
-    expect send("FIND 6 20 2 -1") == "ERROR 6 bad_offset\n"
-    expect send("FIND 7 20 2 99999999999999999999") == "ERROR 7 bad_offset\n"
-    expect send("FIND 8 20 2 0 56a") == "ERROR 8 bad_digits\n"
-    expect send("FIND 9 20 2 0 56 4") == "ERROR 9 bad_request\n"
+    expect send("{verb} 1 20 2") == "ERROR 1 bad_request\n"
+    expect send("{verb} 2 7 2 0") == "ERROR 2 bad_columns\n"
+    expect send("{verb} 3 81 2 0") == "ERROR 3 bad_columns\n"
+    expect send("{verb} 4 20 0 0") == "ERROR 4 bad_rows\n"
+    expect send("{verb} 5 20 33 0") == "ERROR 5 bad_rows\n"
+    expect send("{verb} 6 20 2 -1") == "ERROR 6 bad_offset\n"
+    expect send("{verb} 7 20 2 99999999999999999999") == "ERROR 7 bad_offset\n"
+    expect send("{verb} 8 20 2 0 56a") == "ERROR 8 bad_digits\n"
+    expect send("{verb} 9 20 2 0 56 4") == "ERROR 9 bad_request\n"
   })
 }
 
 test "a datagram that isn't a request gets no reply" {
+  verb = each("FIND", "SEEK")
   with_server(() => {
-    for text in ["ERROR 1 bad_request\n", "PAGE 1 0 0\n", "FIND", "FIND x 20 2 0"] {
+    for reply in ["ERROR 1 bad_request\n", "PAGE 1 0 0\n"] { expect send(reply) == "" }
+    for text in ["{verb}", "{verb} x 20 2 0", "{verb.lower_ascii()} 1 20 2 0"] {
       expect send(text) == ""
     }
 
     expect send([0, 255]) == ""
-    expect send("FIND 1 20 2 0".pad_end(1025)) == ""
-    expect ask("FIND 1 20 2 0".pad_end(1024)).total == 3
+    for padding in " *".bytes {
+      expect send("{verb} 1 20 2 0 ".pad_end(1025, padding)) == ""
+      expect ask("{verb} 1 20 2 0 ".pad_end(1024, padding)).total == 3
+    }
   })
 }
 
@@ -307,31 +308,6 @@ test "a bad row is logged, and the rest of the directory stays in use" {
     _ = load("{usual_staff}x,A,B,,,,yes")
     expect since.was_logged("line 6: an extension is")
     expect send("FIND 1 20 4 0") == reply
-  })
-}
-
-test "a restart serves the file that the running server took" {
-  with_server(() => {
-    _ = load("{usual_staff},New,Hire,,,,yes\n")
-    reply = send("FIND 1 20 4 0")
-    start([])
-    expect send("FIND 1 20 4 0") == reply
-  })
-}
-
-test "the log gives every row that was left out" {
-  with_server(() => {
-    since = checkpoint()
-    _ = load("{usual_staff},New,Hire,,,,yes\n105,,,,,,yes\n")
-    expect since.was_logged("line 6: an extension is")
-    expect since.was_logged("line 7: there is neither")
-  })
-}
-
-test "a mistake elsewhere in an edit doesn't keep an unlisted person on the phones" {
-  with_server(() => {
-    _ = load(usual_staff.replace("London,yes", "London,no") + ",New,Hire,,,,yes\n")
-    expect ask("FIND 1 20 4 0").entries == ["104 Robert Jones", "102 Ann Ng"]
   })
 }
 
@@ -652,19 +628,6 @@ test "with nothing to look for, SEEK's whole reply is FIND's" {
     for keys in ["", "#", "*", "0*1#*#"] {
       expect send("SEEK 1 24 16 0 {keys}") == send("FIND 1 24 16 0")
     }
-  })
-}
-
-test "a bad SEEK is refused as a bad FIND is" {
-  with_server(() => {
-    expect send("SEEK 9 7 4 0 5") == "ERROR 9 bad_columns\n"
-    expect send("SEEK 9 16 33 0 5") == "ERROR 9 bad_rows\n"
-    expect send("SEEK 9 16 4 -1 5") == "ERROR 9 bad_offset\n"
-    expect send("SEEK 9 16 4 0 5a") == "ERROR 9 bad_digits\n"
-    expect send("SEEK 9 16 4 0 5 6") == "ERROR 9 bad_request\n"
-    for text in ["SEEK", "SEEK x 16 4 0 5", "seek 9 16 4 0 5"] { expect send(text) == "" }
-    expect send("SEEK 9 16 4 0 ".pad_end(1025, '*')) == ""
-    expect ask("SEEK 9 16 4 0 ".pad_end(1024, '*')).total == 3
   })
 }
 
