@@ -1,10 +1,7 @@
-// These tests run the real main on a simulated network and clock.
-import server/scenarios { checkpoint, remove_file, run_command, send_sigterm, write_file }
-import ./samples { first_row }
-import ./scenes/helpers {
-  Load, Page, arguments, ask, load, look_up, phone_in, refusal_of, send, staff_of, usual_staff,
-  with_server,
-}
+// These tests run the real main on a simulated network and clock. Here are requests, starting and
+// stopping, and scenes/ has a file for each other topic.
+import server/scenarios { checkpoint, send_sigterm }
+import ./scenes/helpers { ask, phone_in, refusal_of, send, usual_staff, with_server }
 
 with scenarios
 
@@ -30,14 +27,6 @@ test "each key narrows the matches" {
 test "people in the phone's own office come first" {
   with_server(offices: phone_in("London"), () => {
     expect ask("FIND 1 20 4 0 56").entries == ["101 John Smith", "104 Robert Jones"]
-  })
-}
-
-test "a stranger gets no reply" {
-  with_server(offices: "network,site\n10.0.0.0/8,London", () => {
-    expect send("FIND 1 20 4 0") == ""
-    expect send("FIND 2 bad") == ""
-    expect send("SEEK 3 20 4 0 5") == ""
   })
 }
 
@@ -72,6 +61,14 @@ test "a datagram that isn't a request gets no reply" {
   })
 }
 
+test "a stranger gets no reply" {
+  with_server(offices: "network,site\n10.0.0.0/8,London", () => {
+    expect send("FIND 1 20 4 0") == ""
+    expect send("FIND 2 bad") == ""
+    expect send("SEEK 3 20 4 0 5") == ""
+  })
+}
+
 test "the server doesn't start if the staff file is missing or has a bad first row" {
   expect refusal_of(staff: none).contains("staff.csv")
   expect refusal_of(staff: each("export failed\n", "")).contains("--staff: the first row")
@@ -82,281 +79,10 @@ test "the server doesn't start with any mistake in the offices file" {
   expect refusal_of(usual_staff, "{phone_in("Paris")}{mistake}\n").contains("--offices: ")
 }
 
-test "startup leaves out the bad rows and logs them, just as a reload does" {
-  file = staff_of([
-    "101,John,Smith,,Sales,Oslo,Yes",
-    ",New,Hire,,,,yes",
-    ",,,,,,",
-    "102,Ann,Lee,,IT,Oslo,maybe",
-    "103,Bo,Ng,,IT,Oslo,yes",
-  ])
-  with_server(() => {
-    since = checkpoint()
-    expect load(file, by: each(Load.all)) == [
-      "--staff: 2 rows were left out",
-      "--staff: line 3: an extension is 1 to 32 of the characters 0-9 * # +",
-      "--staff: line 5: listed is neither yes nor no",
-    ]
-    expect ask("FIND 1 16 8 0").entries == ["103 Bo Ng", "101 John Smith"]
-    expect not ["Hire", "Ann", "maybe"].any(cell => since.was_logged(cell))
-  })
-}
-
-test "the log counts all of the bad rows, and gives the first 100" {
-  with_server(() => {
-    logged = load(usual_staff + ",New,Hire,,,,yes\nx\n".repeat(60))
-    expect logged.size == 101 and logged[0] == "--staff: 120 rows were left out"
-    for at, line in logged[1..] { expect line.starts_with("--staff: line {6 + at}: ") }
-  })
-}
-
 test "the server stops cleanly when it's told to" {
   with_server(() => {
     since = checkpoint()
     send_sigterm()
     expect since.exit_codes() == [0]
-  })
-}
-
-test "a bad row is logged, and the rest of the directory stays in use" {
-  with_server(() => {
-    reply = send("FIND 1 20 4 0")
-    since = checkpoint()
-    _ = load("{usual_staff}x,A,B,,,,yes")
-    expect since.was_logged("line 6: an extension is")
-    expect send("FIND 1 20 4 0") == reply
-  })
-}
-
-// Each of these rows is bad, and the log's reason for it begins like this.
-table Mistake    | row: Str                               | reason: Str {
-  no_extension   | ",New,Hire,,,,yes"                     | "an extension is"
-  no_name        | "105,,,Hire,,,yes"                     | "there is neither a given name nor a surname"
-  misspelled_no  | "101,John,Smith,Jack,Sales,London,Noo" | "listed is neither yes nor no"
-  blank_listed   | "105,New,Hire,,,,"                     | "listed is neither yes nor no"
-  too_few_cells  | "105,New,Hire,yes"                     | "a row has a different number of cells"
-  too_many_cells | "105,New,Hire,,,,yes,no"               | "a row has a different number of cells"
-  bare_quote     | `105,New "Guy",Hire,,,,yes`            | "an unquoted cell contains a quote"
-  unclosed_quote | `105,"New,Hire,,,,yes`                 | "a quote isn't closed"
-  in_latin_1     | "105,Ren%E9,Hire,,,,yes"               | "the data isn't valid UTF-8"
-}
-
-// None of these rows is bad.
-table Oddity | row: Str {
-  empty_line | ""
-  spaces     | " \t "
-  all_blank  | ",,,,,,"
-  few_blank  | `"", ,`
-  many_blank | ",,,,,,,,,\r"
-  upper_no   | "106,New,Hire,,,,NO"
-}
-
-type ExtraRow = bad(Mistake) | odd(Oddity) | mixed_case_yes
-
-test "a reload and a restart serve the same good rows, and log the same bad ones" (
-  extras: List<ExtraRow>,
-) {
-  var file: Text = usual_staff, total = 3, left_out = List<Text>()
-  for at, extra in extras {
-    match extra {
-      :bad(mistake) => {
-        file += "{mistake.row}\n"
-        left_out.push("--staff: line {6 + at}: {mistake.reason}")
-      }
-      :odd(oddity) => file += "{oddity.row}\n"
-      :mixed_case_yes => {
-        file += "{200 + at},Bo,Ng,,,,yEs\n"
-        total += 1
-      }
-    }
-  }
-
-  if extras.has(:bad(:misspelled_no)) { total -= 1 }  // That's John Smith's row.
-  if not left_out.is_empty() { left_out.insert(0, "--staff: {left_out.size} row") }
-  left_out.truncate(1 + 100)
-  with_server(() => {
-    var pages = List<Page>()
-    for way in [Load.noticing, :restart] {
-      since = checkpoint()
-      logged = load(file, by: way)
-      pages.push(look_up(columns: 20))
-      expect logged.size == left_out.size
-      for at, line in logged { expect line.contains(left_out[at]) }
-      expect not ["New", "Hire", "Smith", "Noo", "Guy"].any(cell => since.was_logged(cell))
-    }
-
-    expect pages[0].total == total and pages[1] == pages[0]
-  })
-}
-
-type OfficesEdit = unchanged | mistyped | removed
-type Fate = stays | unlisted | deleted
-
-test "after any edit, phones are shown just the good rows that say yes" (
-  fates: [Fate; 3],
-  mistakes: List<(Size, Mistake)>,
-  offices_edit: OfficesEdit,
-) {
-  var rows = List<Text>(), expected = List<Text>()
-  for at, row in usual_staff.lines().filter(line => line.ends_with("yes")) {
-    match fates[at] {
-      :stays => {
-        rows.push(row)
-        expected.push(row.cut(',').0)
-      }
-      :unlisted => rows.push(row.replace("yes", "no"))
-      :deleted => {}
-    }
-  }
-
-  for (at, mistake) in mistakes { rows.insert(at % (rows.size + 1), mistake.row) }
-  if mistakes.any(((_, mistake)) => mistake is :misspelled_no) {
-    expected.retain(extension => extension != "101")
-  }
-
-  rows.insert(0, first_row)
-  with_server(() => {
-    match offices_edit {
-      :unchanged => {}
-      :mistyped => write_file("offices.csv", "network,site\n127.0.0.1/8,Paris\n")
-      :removed => remove_file("offices.csv")
-    }
-
-    logged = load(rows.join("\n"))
-    expect look_up(columns: 20).extensions().words().list().sorted().join(" ") == expected.join(" ")
-    expect logged.any(line => line.contains("--staff")) == not mistakes.is_empty()
-  })
-}
-
-test "a line break after a column's name doesn't empty the phones" {
-  broken = first_row.replace("site", "\"site\n\"")
-  with_server(offices: phone_in(""), () => {
-    expect load("{broken}\n101,John,Smith,,Sales,London,yes\n", by: each(Load.all)) == []
-    expect look_up().entries == ["101 John Smith"]
-  })
-}
-
-// Checks that this offices file is accepted, and puts the phone in London.
-fn expect_london_office(offices: Str) {
-  staff = staff_of(["101,John,Smith,,Sales,London,yes", "102,Bo,Ng,,IT,Oslo,yes"])
-  with_server(offices: phone_in("Oslo"), () => {
-    expect load(staff, offices, by: each(Load.all)) == []
-    expect look_up().entries == ["101 John Smith", "102 Bo Ng"]
-  })
-}
-
-test "a line break after a column's name doesn't get the offices file refused" {
-  expect_london_office("network,\"site\n\"\n127.0.0.0/8,London\n")
-}
-
-const rows_with_two_phones =
-  "101,John,Smith,,Sales,London,no,555,556\n102,Bo,Ng,,IT,London,yes,557,558\n"
-
-test "two other columns with one name don't get the staff file refused" {
-  with_server(offices: phone_in(""), () => {
-    others = each(",phone,phone", ", , ")
-    expect load("{first_row}{others}\n{rows_with_two_phones}", by: each(Load.all)) == []
-    expect look_up().entries == ["102 Bo Ng"]
-  })
-}
-
-test "a column that the server reads can't be named twice, and the log says which" {
-  with_server(() => {
-    reply = send("FIND 1 20 4 0")
-    since = checkpoint()
-    _ = load("{first_row},site,note\n{rows_with_two_phones}")
-    expect send("FIND 1 20 4 0") == reply
-    expect since.was_logged("the column site,") and not since.was_logged("extension")
-
-    outcome = run_command(arguments)
-    expect outcome.exit_code == 2
-    expect outcome.stderr.contains("the column site,") and not outcome.stderr.contains("extension")
-  })
-}
-
-test "two other columns with one name don't get the offices file refused" {
-  expect_london_office("network,site,note,note\n127.0.0.0/8,London,a,b\n")
-}
-
-test "another column's name doesn't even have to be UTF-8" {
-  if each(true, false) {
-    expect_london_office("T%E9l%E9phone,network,site\n555,127.0.0.0/8,London\n")
-  } else {
-    with_server(offices: phone_in(""), () => {
-      expect load("{first_row},T%E9l%E9phone,note\n{rows_with_two_phones}", by: each(Load.all))
-        == []
-      expect look_up().entries == ["102 Bo Ng"]
-    })
-  }
-}
-
-test "a stray quote doesn't keep someone on the phones whose name has a comma" {
-  file = staff_of([
-    `101,John,"Smith, Jr.",,Sales,London,yes`,
-    `101,John,"Smith, Jr.","Jack,Sales,London,no`,
-    "101,Mary,Smith,,Sales,London,yes",
-    "102,Bo,Ng,,IT,London,yes",
-  ])
-  with_server(offices: phone_in(""), () => {
-    expect load(file, by: each(Load.all))
-      == ["--staff: 1 row was left out", "--staff: line 3: a quote isn't closed"]
-    expect look_up().entries == ["102 Bo Ng", "101 Mary Smith"]
-  })
-}
-
-test "a damaged row unlists its person, whatever the damage and whatever it says" {
-  damaged = each(
-    `101,John,Smith,"Jack,"Sales, EMEA",London,no,"left, May"`,
-    "101,John,Smith,,Sales, EMEA,London,no,left, May",
-    "101,JOHN,SMITH,Sales,London,no,",
-    "101,John,Smith,,Sales,London,maybe,",
-  )
-  file = """
-    {first_row},notes
-    101,John,Smith,,Sales,London,yes,
-    {damaged}
-    105,John,Smith,,IT,London,yes,
-    101,Jo,Smith,,IT,London,yes,
-
-    """
-  with_server(offices: phone_in(""), () => {
-    logged = load(file, by: each(Load.all))
-    expect logged.size == 2 and logged[1].starts_with("--staff: line 3: ")
-    expect look_up().entries == ["101 Jo Smith", "105 John Smith"]
-  })
-}
-
-test "a stray quote doesn't keep someone on the phones whose address has two lines" {
-  file = """
-    extension,given,surname,nicknames,department,site,address,listed
-    101,John,Smith,,Sales,London,,yes
-    101,John,Smith,Jack",Sales,London,"1 High St
-    London",no
-
-    """
-  with_server(offices: phone_in(""), () => {
-    expect load(file, by: each(Load.all)).has("--staff: line 3: an unquoted cell contains a quote")
-    expect look_up().entries == []
-  })
-}
-
-test "two stray quotes don't lose an unlisting, and are logged" {
-  file = """
-    {first_row},notes
-    101,John,Smith,,Sales,London,yes,
-    102,Ann,Lee,,IT,London,yes,"temp
-    101,John,Smith,,Sales,London,no,
-    103,Bo,Ng,,IT,London,yes,monitor 24"
-    104,Cy,Oh,,IT,London,yes,"Desk 4, floor 2
-    Away on Fridays"
-
-    """
-  with_server(offices: phone_in(""), () => {
-    logged = load(file, by: each(Load.all))
-    expect look_up().entries == ["104 Cy Oh"]
-    expect logged == [
-      "--staff: 1 row was left out",
-      "--staff: line 3: a cell seems to hold other rows, so look for a stray quote",
-    ]
   })
 }

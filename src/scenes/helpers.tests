@@ -1,5 +1,5 @@
-// The tests in this folder run the real main on a simulated network and clock. These helpers play
-// the administrator and the phones.
+// For the tests that run the real main on a simulated network and clock. These helpers play the
+// administrator and the phones.
 import server/scenarios {
   checkpoint, reload_config, run_command, start, udp_connect_to, wait, write_bytes, write_file,
 }
