@@ -1,7 +1,7 @@
 // These tests run the real main on a simulated network and clock. Here are requests, starting and
 // stopping, and scenes/ has a file for each other topic.
 import server/scenarios { checkpoint, send_sigterm }
-import ./scenes/helpers { ask, phone_in, refusal_of, send, usual_staff, with_server }
+import ./scenes/helpers { ask, phone_in, refusal_of, send, staff_of, usual_staff, with_server }
 
 with scenarios
 
@@ -42,6 +42,22 @@ test "a bad request is refused with its reason" {
     expect send("{verb} 7 20 2 99999999999999999999") == "ERROR 7 bad_offset\n"
     expect send("{verb} 8 20 2 0 56a") == "ERROR 8 bad_digits\n"
     expect send("{verb} 9 20 2 0 56 4") == "ERROR 9 bad_request\n"
+  })
+}
+
+test "a request with several mistakes gets one reason" {
+  with_server(() => {
+    expect send("FIND 1 7 0 x 5a") == "ERROR 1 bad_digits\n"
+    expect send("FIND 1 7 0 x 5") == "ERROR 1 bad_columns\n"
+    expect send("FIND 1 8 0 x 5") == "ERROR 1 bad_rows\n"
+  })
+}
+
+test "an id has 32 bits, and a number may begin with zeros" {
+  with_server(staff_of(["101,John,Smith,,Sales,London,yes"]), phone_in(""), () => {
+    expect send("FIND 4294967295 24 32 0").starts_with("PAGE 4294967295 0 1 ")
+    expect send("FIND 4294967296 24 32 0") == ""
+    expect send("FIND 007 024 01 00").starts_with("PAGE 7 0 1 ")
   })
 }
 

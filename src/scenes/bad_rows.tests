@@ -73,6 +73,32 @@ test "the log counts all of the bad rows, and gives the first 100" {
   })
 }
 
+test "an extension may have 32 characters" {
+  longest = "+{"1".repeat(29)}*#"
+  file = staff_of(["{longest},Al,Ng,,,,yes", "{longest}1,Bo,Li,,,,yes"])
+  with_server(offices: phone_in(""), () => {
+    expect load(file).has("--staff: line 3: an extension is 1 to 32 of the characters 0-9 * # +")
+    expect look_up().entries == ["{longest} Al Ng"]
+  })
+}
+
+test "the log gives the limit on a cell" {
+  with_server(() => {
+    expect load(staff_of(["12,Ann,{"g".repeat(201)},,,,yes"]))
+      .has("--staff: line 2: a cell is longer than 200 bytes")
+  })
+}
+
+test "100,000 people may be listed" {
+  set_time_limit(120s)
+  file = staff_of(List.filled_by(100_001, n => "{n},John,Smith,,,,yes"))
+  with_server(offices: phone_in(""), () => {
+    expect load(file).has("--staff: line 100002: more than 100,000 people are listed")
+    page = ask("FIND 1 24 1 99999")
+    expect page.total == 100_000 and page.entries == ["99999 John Smith x99999"]
+  })
+}
+
 test "a reload and a restart serve the same good rows, and log the same bad ones" (
   extras: List<ExtraRow>,
 ) {

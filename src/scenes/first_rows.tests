@@ -1,7 +1,9 @@
 // How the first row of either file may name its columns.
 import server/scenarios { checkpoint, run_command }
 import /src/samples { first_row }
-import ./helpers { Load, arguments, load, look_up, phone_in, send, staff_of, with_server }
+import ./helpers {
+  Load, arguments, load, look_up, phone_in, refusal_of, send, staff_of, with_server,
+}
 
 with scenarios
 
@@ -64,5 +66,14 @@ test "a column that the server reads can't be named twice, and the log says whic
     outcome = run_command(arguments)
     expect outcome.exit_code == 2
     expect outcome.stderr.contains("the column site,") and not outcome.stderr.contains("extension")
+  })
+}
+
+test "a first row with a stray quote is refused, even in another column's name" {
+  row = "101,John,Smith,,Sales,London,yes,x"
+  expect refusal_of("{first_row},monitor 24\"\n{row}\n")
+    .contains("--staff: the first row isn't valid CSV: an unquoted cell contains a quote")
+  with_server("{first_row},\"monitor 24\"\"\"\n{row}\n", phone_in(""), () => {
+    expect look_up().entries == ["101 John Smith"]
   })
 }

@@ -28,6 +28,32 @@ const nickname_staff = staff_of([
   "107,伟,王,Wei,Finance,Paris,yes",
 ])
 
+test "a period, a slash or a dash begins a word, and other punctuation doesn't" {
+  staff = staff_of([
+    "101,Ann,St.John,,R/D,Oslo,yes",
+    "102,Bo,Lee–Park,,Sales&Marketing,Oslo,yes",
+    "103,Cy,O'Brien,,IT,Oslo,yes",
+  ])
+  with_server(staff, phone_in(""), () => {
+    expect look_up("FIND", "5646").entries == ["101 Ann St.John"]
+    expect look_up("SEEK", "#3").entries == ["101 Ann St.John"]
+    expect look_up("FIND", "7275").entries == ["102 Bo Lee–Park"]
+    expect look_up("FIND", "27436").entries == []  // BRIEN
+    expect look_up("SEEK", "#627").entries == []   // MAR
+  })
+}
+
+test "an only name can follow a nickname just if it's in the surname column" {
+  with_server(
+    staff_of(["101,Cher,,Queen,,,yes", "102,,Reception,Desk,,,yes"]),
+    phone_in(""),
+    () => {
+      expect look_up("FIND", "3375732").entries == ["102 Reception"]  // DESKREC
+      expect look_up("FIND", "783362437").entries == []               // QUEENCHER
+    },
+  )
+}
+
 test "SEEK finds someone from an initial and a surname, and FIND doesn't" {
   with_server(seek_staff, phone_in("London"), () => {
     for keys in ["576484", "576484*"] {
@@ -177,6 +203,13 @@ test "a nickname doesn't replace an only name, or a given name that's not on the
     expect look_up(verb, "78336").entries == ["108 Cher"]
     expect look_up(verb, "635766").entries == ["109 Prince"]
     expect look_up(verb, "836").entries == ["110 10 Lab"]
+  })
+}
+
+test "matches are told apart by the names that they're shown by" {
+  staff = staff_of(["101,Robert,Jones,Bob,IT,Oslo,yes", "102,Ruth Ann,Jones,,Sales,Oslo,yes"])
+  with_server(staff, phone_in(""), () => {
+    expect look_up("FIND", "26", 8).entries == ["101 B. Jones", "102 R. Jones"]
   })
 }
 
