@@ -6,7 +6,8 @@ import system
 import tasks
 import ./directory { Directory }
 import ./offices { Offices }
-import ./staff { BadRow }
+import ./staff
+import ./staff_rows { BadRow }
 
 const check_interval = 2s
 const max_logged_rows = 100

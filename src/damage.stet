@@ -1,13 +1,8 @@
 // Whom the staff file's damaged rows unlist. There's no telling which column a piece of such a row
 // was meant for, so each of its lines is searched for the people whom the other rows name.
-import unicode
 import ./names
-import ./staff { Employee, Identity, Row }
-
-// What stands between a line's commas, without quotes or the spaces around it.
-pub fn pieces(line: Str) -> List<Text> {
-  line.replace("\"", "").split(',').map(piece => copy unicode.trim(piece))
-}
+import ./raw_rows { pieces }
+import ./staff_rows { Employee, Identity, Row }
 
 // The lines on which each extension, or each name, stands whole. Everyone may share an extension
 // and half of the rows may be damaged, so trying each person against each line would be too slow.

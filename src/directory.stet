@@ -7,7 +7,8 @@ import ./keypad { Spellings }
 import ./name_keys { Group, NameKeys }
 import ./names { Name }
 import ./nicknames { Keys, Nicknames }
-import ./staff { Employee, Identity, Roster, Row }
+import ./staff { Roster }
+import ./staff_rows { Employee, Identity, Row }
 
 pub data Person {
   extension: Text,
@@ -166,8 +167,8 @@ pub type Directory {
         @nicknames.of(at)[place].is_written_as(written)
       }
   }
-  claim @people.size <= staff.max_listed
-  claim every person in @people { staff.is_extension(person.extension) }
+  claim @people.size <= staff_rows.max_listed
+  claim every person in @people { staff_rows.is_extension(person.extension) }
 
 pub fn Directory.new(listed: [Employee]) -> Directory {
   proved require staff.is_publishable(listed)

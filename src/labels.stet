@@ -4,7 +4,7 @@ import ./directory { Card, Match }
 import ./glance { Glance }
 import ./look_alikes { Detail, LookAlikes }
 import ./names { Form, Name }
-import ./staff
+import ./staff_rows
 import ./wording { describes, fits, is_addition }
 
 // The narrowest screen has room for the number of any match.
@@ -170,7 +170,7 @@ pub proof fn a_label_begins_with_one_number() {
 // of the surname. The number comes first, where it can't be read as the end of "Room #1".
 fn numbered_label(person: Card, number: Int, columns: Columns) -> Text {
   claim wording.is_numbered(result, person, number)
-  claim if 1 <= number <= staff.max_listed { fits(result, number, columns) }
+  claim if 1 <= number <= staff_rows.max_listed { fits(result, number, columns) }
 
   tag = "{number})"
   room = columns - tag.size - 1
@@ -255,7 +255,7 @@ pub fn for_page(matches: [Match], shown: [Match], offset: Size, columns: Columns
     means_no_other(label, matches, offset + row) or begins_with_number(label, offset + row + 1)
   }
 
-  claim if offset + shown.size <= staff.max_listed {
+  claim if offset + shown.size <= staff_rows.max_listed {
     every row, label in result { fits(label, offset + row + 1, columns) }
   }
 

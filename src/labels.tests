@@ -1,6 +1,6 @@
 import ./directory { Directory, Person }
 import ./samples { employee, labels_page_by_page }
-import ./staff { Employee }
+import ./staff_rows { Employee }
 
 fn everyone_in(directory: Directory) -> List<Match> {
   directory.search("", Name("")).map(at => directory.match_at(at, :find([])))
@@ -122,7 +122,7 @@ test "if department and site don't help, the extension does, and failing that a 
 }
 
 test "the largest number fits the narrowest screen" {
-  expect numbered_label(Person(john_smith(1, "", "")).card(), staff.max_listed, 8) == "100000)"
+  expect numbered_label(Person(john_smith(1, "", "")).card(), staff_rows.max_listed, 8) == "100000)"
 }
 
 test "a numbered label with no room for the given name shows all of the surname that fits" {

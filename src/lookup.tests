@@ -1,5 +1,5 @@
 import ./samples { employee, labels_page_by_page }
-import ./staff { Employee }
+import ./staff_rows { Employee }
 
 test "paging shows every match once, whatever the screen's height" {
   directory = Directory(List.filled_by(7, n => employee(n, "Al", "Ng", site: "site {n % 2}")))

@@ -4,7 +4,8 @@ import ./directory { Directory }
 import ./labels { Columns }
 import ./lookup { Entry, Query, Rows, Verb }
 import ./names { Name }
-import ./staff { Employee, Listed }
+import ./staff
+import ./staff_rows { Employee, Listed }
 
 // These are few and alike, so that generated people often clash.
 table Given  | text: Str {
@@ -103,7 +104,7 @@ fn directory_of(colleagues: [Colleague]) -> Directory {
       listed: colleague.listed,
     }
 
-    staff.Row { line: at + 2, employee }
+    staff_rows.Row { line: at + 2, employee }
   })
 
   Directory(staff.Roster(rows).employees)

@@ -1,6 +1,6 @@
 // Finds where each of the staff file's rows ends, which stray quotes make uncertain. The csv
 // library gives up on a row at its first one, and would take the lines of a later cell for rows.
-import ./damage
+import unicode
 
 const cell_ends = ascii_set(",\n")
 
@@ -69,6 +69,11 @@ fn seems_to_hold_rows(cell: [u8], commas: Int) -> Bool {
   cell.has('\n')
     and cell.count(byte => byte == ',') >= commas
     and cell.utf8_lossy().lines().any(line => {
-      damage.pieces(line).any(piece => piece.lower_ascii() is "yes" | "no")
+      pieces(line).any(piece => piece.lower_ascii() is "yes" | "no")
     })
+}
+
+// What stands between a line's commas, without quotes or the spaces around it.
+pub fn pieces(line: Str) -> List<Text> {
+  line.replace("\"", "").split(',').map(piece => copy unicode.trim(piece))
 }

@@ -3,7 +3,7 @@ import ./directory { Directory }
 import ./labels { Columns }
 import ./lookup { Query, Verb }
 import ./names { Name }
-import ./staff { Employee }
+import ./staff_rows { Employee }
 
 pub const first_row = "extension,given,surname,nicknames,department,site,listed"
 

@@ -3,6 +3,7 @@ import addr
 import ./offices
 import ./samples
 import ./staff
+import ./staff_rows { BadRow }
 
 table Blank      | text: Str {
   space          | " "
@@ -52,7 +53,7 @@ fn expect_usual_staff(sheet: Sheet) {
   roster = staff.parse(sheet.bad_file())
   expect roster.employees.size == 1
   expect roster.employees == staff.parse(staff_sheet().good_file()).employees
-  expect roster.bad_rows == [staff.BadRow { line: sheet.bad_line(), problem: :no_name }]
+  expect roster.bad_rows == [BadRow { line: sheet.bad_line(), problem: :no_name }]
 }
 
 fn expect_usual_offices(sheet: Sheet) {

@@ -2,7 +2,7 @@
 import unicode
 import ./directory { Card, Outline }
 import ./names { is_form }
-import ./staff
+import ./staff_rows
 
 // `number` is the person's place among the matches, counting from 1.
 pub spec fn tag(number: Int) -> [u8] { signed_decimal(number) + [')'] }
@@ -61,7 +61,7 @@ pub spec fn is_place(text: [u8], person: Card) -> Bool {
 
 // No name can put a line break in a label.
 pub proof fn a_label_is_one_line(label: [u8], person: Card, number: Int) {
-  require describes(label, person, number), staff.is_extension(person.extension)
+  require describes(label, person, number), staff_rows.is_extension(person.extension)
 
   claim names.is_one_line(label)
 }
