@@ -7,7 +7,7 @@ import ./keypad { Spellings }
 import ./name_keys { Group, NameKeys }
 import ./names { Name }
 import ./nicknames { Keys, Nicknames }
-import ./staff { Roster }
+import ./roster { Roster }
 import ./staff_rows { Employee, Identity, Row }
 
 pub data Person {
@@ -171,7 +171,7 @@ pub type Directory {
   claim every person in @people { staff_rows.is_extension(person.extension) }
 
 pub fn Directory.new(listed: [Employee]) -> Directory {
-  proved require staff.is_publishable(listed)
+  proved require roster.is_publishable(listed)
 
   // It has each listed employee once, and nobody else.
   claim is_permutation(result.people, listed.map(employee => Person(employee)))
@@ -426,10 +426,10 @@ pub proof fn seek_finds_all_that_find_does(directory: Directory, office: Name, p
 
 // The directory is just what it would be if none of an unlisted person's rows were in the file.
 pub proof fn unlisted_staff_leave_no_trace(rows: List<Row>, person: Identity) {
-  require staff.is_unlisted(person, rows)
+  require roster.is_unlisted(person, rows)
 
   spec others = rows.filter(row => row.identity() != person)
   claim identical(Directory(Roster(rows).employees), Directory(Roster(others).employees))
 
-  staff.listed_rows_stay_the_same(rows, person)
+  roster.listed_rows_stay_the_same(rows, person)
 }

@@ -4,7 +4,7 @@ import ./directory { Directory }
 import ./labels { Columns }
 import ./lookup { Entry, Query, Rows, Verb }
 import ./names { Name }
-import ./staff
+import ./roster { Roster }
 import ./staff_rows { Employee, Listed }
 
 // These are few and alike, so that generated people often clash.
@@ -107,7 +107,7 @@ fn directory_of(colleagues: [Colleague]) -> Directory {
     staff_rows.Row { line: at + 2, employee }
   })
 
-  Directory(staff.Roster(rows).employees)
+  Directory(Roster(rows).employees)
 }
 
 fn Entry.position(self) -> Int {
