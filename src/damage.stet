@@ -42,7 +42,8 @@ fn have_a_line_in_common(sets: [read Set<Size>]) -> Bool {
 }
 
 // Returns a row that says no for each person in `rows` whose extension and names all stand on one
-// of the damaged lines.
+// of the damaged lines. These rows are made up so that there's just one way to be unlisted. Then
+// all that roster.stet proves of someone with a `no` row holds for these people too.
 pub fn unlistings(damaged_lines: [Text], rows: [Row]) -> List<Row> {
   claim every row in result { row.employee.listed is :no }
 

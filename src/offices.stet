@@ -22,8 +22,11 @@ pub NotUtf8 is Shown {
 pub type Offices { sites: addr.Table<Name> }
 
 pub fn parse(file: [u8]) -> Offices {
-  (header, body) = sheet.split_header<Row>(file)
-  tidied = header + (body.utf8() else fail NotUtf8 {})
+  parts = sheet.cut_after_first_row<Row>(file)
+  body = parts.body.utf8() else fail NotUtf8 {}
+
+  // Empty lines keep each row on its own line of the file, which the library's failures give.
+  tidied = parts.stand_in() + "\n".repeat(parts.body_line - 1) + body
   var reader = csv.named_reader(tidied, ','), sites = addr.Table.new<Name>()
   while reader.next() {
     row = reader.decode<Row>(csv.RecordOptions { trim_cells: true })

@@ -7,9 +7,10 @@ const cell_ends = ascii_set(",\n")
 // `text` leaves out the last line feed. `holds_rows` says that one cell seems to hold other rows.
 pub data RawRow { line: Int, text: [u8], holds_rows: Bool }
 
-// Returns every row that isn't an empty line. `commas` is how many separate a good row's cells.
-pub fn split(file: [u8], commas: Int) -> List<RawRow> {
-  var rows = List<RawRow>(), rest = file.strip_prefix("\u{feff}") else file, line = 1
+// Returns every row that isn't an empty line, from a part of the file that begins on `first_line`.
+// `commas` is how many separate a good row's cells.
+pub fn split(part: [u8], first_line: Int, commas: Int) -> List<RawRow> {
+  var rows = List<RawRow>(), rest = part, line = first_line
   loop {
     Extent { size, has_stray_quote, holds_rows } = measure_row(rest, commas)
     text = rest[..size]

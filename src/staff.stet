@@ -6,7 +6,7 @@ import ./roster { Roster }
 import ./sheet
 import ./staff_rows { BadRow, Employee, Problem, Row }
 
-// It only fails if the header is bad.
+// It only fails if the first row is bad.
 pub fn parse(file: [u8]) -> Roster {
   claim if succeeds { result.employees == Roster(read_rows(file).0).employees }
 
@@ -16,15 +16,15 @@ pub fn parse(file: [u8]) -> Roster {
   roster
 }
 
+// Returns the rows that decide who is listed, and the damaged ones.
 fn read_rows(file: [u8]) -> (List<Row>, List<BadRow>) {
+  parts = sheet.cut_after_first_row<Employee>(file)
   var reader = csv.named_line_reader(',')
   reader.max_row_bytes = file.size + 1
-  _ = add_row(edit reader, sheet.split_header<Employee>(file).0)
+  _ = add_row(edit reader, parts.stand_in())
 
   var rows = List<Row>(), damaged = List<BadRow>(), damaged_lines = List<Text>()
-  for at, raw in raw_rows.split(file, commas: reader.names.size - 1) {
-    // A stray quote in the first row can hide other rows too.
-    if at == 0 and not raw.holds_rows { continue }
+  for raw in raw_rows_of(parts) {
     employee = decode(edit reader, raw) catch problem {
       if is_blank_row(raw.text) { continue }
       damaged.push(BadRow { line: raw.line, problem })
@@ -37,6 +37,14 @@ fn read_rows(file: [u8]) -> (List<Row>, List<BadRow>) {
 
   rows += damage.unlistings(damaged_lines, rows)
   (rows, damaged)
+}
+
+// The rows of the body. The first row is among them only if a stray quote has hidden others in it,
+// and then it's damaged as any row would be.
+fn raw_rows_of(parts: sheet.Parts) -> List<RawRow> {
+  commas = parts.columns.size - 1
+  raw_rows.split(parts.first_row, 1, commas).filter(row => row.holds_rows)
+    + raw_rows.split(parts.body, parts.body_line, commas)
 }
 
 fn add_row(edit reader: csv.LineReader, text: [u8]) -> csv.LineResult {

@@ -318,6 +318,15 @@ test "one cell has to have all three signs of a stray quote" {
   expect roster.bad_rows.is_empty() != is_damaged
 }
 
+test "empty lines before the first row are skipped, and counted" {
+  start = each("\n\n", "\u{feff}\r\n\n")
+  roster = parse("{start}{header}1,Al,Ng,,,,yes\n2,,,,,,yes")
+  expect extensions_of(roster) == ["1"]
+  expect roster.bad_rows == [BadRow { line: 5, problem: :no_name }]
+  expect parse("{start}{first_row},\"notes\n1,Al,Ng,,,,no,24\"\n").bad_rows
+    == [BadRow { line: 3, problem: :holds_rows }]
+}
+
 test "a stray quote in another column's name is logged too, and the file is still used" {
   file = "{first_row},\"notes\n1,Al,Ng,,,,no,24\"\n1,Al,Ng,,,,yes,\n2,Bo,Li,,,,yes,"
   roster = parse(file)
