@@ -3,150 +3,15 @@
 import codec
 import sha256
 import ./filters { Filters, Workplace }
-import ./keypad { Spellings }
+import ./keypad
 import ./name_keys { Group, NameKeys }
 import ./names { Name }
 import ./nicknames { Keys, Nicknames }
+import ./outlines { Outline }
+import ./people { Card, Person, nicknames_in }
 import ./roster { Roster }
 import ./staff_rows { Employee, Identity, Row }
-
-pub data Person {
-  extension: Text,
-  given: Name,
-  surname: Name,    // Someone who has only one name has it here.
-  nicknames: Text,  // as in the staff file
-  department: Name,
-  site: Name,
-  spellings: Spellings,
-}
-
-pub fn Person.new(employee: Employee) -> Person {
-  claim result.extension == employee.extension and result.nicknames == employee.nicknames
-  claim result.department == Name(employee.department) and result.site == Name(employee.site)
-  claim result.spellings
-    == Spellings(employee.given, nicknames.split(employee.nicknames), employee.surname)
-
-  // Their names are the employee's, in the same order, unless they have only one.
-  spec first = Name(employee.given)
-  spec last = Name(employee.surname)
-  claim result.surname == if last.key.is_empty() { first } else { last }
-  claim result.given == if first.key.is_empty() or last.key.is_empty() { Name("") } else { first }
-
-  var given = Name(employee.given), surname = Name(employee.surname)
-  if surname.key.is_empty() { swap(edit given, edit surname) }
-  if given.key.is_empty() { given = Name("") }  // It may be a placeholder, such as "-".
-  Person {
-    extension: employee.extension,
-    given,
-    surname,
-    nicknames: employee.nicknames,
-    department: Name(employee.department),
-    site: Name(employee.site),
-    spellings: Spellings(employee.given, nicknames.split(employee.nicknames), employee.surname),
-  }
-}
-
-// All that a label can say of someone. It only borrows, so it costs little to make one for a
-// request.
-pub data Card {
-  extension: Str,
-  given: read Name,
-  surname: read Name,
-  department: read Name,
-  site: read Name,
-}
-
-pub fn Person.card(self) -> Card {
-  Card {
-    extension: @extension,
-    given: @given,
-    surname: @surname,
-    department: @department,
-    site: @site,
-  }
-}
-
-// How someone's names begin, which is enough to rule out most people as look-alikes. A 0 stands
-// for a letter that the name doesn't have.
-pub data Outline {
-  initials: (u32, u32),
-  opening: u32,    // the first four bytes of both names' keys, run together, lowest first
-  given_size: u8,  // how many of those are from the given name
-  given_byte: u8,  // the first byte of each name, as it's shown
-  surname_byte: u8,
-  plain_bytes: (u8, u8),  // the first byte of the whole name and of the surname, when they're plain
-  has_marks: Bool,
-}
-
-fn opening_of(given: [u8], surname: [u8]) -> u32 {
-  var opening: u32 = 0
-  for at in reverse 0..4 {
-    byte = given.get(at) else surname.get(at - given.size) else 0
-    opening = (opening << 8) | u32(byte)
-  }
-
-  opening
-}
-
-pub fn Card.outline(self) -> Outline {
-  plain_surname_byte = @surname.plain.get(0) else 0
-  Outline {
-    initials: (@given.initial(), @surname.initial()),
-    opening: opening_of(@given.key, @surname.key),
-    given_size: u8(min(@given.key.size, 4)),
-    given_byte: @given.text.get(0) else 0,
-    surname_byte: @surname.text.get(0) else 0,
-    plain_bytes: (@given.plain.get(0) else plain_surname_byte, plain_surname_byte),
-    has_marks: @has_marks(),
-  }
-}
-
-// Whether their entry has anything that labels add themselves: a slash, a period, or a number after
-// the name.
-pub fn Card.has_marks(self) -> Bool {
-  [@given, @surname, @department, @site].any(name => name.plain != name.key)
-    or @surname.key.bytes.any(c => c.is_digit())
-}
-
-pub fn Person.works_at(self, office: Name) -> Bool {
-  not office.key.is_empty() and @site.key == office.key
-}
-
-// Many people share a department and a site, so each such pair is spelled, and filtered, just once.
-data Workplaces { distinct: List<Workplace>, of_person: List<Size> }
-
-spec fn Workplaces.of(self, at: Int) -> Workplace? {
-  index = @of_person.get(at) else return none
-  @distinct.get(index)
-}
-
-fn Workplaces.new(people: [Person]) -> Workplaces {
-  claim every at, person in people {
-    result.of(at) == Workplace(person.department.text, person.site.text)
-  }
-
-  var distinct = List<Workplace>(), of_person = List<Size>(), seen = Map<(Str, Str), Size>()
-  for done, person in people {
-    invariant of_person.size == done and every at, index in of_person {
-      index < distinct.size
-        and distinct[index] == Workplace(people[at].department.text, people[at].site.text)
-    }
-
-    invariant every pair, index in seen {
-      index < distinct.size and distinct[index] == Workplace(pair.0, pair.1)
-    }
-
-    pair = (person.department.text[..], person.site.text[..])
-    index = seen.get_or_insert(pair, distinct.size)
-    if index == distinct.size {
-      distinct.push(Workplace(person.department.text, person.site.text))
-    }
-
-    of_person.push(index)
-  }
-
-  Workplaces { distinct, of_person }
-}
+import ./workplaces { Workplaces }
 
 // `people` is in order of surname, then of given name, and then as in the staff file.
 pub type Directory {
@@ -156,14 +21,14 @@ pub type Directory {
   pub readonly nicknames: Nicknames,
   digest: [u8; 32],
 }
-  claim @outlines == @people.map(person => person.card().outline())
+  claim @outlines == @people.map(person => Outline(person.card()))
   claim every at, person in @people {
     @workplaces.of(at) == Workplace(person.department.text, person.site.text)
   }
   // Each person's nicknames are just those in their own cell, in order.
   claim every at, person in @people {
-    @nicknames.of(at).size == nicknames.split(person.nicknames).size
-      and every place, written in nicknames.split(person.nicknames) {
+    @nicknames.of(at).size == nicknames_in(person.nicknames).size
+      and every place, written in nicknames_in(person.nicknames) {
         @nicknames.of(at)[place].is_written_as(written)
       }
   }
@@ -179,7 +44,7 @@ pub fn Directory.new(listed: [Employee]) -> Directory {
   var people = listed.map(employee => Person(employee))
   people.sort_by(person => (person.surname.key[..], person.given.key[..]))
   Directory {
-    outlines: people.map(person => person.card().outline()),
+    outlines: people.map(person => Outline(person.card())),
     workplaces: Workplaces(people),
     nicknames: Nicknames(people),
     people,
@@ -193,7 +58,7 @@ pub type Match {
   pub readonly given: read Name,  // their given name, or the nickname that stands in its place
   pub readonly outline: Outline,  // A scan of these is far faster than one of cards.
 }
-  claim @outline == @card().outline()
+  claim @outline == Outline(@card())
 
 pub fn Match.card(self) -> Card {
   claim result.extension == @person.extension
@@ -216,7 +81,7 @@ pub fn Directory.match_at(self, at: Size, keys: Keys) -> Match {
   person = @people[at]
   given = @nicknames.shown_for(at, person, keys)
     else return Match { person, given: person.given, outline: @outlines[at] }
-  Match { person, given, outline: Card { ..person.card(), given }.outline() }
+  Match { person, given, outline: Outline(Card { ..person.card(), given }) }
 }
 
 fn digest_of(listed: [Employee]) -> [u8; 32] {

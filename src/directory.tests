@@ -48,7 +48,3 @@ test "a change to anything that could move or relabel a match changes the editio
   )
   expect Directory(changed).edition(Name("Oslo")) != Directory([al, namesake]).edition(Name("Oslo"))
 }
-
-expect opening_of("", "a") == 0x61
-expect opening_of("ab", "cde") == 0x64636261
-expect opening_of("abcde", "f") == 0x64636261

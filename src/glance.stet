@@ -1,7 +1,8 @@
 // Whom a label could be taken for at a glance, by someone who overlooks case, accents and spacing,
 // and doesn't know where one part of it ends and the next begins.
-import ./directory { Card, Outline }
 import ./names
+import ./outlines { Outline }
+import ./people { Card }
 import ./wording
 
 pub type Glance { plain: Text }

@@ -1,9 +1,10 @@
 // Shortens the people on a page to labels that fit the screen and differ from each other.
 import unicode
-import ./directory { Card, Match }
+import ./directory { Match }
 import ./glance { Glance }
 import ./look_alikes { Detail, LookAlikes }
 import ./names { Form, Name }
+import ./people { Card }
 import ./staff_rows
 import ./wording { describes, fits, is_addition }
 

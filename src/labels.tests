@@ -1,4 +1,5 @@
-import ./directory { Directory, Person }
+import ./directory { Directory }
+import ./people { Person }
 import ./samples { employee, labels_page_by_page }
 import ./staff_rows { Employee }
 

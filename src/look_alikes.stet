@@ -1,7 +1,9 @@
 // Works out whether a label could be taken for another of the matches.
-import ./directory { Card, Match, Outline }
+import ./directory { Match }
 import ./glance { Glance }
 import ./names
+import ./outlines { Outline }
+import ./people { Card }
 import ./wording
 
 // How much of each part of an entry a label shows, measured as `names.Form.reveals` is.

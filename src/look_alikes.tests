@@ -1,4 +1,4 @@
-import ./directory { Person }
+import ./people { Person }
 import ./samples { employee }
 
 // Every way to split these into a given name, which may be blank, and a surname.
@@ -14,7 +14,7 @@ test "outlines only rule out people whom the shortest label tells apart" {
   cards = people.map(person => person.card())
   for person in cards {
     for other in cards {
-      expect could_look_alike(person.outline(), other.outline())
+      expect could_look_alike(Outline(person), Outline(other))
         or shortest.exceeds(in_common(person, other))
     }
   }

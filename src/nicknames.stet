@@ -1,8 +1,8 @@
 // Which name a request shows a match by: their given name, or a nickname if only that finds them.
-import ./directory { Person }
 import ./keypad { Digits, Spellings }
 import ./name_keys { NameKeys }
 import ./names { Name }
+import ./people { Person, nicknames_in }
 
 // What a request asks of a name. A SEEK's filters are left out, since no nickname affects them.
 pub type Keys = find(Digits) | seek(NameKeys)
@@ -45,16 +45,19 @@ pub spec fn Nicknames.of(self, at: Int) -> [Nickname] {
 }
 
 pub fn Nicknames.new(people: [Person]) -> Nicknames {
-  claim every at, person in people { result.of(at).size == split(person.nicknames).size }
+  claim every at, person in people { result.of(at).size == nicknames_in(person.nicknames).size }
   claim every at, person in people {
-    every place, written in split(person.nicknames) { result.of(at)[place].is_written_as(written) }
+    every place, written in nicknames_in(person.nicknames) {
+      result.of(at)[place].is_written_as(written)
+    }
   }
 
   var distinct = List<Nickname>(), of_person = List<List<Size>>(), seen = Map<Str, Size>()
   for done, person in people {
     invariant of_person.size == done and every at, indexes in of_person {
-      indexes.size == split(people[at].nicknames).size and every place, index in indexes {
-        index < distinct.size and distinct[index].is_written_as(split(people[at].nicknames)[place])
+      indexes.size == nicknames_in(people[at].nicknames).size and every place, index in indexes {
+        index < distinct.size
+          and distinct[index].is_written_as(nicknames_in(people[at].nicknames)[place])
       }
     }
 
@@ -63,9 +66,10 @@ pub fn Nicknames.new(people: [Person]) -> Nicknames {
     }
 
     var indexes = List<Size>()
-    for place, written in split(person.nicknames) {
+    for place, written in nicknames_in(person.nicknames) {
       invariant indexes.size == place and every earlier, index in indexes {
-        index < distinct.size and distinct[index].is_written_as(split(person.nicknames)[earlier])
+        index < distinct.size
+          and distinct[index].is_written_as(nicknames_in(person.nicknames)[earlier])
       }
 
       index = seen.get_or_insert(written, distinct.size)
@@ -77,10 +81,6 @@ pub fn Nicknames.new(people: [Person]) -> Nicknames {
   }
 
   Nicknames { distinct, of_person }
-}
-
-pub fn split(cell: Str) -> List<Str> {
-  if cell.is_empty() { [] } else { cell.split(';').list() }
 }
 
 // The rule, for someone who matches. A nickname never replaces someone's only name, or a given name

@@ -1,7 +1,8 @@
 // What a label says: whom someone who reads it could take it to mean.
 import unicode
-import ./directory { Card, Outline }
 import ./names { is_form }
+import ./outlines { Outline }
+import ./people { Card }
 import ./staff_rows
 
 // `number` is the person's place among the matches, counting from 1.
