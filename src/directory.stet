@@ -2,9 +2,7 @@
 // can show them, count them or be influenced by them.
 import codec
 import sha256
-import ./filters { Filters, Workplace }
-import ./keypad
-import ./name_keys { Group, NameKeys }
+import ./filters { Workplace }
 import ./names { Name }
 import ./nicknames { Keys, Nicknames }
 import ./outlines { Outline }
@@ -17,7 +15,7 @@ import ./workplaces { Workplaces }
 pub type Directory {
   pub readonly people: List<Person>,
   outlines: List<Outline>,
-  workplaces: Workplaces,
+  pub readonly workplaces: Workplaces,
   pub readonly nicknames: Nicknames,
   digest: [u8; 32],
 }
@@ -93,200 +91,6 @@ fn digest_of(listed: [Employee]) -> [u8; 32] {
 // Changes whenever this office's pages may have, so that a phone knows to start paging again.
 pub fn Directory.edition(self, office: Name) -> Text {
   codec.hex(sha256.sha256(concat([@digest, office.key]))[..4])
-}
-
-// Returns the positions in `people` of those who match a FIND's keys.
-pub fn Directory.search(self, pressed: [u8], office: Name) -> List<Size> {
-  // The result has everyone who matches, once each, and nobody else.
-  claim every at in result { at < @people.size }
-  claim result.all_distinct(at => at) and result.size <= @people.size
-  claim every at, person in @people {
-    result.has(at) == person.spellings.matches(keypad.letter_keys(pressed))
-  }
-
-  // Nobody from elsewhere comes before someone in the caller's office.
-  claim every later in 0..result.size {
-    every earlier in 0..later {
-      if @people[result[later]].works_at(office) { @people[result[earlier]].works_at(office) }
-    }
-  }
-
-  digits = keypad.letter_keys(pressed)
-  var nearby = List<Size>(), elsewhere = List<Size>()
-  for at, person in @people {
-    // Each match so far is in just one of the lists, once.
-    invariant nearby.all_distinct(found => found)
-      and elsewhere.all_distinct(found => found)
-      and (every found in nearby { found < at and @people[found].works_at(office) })
-      and (every found in elsewhere { found < at and not @people[found].works_at(office) })
-
-    if not person.spellings.matches(digits) { continue }
-    if person.works_at(office) { nearby.push(at) } else { elsewhere.push(at) }
-  }
-
-  nearby + elsewhere
-}
-
-// Typing another digit never adds a person to the matches.
-pub proof fn typing_never_adds_a_match(
-  directory: Directory,
-  office: Name,
-  earlier: [u8],
-  later: [u8],
-) {
-  require later.starts_with(earlier)
-
-  claim every at in directory.search(later, office) { directory.search(earlier, office).has(at) }
-
-  // It holds for the directory because it holds for each person.
-  prove every person in directory.people {
-    if person.spellings.matches(keypad.letter_keys(later)) {
-      person.spellings.matches(keypad.letter_keys(earlier))
-    }
-  } by {
-    // This lemma says so of one person's spellings.
-    keypad.more_keys_only_narrow(person.spellings, earlier, later)
-  }
-}
-
-// Whether the name keys fit the person at `at`, and they pass every filter.
-spec fn Directory.is_sought(self, at: Int, pressed: [u8]) -> Bool {
-  person = @people.get(at) else return false
-  workplace = @workplaces.of(at) else return false
-  name_keys.group_for(pressed, person.spellings) is not none
-    and filters.passes_all(pressed, workplace)
-}
-
-// Whether a SEEK lists the person at `one` before the person at `other`, if both match.
-spec fn Directory.comes_before(self, one: Size, other: Size, pressed: [u8], office: Name) -> Bool {
-  first = @people.get(one) else return false
-  second = @people.get(other) else return false
-  if first.works_at(office) != second.works_at(office) { return first.works_at(office) }
-  first_group = name_keys.group_for(pressed, first.spellings) else return false
-  second_group = name_keys.group_for(pressed, second.spellings) else return false
-  if first_group != second_group { Int(first_group) < Int(second_group) } else { one < other }
-}
-
-// Returns the positions in `people` of those who match a SEEK's keys.
-pub fn Directory.seek(self, pressed: [u8], office: Name) -> List<Size> {
-  // The result has everyone who matches, once each, and nobody else.
-  claim every at in result { at < @people.size }
-  claim result.all_distinct(at => at) and result.size <= @people.size
-  claim every at in 0..@people.size { result.has(at) == @is_sought(at, pressed) }
-
-  claim every later in 0..result.size {
-    every earlier in 0..later {
-      @comes_before(result[earlier], result[later], pressed, office)
-    }
-  }
-
-  in_order_of_rank(@ranks(pressed, office))
-}
-
-// Returns each person's rank, which is none if they don't match.
-fn Directory.ranks(self, pressed: [u8], office: Name) -> List<Rank?> {
-  claim result.size == @people.size
-  claim every at, rank in result { (rank is not none) == @is_sought(at, pressed) }
-  claim every at, person in @people {
-    if result[at] is some(rank) {
-      name_keys.group_for(pressed, person.spellings) is some(group)
-        and rank == rank_of(person.works_at(office), group)
-    }
-  }
-
-  typed = NameKeys(pressed)
-  wanted = Filters(pressed)
-  passing = @workplaces.distinct.map(workplace => wanted.pass(workplace))
-  prove every index, workplace in @workplaces.distinct {
-    passing[index] == filters.passes_all(pressed, workplace)
-  } by {
-    // This lemma says that the filters that were kept do the work of all that were typed.
-    filters.filters_follow_the_rule(pressed, workplace)
-  }
-
-  List.filled_by(@people.size, at => {
-    if not passing[@workplaces.of_person[at]] { return none }
-    person = @people[at]
-    proof name_keys.groups_follow_the_rule(pressed, person.spellings)
-    group = try typed.group_of(person.spellings.given, person.spellings.surname)
-    some(rank_of(person.works_at(office), group))
-  })
-}
-
-// The three groups of the caller's office, and then the three of everyone else.
-type Rank = Int where 0 <= it < 6
-
-fn rank_of(is_nearby: Bool, group: Group) -> Rank {
-  if is_nearby { Int(group) } else { 3 + Int(group) }
-}
-
-spec fn is_ranked_before(one: Int, other: Int, ranks: [Rank?]) -> Bool {
-  if not (0 <= one < ranks.size and 0 <= other < ranks.size) { return false }
-  first = ranks[one] else return false
-  second = ranks[other] else return false
-  first < second or (first == second and one < other)
-}
-
-// Returns the positions that have a rank. Those with the same one stay in order.
-fn in_order_of_rank(ranks: [Rank?]) -> List<Size> {
-  claim every at in result { at < ranks.size }
-  claim result.all_distinct(at => at) and result.size <= ranks.size
-  claim every at, rank in ranks { result.has(at) == (rank is not none) }
-  claim every later in 0..result.size {
-    every earlier in 0..later { is_ranked_before(result[earlier], result[later], ranks) }
-  }
-
-  var found = List<Size>()
-  for wanted in 0..6 {
-    // What has been found so far is in order.
-    invariant every later in 0..found.size {
-      every earlier in 0..later { is_ranked_before(found[earlier], found[later], ranks) }
-    }
-
-    for done, next in ranks {
-      invariant every at in found { at < ranks.size }
-      invariant every at, rank in ranks {
-        found.has(at) == (rank is some(own) and (own < wanted or (own == wanted and at < done)))
-      }
-
-      if next is some(own) and own == wanted { found.push(done) }
-    }
-  }
-
-  proof pigeonhole_in_range(found, at => at, 0, ranks.size)
-  found
-}
-
-// Pressing another key, * and # included, never adds a person to a SEEK's matches.
-pub proof fn pressing_never_adds_a_match(
-  directory: Directory,
-  office: Name,
-  earlier: [u8],
-  later: [u8],
-) {
-  require later.starts_with(earlier)
-
-  claim every at in directory.seek(later, office) { directory.seek(earlier, office).has(at) }
-
-  prove every at, person in directory.people {
-    if directory.is_sought(at, later) { directory.is_sought(at, earlier) }
-  } by {
-    name_keys.more_keys_only_narrow(person.spellings, earlier, later)
-    if directory.workplaces.of(at) is some(workplace) {
-      filters.more_keys_only_narrow(workplace, earlier, later)
-    }
-  }
-}
-
-// Without a #, SEEK finds everyone whom FIND does.
-pub proof fn seek_finds_all_that_find_does(directory: Directory, office: Name, pressed: [u8]) {
-  require not pressed.has('#')
-
-  claim every at in directory.search(pressed, office) { directory.seek(pressed, office).has(at) }
-
-  prove every at, person in directory.people {
-    if person.spellings.matches(keypad.letter_keys(pressed)) { directory.is_sought(at, pressed) }
-  }
 }
 
 // The directory is just what it would be if none of an unlisted person's rows were in the file.

@@ -1,10 +1,11 @@
 import ./directory { Directory }
+import ./find
 import ./people { Person }
 import ./samples { employee, labels_page_by_page }
 import ./staff_rows { Employee }
 
 fn everyone_in(directory: Directory) -> List<Match> {
-  directory.search("", Name("")).map(at => directory.match_at(at, :find([])))
+  find.matches(directory, "", Name("")).map(at => directory.match_at(at, :find([])))
 }
 
 fn labels_of(employees: [Employee], columns: Columns) -> List<Text> {

@@ -1,10 +1,12 @@
 // Answers a phone's query with one page of the directory.
 import ./directory { Directory, Match }
+import ./find
 import ./keypad { Spellings }
 import ./labels { Columns }
 import ./name_keys { NameKeys }
 import ./names { Name }
 import ./nicknames { Keys }
+import ./seek
 import ./wording
 
 pub type Rows = Int where 1 <= it <= 32
@@ -29,8 +31,8 @@ pub spec fn is_one_word(text: [u8]) -> Bool { names.is_one_line(text) and not te
 
 fn matches_of(directory: Directory, office: Name, verb: Verb, pressed: [u8]) -> List<Size> {
   match verb {
-    :find => directory.search(pressed, office)
-    :seek => directory.seek(pressed, office)
+    :find => find.matches(directory, pressed, office)
+    :seek => seek.matches(directory, pressed, office)
   }
 }
 
