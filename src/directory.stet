@@ -4,9 +4,9 @@ import codec
 import sha256
 import ./filters { Workplace }
 import ./names { Name }
-import ./nicknames { Keys, Nicknames }
+import ./nicknames { Nicknames }
 import ./outlines { Outline }
-import ./people { Card, Person, nicknames_in }
+import ./people { Person, nicknames_in }
 import ./roster { Roster }
 import ./staff_rows { Employee, Identity, Row }
 import ./workplaces { Workplaces }
@@ -14,7 +14,7 @@ import ./workplaces { Workplaces }
 // `people` is in order of surname, then of given name, and then as in the staff file.
 pub type Directory {
   pub readonly people: List<Person>,
-  outlines: List<Outline>,
+  pub readonly outlines: List<Outline>,
   pub readonly workplaces: Workplaces,
   pub readonly nicknames: Nicknames,
   digest: [u8; 32],
@@ -48,38 +48,6 @@ pub fn Directory.new(listed: [Employee]) -> Directory {
     people,
     digest: digest_of(listed),
   }
-}
-
-// Someone whom a request found, as its labels show them.
-pub type Match {
-  pub readonly person: read Person,
-  pub readonly given: read Name,  // their given name, or the nickname that stands in its place
-  pub readonly outline: Outline,  // A scan of these is far faster than one of cards.
-}
-  claim @outline == Outline(@card())
-
-pub fn Match.card(self) -> Card {
-  claim result.extension == @person.extension
-  claim result.given == @given and result.surname == @person.surname
-  claim result.department == @person.department and result.site == @person.site
-
-  Card { ..@person.card(), given: @given }
-}
-
-pub fn Directory.match_at(self, at: Size, keys: Keys) -> Match {
-  from self
-  claim result.person == @people[at]
-  claim result.given == keys.name_for(@people[at], @nicknames.of(at))
-
-  // A nickname in a label is that person's own, and the keys find them by it.
-  claim result.given == @people[at].given or any nickname in @nicknames.of(at) {
-    result.given == nickname.name and keys.fit(nickname.spellings, @people[at].spellings.surname)
-  }
-
-  person = @people[at]
-  given = @nicknames.shown_for(at, person, keys)
-    else return Match { person, given: person.given, outline: @outlines[at] }
-  Match { person, given, outline: Outline(Card { ..person.card(), given }) }
 }
 
 fn digest_of(listed: [Employee]) -> [u8; 32] {

@@ -1,8 +1,8 @@
 // Shortens the people on a page to labels that fit the screen and differ from each other.
 import unicode
-import ./directory { Match }
 import ./glance { Glance }
 import ./look_alikes { Detail, LookAlikes }
+import ./matches { Match }
 import ./names { Form, Name }
 import ./people { Card }
 import ./staff_rows

@@ -3,9 +3,10 @@ import ./find
 import ./people { Person }
 import ./samples { employee, labels_page_by_page }
 import ./staff_rows { Employee }
+import ./verbs { NameTest }
 
 fn everyone_in(directory: Directory) -> List<Match> {
-  find.matches(directory, "", Name("")).map(at => directory.match_at(at, :find([])))
+  find.matches(directory, "", Name("")).map(at => Match(directory, at, NameTest(:find, "")))
 }
 
 fn labels_of(employees: [Employee], columns: Columns) -> List<Text> {

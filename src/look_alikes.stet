@@ -1,6 +1,6 @@
 // Works out whether a label could be taken for another of the matches.
-import ./directory { Match }
 import ./glance { Glance }
+import ./matches { Match }
 import ./names
 import ./outlines { Outline }
 import ./people { Card }

@@ -1,18 +1,15 @@
 // Answers a phone's query with one page of the directory.
-import ./directory { Directory, Match }
+import ./directory { Directory }
 import ./find
-import ./keypad { Spellings }
 import ./labels { Columns }
-import ./name_keys { NameKeys }
+import ./matches { Match }
 import ./names { Name }
-import ./nicknames { Keys }
+import ./nicknames
 import ./seek
+import ./verbs { NameTest, Verb }
 import ./wording
 
 pub type Rows = Int where 1 <= it <= 32
-
-// The two requests differ only in who matches, and in what order.
-pub type Verb = find | seek
 
 // `offset` is how many matches come before the page.
 pub data Query { verb: Verb = :find, pressed: List<u8>, columns: Columns, rows: Rows, offset: Size }
@@ -36,35 +33,21 @@ fn matches_of(directory: Directory, office: Name, verb: Verb, pressed: [u8]) -> 
   }
 }
 
-fn keys_of(verb: Verb, pressed: [u8]) -> Keys {
-  match verb {
-    :find => :find(keypad.letter_keys(pressed))
-    :seek => :seek(NameKeys(pressed))
-  }
-}
-
-// The test that chooses a nickname is the one that decides whose names the request matches.
-pub proof fn keys_fit_as_they_match(pressed: [u8], person: Spellings) {
-  claim keys_of(:find, pressed).fit(person.given, person.surname)
-    == person.matches(keypad.letter_keys(pressed))
-  claim keys_of(:seek, pressed).fit(person.given, person.surname)
-    == (name_keys.group_for(pressed, person) is not none)
-
-  name_keys.groups_follow_the_rule(pressed, person)
-}
-
 // Gives each of those who were found the name that this request shows them by.
 fn as_shown(directory: Directory, found: [Size], verb: Verb, pressed: [u8]) -> List<Match> {
   from directory
   claim result.size == found.size
   claim every place, at in found {
     result[place].person == directory.people[at]
-      and result[place].given
-        == keys_of(verb, pressed).name_for(directory.people[at], directory.nicknames.of(at))
+      and result[place].given == nicknames.name_for(
+        NameTest(verb, pressed),
+        directory.people[at],
+        directory.nicknames.of(at),
+      )
   }
 
-  keys = keys_of(verb, pressed)
-  found.map(at => directory.match_at(at, keys))
+  wanted = NameTest(verb, pressed)
+  found.map(at => Match(directory, at, wanted))
 }
 
 // The matches that belong on the page at `offset`.

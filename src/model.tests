@@ -2,10 +2,11 @@
 import unicode
 import ./directory { Directory }
 import ./labels { Columns }
-import ./lookup { Entry, Query, Rows, Verb }
+import ./lookup { Entry, Query, Rows }
 import ./names { Name }
 import ./roster { Roster }
 import ./staff_rows { Employee, Listed }
+import ./verbs { Verb }
 
 // These are few and alike, so that generated people often clash.
 table Given  | text: Str {

@@ -40,7 +40,7 @@ pub spec fn group_for(pressed: [u8], person: Spellings) -> Group? {
 }
 
 // `cuts` are the places in `digits` where a * was pressed, in order. A run of them counts once.
-pub type NameKeys { digits: Digits, cuts: List<Size> }
+pub type NameKeys { pub readonly digits: Digits, cuts: List<Size> }
   claim @cuts.is_sorted() and every cut in @cuts { cut <= @digits.size }
 
 spec fn are_cuts_of(cuts: [Size], keys: [u8], done: Int) -> Bool {
@@ -68,7 +68,8 @@ pub fn NameKeys.new(pressed: [u8]) -> NameKeys {
   NameKeys { digits, cuts }
 }
 
-pub fn NameKeys.is_empty(self) -> Bool { @digits.is_empty() }
+// Digits with no * among them, as a FIND's are.
+pub fn NameKeys.uncut(take digits: Digits) -> NameKeys { NameKeys { digits, cuts: [] } }
 
 // The most digits that begin one of the spellings, or none if there are no spellings.
 fn longest_start(digits: [u8], spellings: [Digits]) -> Size? {

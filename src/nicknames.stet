@@ -1,25 +1,8 @@
 // Which name a request shows a match by: their given name, or a nickname if only that finds them.
 import ./keypad { Digits, Spellings }
-import ./name_keys { NameKeys }
 import ./names { Name }
 import ./people { Person, nicknames_in }
-
-// What a request asks of a name. A SEEK's filters are left out, since no nickname affects them.
-pub type Keys = find(Digits) | seek(NameKeys)
-
-fn Keys.is_empty(self) -> Bool {
-  match self {
-    :find(digits) => digits.is_empty()
-    :seek(typed) => typed.is_empty()
-  }
-}
-
-pub fn Keys.fit(self, given: [Digits], surname: [Digits]) -> Bool {
-  match self {
-    :find(digits) => keypad.begin_names(digits, given, surname)
-    :seek(typed) => typed.group_of(given, surname) is not none
-  }
-}
+import ./verbs { NameTest }
 
 pub data Nickname { name: Name, spellings: List<Digits> }
 
@@ -85,28 +68,31 @@ pub fn Nicknames.new(people: [Person]) -> Nicknames {
 
 // The rule, for someone who matches. A nickname never replaces someone's only name, or a given name
 // that has nothing on the keypad.
-pub spec fn Keys.name_for(self, person: Person, nicknames: [Nickname]) -> Name {
+pub spec fn name_for(wanted: NameTest, person: Person, nicknames: [Nickname]) -> Name {
   (own, surname) = (person.spellings.own(), person.spellings.surname)
-  if person.given.text.is_empty() or own.is_empty() or @fit(own, surname) { return person.given }
-  first =
-    nicknames.find_where(nickname => @fit(nickname.spellings, surname)) else return person.given
+  if person.given.text.is_empty() or own.is_empty() or wanted.passes(own, surname) {
+    return person.given
+  }
+
+  first = nicknames.find_where(nickname => wanted.passes(nickname.spellings, surname))
+    else return person.given
   nicknames[first].name
 }
 
 // Returns the nickname that stands in place of the given name of `person`, who is at `at`.
-pub fn Nicknames.shown_for(self, at: Size, person: Person, keys: Keys) -> read Name? {
+pub fn Nicknames.shown_for(self, at: Size, person: Person, wanted: NameTest) -> read Name? {
   from self
-  claim (result else person.given) == keys.name_for(person, @of(at))
+  claim (result else person.given) == name_for(wanted, person, @of(at))
 
   // This saves reading the names of everyone in the directory.
-  if keys.is_empty() or @of_person[at].is_empty() { return none }
+  if wanted.is_empty() or @of_person[at].is_empty() { return none }
   (own, surname) = (person.spellings.own(), person.spellings.surname[..])
-  if keys.fit(own, surname) or own.is_empty() or person.given.text.is_empty() { return none }
+  if wanted.passes(own, surname) or own.is_empty() or person.given.text.is_empty() { return none }
 
   // Each way of matching uses just one given name, so their own can add nothing to a nickname.
   for index in @of_person[at] {
     nickname = @distinct[index]
-    if keys.fit(nickname.spellings, surname) { return nickname.name }
+    if wanted.passes(nickname.spellings, surname) { return nickname.name }
   }
 
   none
@@ -114,24 +100,24 @@ pub fn Nicknames.shown_for(self, at: Size, person: Person, keys: Keys) -> read N
 
 // Keys fit someone just if they'd fit with no nicknames, or with some one of them alone. So there's
 // always a nickname to show for someone whom only their nicknames find.
-pub proof fn one_name_is_enough(keys: Keys, given: Str, nicknames: [Str], surname: Str) {
+pub proof fn one_name_is_enough(wanted: NameTest, given: Str, nicknames: [Str], surname: Str) {
   spec person = Spellings(given, nicknames, surname)
-  claim keys.fit(person.given, person.surname)
-    == (keys.fit(person.own(), person.surname)
-      or any written in nicknames { keys.fit(keypad.ways_to_spell(written), person.surname) })
+  claim wanted.passes(person.given, person.surname)
+    == (wanted.passes(person.own(), person.surname)
+      or any written in nicknames { wanted.passes(keypad.ways_to_spell(written), person.surname) })
 
   // Each side of the claim comes down to whether the keys fit with some one spelling.
-  one_spelling_is_enough(keys, person.given, person.surname)
+  one_spelling_is_enough(wanted, person.given, person.surname)
   prove every written in nicknames {
-    keys.fit(keypad.ways_to_spell(written), person.surname)
-      == (keys.fit([], person.surname)
-        or any way in keypad.ways_to_spell(written) { keys.fit([way], person.surname) })
+    wanted.passes(keypad.ways_to_spell(written), person.surname)
+      == (wanted.passes([], person.surname)
+        or any way in keypad.ways_to_spell(written) { wanted.passes([way], person.surname) })
   } by {
-    one_spelling_is_enough(keys, keypad.ways_to_spell(written), person.surname)
+    one_spelling_is_enough(wanted, keypad.ways_to_spell(written), person.surname)
   }
 }
 
-proof fn one_spelling_is_enough(keys: Keys, given: [Digits], surname: [Digits]) {
-  claim keys.fit(given, surname)
-    == (keys.fit([], surname) or any way in given { keys.fit([way], surname) })
+proof fn one_spelling_is_enough(wanted: NameTest, given: [Digits], surname: [Digits]) {
+  claim wanted.passes(given, surname)
+    == (wanted.passes([], surname) or any way in given { wanted.passes([way], surname) })
 }

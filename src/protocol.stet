@@ -1,8 +1,9 @@
 // The datagrams that phones send and receive. README.md describes them.
 import ./keypad
 import ./labels { Columns }
-import ./lookup { Entry, Page, Query, Rows, Verb, is_one_word }
+import ./lookup { Entry, Page, Query, Rows, is_one_word }
 import ./names { is_one_line }
+import ./verbs { Verb }
 
 // The phone chooses this and the reply repeats it, so that a late reply can be told from the
 // latest.

@@ -1,9 +1,10 @@
 // People, staff files and helpers for the other tests to use.
 import ./directory { Directory }
 import ./labels { Columns }
-import ./lookup { Query, Verb }
+import ./lookup { Query }
 import ./names { Name }
 import ./staff_rows { Employee }
+import ./verbs { Verb }
 
 pub const first_row = "extension,given,surname,nicknames,department,site,listed"
 
