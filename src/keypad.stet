@@ -49,33 +49,33 @@ pub fn ways_to_spell(name: Str) -> List<Digits> {
   ways
 }
 
-// All the ways to spell one person. `given` has `own_count` for the given name, and then those for
-// the nicknames.
+// All the ways to spell one person. A nickname matches just as a given name does, so they share a
+// list, in which the given name's `given_count` ways come first.
 pub type Spellings {
-  pub readonly given: List<Digits>,
+  pub readonly given_or_nickname: List<Digits>,
   pub readonly surname: List<Digits>,
-  own_count: Size,
+  given_count: Size,
 }
 
 pub fn Spellings.new(given: Str, nicknames: [Str], surname: Str) -> Spellings {
-  claim result.own() == ways_to_spell(given) and result.surname == ways_to_spell(surname)
+  claim result.given() == ways_to_spell(given) and result.surname == ways_to_spell(surname)
   claim every written in nicknames {
-    every way in ways_to_spell(written) { result.given.has(way) }
+    every way in ways_to_spell(written) { result.given_or_nickname.has(way) }
   }
 
-  claim every way in result.given {
-    result.own().has(way) or any written in nicknames { ways_to_spell(written).has(way) }
+  claim every way in result.given_or_nickname {
+    result.given().has(way) or any written in nicknames { ways_to_spell(written).has(way) }
   }
 
   own = ways_to_spell(given)
   Spellings {
-    own_count: own.size,
-    given: own + nicknames.flat_map(nickname => ways_to_spell(nickname)),
+    given_count: own.size,
+    given_or_nickname: own + nicknames.flat_map(nickname => ways_to_spell(nickname)),
     surname: ways_to_spell(surname),
   }
 }
 
-pub fn Spellings.own(self) -> [Digits] { @given.first_items(@own_count) }
+pub fn Spellings.given(self) -> [Digits] { @given_or_nickname.first_items(@given_count) }
 
 pub fn begins_any(digits: [u8], spellings: [Digits]) -> Bool {
   spellings.any(spelling => spelling.starts_with(digits))
@@ -108,9 +108,9 @@ pub fn begin_names(digits: [u8], given: [Digits], surname: [Digits]) -> Bool {
 }
 
 pub fn Spellings.matches(self, digits: [u8]) -> Bool {
-  claim result == begin_one_or_both(digits, @given, @surname)
+  claim result == begin_one_or_both(digits, @given_or_nickname, @surname)
 
-  begin_names(digits, @given, @surname)
+  begin_names(digits, @given_or_nickname, @surname)
 }
 
 // Whoever matches after more keys are pressed also matched before.

@@ -11,7 +11,7 @@ spec fn begins_one(digits: [u8], spellings: [Digits]) -> Bool {
 }
 
 spec fn begin_both(given: [u8], surname: [u8], person: Spellings) -> Bool {
-  begins_one(given, person.given) and begins_one(surname, person.surname)
+  begins_one(given, person.given_or_nickname) and begins_one(surname, person.surname)
 }
 
 // Whether the key at `star` is a *, and the keys on each side of it begin the person's two names.
@@ -27,7 +27,7 @@ pub spec fn group_for(pressed: [u8], person: Spellings) -> Group? {
 
   keys = pressed.cut('#').0
   digits = letter_keys(keys)
-  if person.given.has(digits) or person.surname.has(digits) { return :whole_name }
+  if person.given_or_nickname.has(digits) or person.surname.has(digits) { return :whole_name }
   if person.matches(digits) or any star in 0..keys.size { fits_around(star, keys, person) } {
     return :part_of_name
   }
@@ -119,7 +119,8 @@ pub fn NameKeys.group_of(self, given: [Digits], surname: [Digits]) -> Group? {
 }
 
 pub proof fn groups_follow_the_rule(pressed: [u8], person: Spellings) {
-  claim NameKeys(pressed).group_of(person.given, person.surname) == group_for(pressed, person) by {
+  claim NameKeys(pressed).group_of(person.given_or_nickname, person.surname)
+      == group_for(pressed, person) by {
     unfold group_for(pressed, person)
   }
 }

@@ -69,7 +69,7 @@ pub fn Nicknames.new(people: [Person]) -> Nicknames {
 // The rule, for someone who matches. A nickname never replaces someone's only name, or a given name
 // that has nothing on the keypad.
 pub spec fn name_for(wanted: NameTest, person: Person, nicknames: [Nickname]) -> Name {
-  (own, surname) = (person.spellings.own(), person.spellings.surname)
+  (own, surname) = (person.spellings.given(), person.spellings.surname)
   if person.given.text.is_empty() or own.is_empty() or wanted.passes(own, surname) {
     return person.given
   }
@@ -86,7 +86,7 @@ pub fn Nicknames.shown_for(self, at: Size, person: Person, wanted: NameTest) -> 
 
   // This saves reading the names of everyone in the directory.
   if wanted.is_empty() or @of_person[at].is_empty() { return none }
-  (own, surname) = (person.spellings.own(), person.spellings.surname[..])
+  (own, surname) = (person.spellings.given(), person.spellings.surname[..])
   if wanted.passes(own, surname) or own.is_empty() or person.given.text.is_empty() { return none }
 
   // Each way of matching uses just one given name, so their own can add nothing to a nickname.
@@ -102,12 +102,12 @@ pub fn Nicknames.shown_for(self, at: Size, person: Person, wanted: NameTest) -> 
 // always a nickname to show for someone whom only their nicknames find.
 pub proof fn one_name_is_enough(wanted: NameTest, given: Str, nicknames: [Str], surname: Str) {
   spec person = Spellings(given, nicknames, surname)
-  claim wanted.passes(person.given, person.surname)
-    == (wanted.passes(person.own(), person.surname)
+  claim wanted.passes(person.given_or_nickname, person.surname)
+    == (wanted.passes(person.given(), person.surname)
       or any written in nicknames { wanted.passes(keypad.ways_to_spell(written), person.surname) })
 
   // Each side of the claim comes down to whether the keys fit with some one spelling.
-  one_spelling_is_enough(wanted, person.given, person.surname)
+  one_spelling_is_enough(wanted, person.given_or_nickname, person.surname)
   prove every written in nicknames {
     wanted.passes(keypad.ways_to_spell(written), person.surname)
       == (wanted.passes([], person.surname)

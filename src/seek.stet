@@ -71,7 +71,7 @@ fn ranks_of(directory: Directory, pressed: [u8], office: Name) -> List<Rank?> {
     if not passing[directory.workplaces.of_person[at]] { return none }
     person = directory.people[at]
     proof name_keys.groups_follow_the_rule(pressed, person.spellings)
-    group = try typed.group_of(person.spellings.given, person.spellings.surname)
+    group = try typed.group_of(person.spellings.given_or_nickname, person.spellings.surname)
     some(rank_of(person.works_at(office), group))
   })
 }

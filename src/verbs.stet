@@ -29,9 +29,9 @@ pub fn NameTest.passes(self, given: [Digits], surname: [Digits]) -> Bool {
 
 // This test, which chooses a nickname, is the one that decides whose names the request matches.
 pub proof fn names_pass_as_they_match(pressed: [u8], person: Spellings) {
-  claim NameTest(:find, pressed).passes(person.given, person.surname)
+  claim NameTest(:find, pressed).passes(person.given_or_nickname, person.surname)
     == person.matches(keypad.letter_keys(pressed))
-  claim NameTest(:seek, pressed).passes(person.given, person.surname)
+  claim NameTest(:seek, pressed).passes(person.given_or_nickname, person.surname)
     == (name_keys.group_for(pressed, person) is not none)
 
   name_keys.groups_follow_the_rule(pressed, person)
