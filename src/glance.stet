@@ -1,36 +1,30 @@
 // Whom a label could be taken for at a glance, by someone who overlooks case, accents and spacing,
 // and doesn't know where one part of it ends and the next begins.
 import ./names
-import ./outlines { Outline }
 import ./people { Card }
 import ./wording
 
-pub type Glance { plain: Text }
+pub type Glance { pub readonly plain: Text }
 
 pub fn Glance.new(label: Str) -> Glance { Glance { plain: names.plain_of(label) } }
 
-// A quick test, which rules out most people without reading their names.
-pub inline fn Glance.resembles(self, outline: Outline) -> Bool {
-  @plain.get(0) == outline.plain_bytes.0 and @plain.bytes.has(outline.plain_bytes.1)
-}
-
 pub fn Glance.could_be(self, person: Card) -> Bool {
   after_name(@plain, person.given.plain, rest => {
-    after_name(rest, person.surname.plain, addition => reads_as_addition(addition, person))
+    after_name(rest, person.surname.plain, addition => could_be_addition(addition, person))
   })
 }
 
-fn reads_as_addition(text: [u8], person: Card) -> Bool {
+fn could_be_addition(text: [u8], person: Card) -> Bool {
   match text.first() else return true {
-    '/' => reads_as_site(text, person) or after_name(text[1..], person.department.plain, rest => {
-      rest.is_empty() or reads_as_site(rest, person)
+    '/' => could_be_site(text, person) or after_name(text[1..], person.department.plain, rest => {
+      rest.is_empty() or could_be_site(rest, person)
     })
     'x' => text[1..] == person.extension
     else => false
   }
 }
 
-fn reads_as_site(text: [u8], person: Card) -> Bool {
+fn could_be_site(text: [u8], person: Card) -> Bool {
   text.starts_with("/") and after_name(text[1..], person.site.plain, rest => rest.is_empty())
 }
 

@@ -221,17 +221,12 @@ fn other_meaning(label: Str, person: Card, matches: [Match], own_place: Int) -> 
   has_marks = person.has_marks()
   for place, other in matches {
     if place == own_place { continue }
-    outline = other.outline
-
-    // If neither has marks, comparing them part by part was enough.
-    if (has_marks or outline.has_marks)
-        and glimpsed.resembles(outline)
+    if other.outline.plain.could_be_in(glimpsed.plain, has_marks)
         and glimpsed.could_be(other.card()) {
       return place
     }
 
-    if wording.could_begin(first_byte, outline)
-        and wording.could_hold(label, outline)
+    if other.outline.shown.could_be_in(label, first_byte)
         and wording.could_mean(label, other.card(), place + 1) {
       return place
     }

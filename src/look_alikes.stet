@@ -2,7 +2,6 @@
 import ./glance { Glance }
 import ./matches { Match }
 import ./names
-import ./outlines { Outline }
 import ./people { Card }
 import ./wording
 
@@ -78,12 +77,6 @@ fn has_taken_words(one: Card, other: Card) -> Bool {
     and other.surname.has_word_at(one.given.key.size - other.given.key.size)
 }
 
-// No label shows less than the initials, and names that run together agree past both given names.
-fn could_look_alike(one: Outline, other: Outline) -> Bool {
-  common = (one.opening ^ other.opening).trailing_zeros() / 8
-  one.initials == other.initials or common == 4 or common > max(one.given_size, other.given_size)
-}
-
 fn in_common(person: Card, other: Card) -> Overlap {
   Overlap {
     given: person.given.overlap(other.given),
@@ -128,7 +121,7 @@ pub fn for_page(matches: [Match], shown: [Match], offset: Size) -> List<LookAlik
   var rows = List.filled(shown.size, LookAlikes.nobody())
   for place, other in matches {
     for row, own in shown {
-      if could_look_alike(own.outline, other.outline) and offset + row != place {
+      if own.outline.opening.could_look_alike(other.outline.opening) and offset + row != place {
         rows[row].overlaps.add(in_common(own.card(), other.card()))
       }
     }

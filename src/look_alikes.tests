@@ -1,3 +1,4 @@
+import ./outlines { Opening }
 import ./people { Person }
 import ./samples { employee }
 
@@ -14,7 +15,7 @@ test "outlines only rule out people whom the shortest label tells apart" {
   cards = people.map(person => person.card())
   for person in cards {
     for other in cards {
-      expect could_look_alike(Outline(person), Outline(other))
+      expect Opening(person).could_look_alike(Opening(other))
         or shortest.exceeds(in_common(person, other))
     }
   }

@@ -1,7 +1,6 @@
 // What a label says: whom someone who reads it could take it to mean.
 import unicode
 import ./names { is_form }
-import ./outlines { Outline }
 import ./people { Card }
 import ./staff_rows
 
@@ -121,16 +120,6 @@ pub fn reads_as_numbered(label: [u8], person: Card, number: Size) -> Bool {
   if label.is_empty() or not label[0].is_digit() { return false }  // This saves building the tag.
   rest = label.strip_prefix("{number})") else return false
   rest.is_empty() or (rest[0] == ' ' and reads_as_name_or_surname(rest[1..], person))
-}
-
-// A quick test, which rules out most people without reading their names.
-pub inline fn could_begin(first_byte: u8, outline: Outline) -> Bool {
-  first_byte == outline.given_byte or outline.given_byte == 0 or first_byte.is_digit()
-}
-
-// Another, for those who pass the first.
-pub inline fn could_hold(label: [u8], outline: Outline) -> Bool {
-  label.has(outline.surname_byte) or outline.surname_byte == 0 or label.has(')')
 }
 
 pub fn could_mean(label: [u8], person: Card, number: Size) -> Bool {
