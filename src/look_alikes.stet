@@ -1,37 +1,41 @@
 // Works out whether a label could be taken for another of the matches.
 import ./glance { Glance }
 import ./matches { Match }
-import ./names
+import ./names { Reach }
 import ./people { Card }
 import ./wording
 
-// How much of each part of an entry a label shows, measured as `names.Form.reveals` is.
+// How much of each part of an entry a label shows.
 pub data Detail {
-  given: Int = 0,
-  surname: Int = 0,
-  department: Int = 0,
-  site: Int = 0,
+  given: Reach = Reach.nothing(),
+  surname: Reach = Reach.nothing(),
+  department: Reach = Reach.nothing(),
+  site: Reach = Reach.nothing(),
   extension: Bool = false,
 }
 
 // The most of each part that a label can show and still be taken for one other person.
 data Overlap {
-  given: Int,
-  surname: Int,
-  run_together: RunTogether,
-  department: Int,
-  site: Int,
-  department_with_site: Int,  // this person's department, against the other's site
-  site_with_department: Int,
+  given: Reach,
+  surname: Reach,
+  run_together: RunTogether?,
+  department: Reach,
+  site: Reach,
+  department_with_site: Reach,  // this person's department, against the other's site
+  site_with_department: Reach,
   extension: Bool,
 }
 
-// The labels that could be taken for the other person if the break between the names is overlooked,
-// by how much of each name they show. The default is none, since a label has some surname.
-data RunTogether { min_given: Int = 0, min_surname: Int = 0, max_surname: Int = 0 }
+// The labels that could be taken for the other person if the break between the names is overlooked.
+// They show at least `min_given`, and more than `past_surname` but at most `max_surname`.
+data RunTogether {
+  min_given: Reach = Reach.nothing(),
+  past_surname: Reach = Reach.nothing(),
+  max_surname: Reach,
+}
 
 fn RunTogether.includes(self, shown: Detail) -> Bool {
-  shown.given >= @min_given and @min_surname <= shown.surname <= @max_surname
+  shown.given >= @min_given and @past_surname < shown.surname <= @max_surname
 }
 
 fn Detail.exceeds(self, common: Overlap) -> Bool {
@@ -39,26 +43,29 @@ fn Detail.exceeds(self, common: Overlap) -> Bool {
 }
 
 fn Detail.name_exceeds(self, common: Overlap) -> Bool {
-  (@given > common.given or @surname > common.surname) and not common.run_together.includes(self)
+  if common.run_together is some(labels) and labels.includes(self) { return false }
+  @given > common.given or @surname > common.surname
 }
 
 // A label that adds a department or a site doesn't say which, so it has to differ from both.
 fn Detail.place_exceeds(self, common: Overlap) -> Bool {
-  if @site == 0 {
-    return @department > max(common.department, common.department_with_site)
+  if @site == Reach.nothing() {
+    return @department > common.department and @department > common.department_with_site
   }
 
-  if @department == 0 { return @site > max(common.site, common.site_with_department) }
+  if @department == Reach.nothing() {
+    return @site > common.site and @site > common.site_with_department
+  }
+
   @department > common.department or @site > common.site
 }
 
-fn run_together(person: Card, other: Card) -> RunTogether {
-  (own_size, other_size) = (person.given.key.size, other.given.key.size)
-  if own_size == other_size { return RunTogether {} }  // Comparing them part by part is enough.
-  common = names.joined_overlap(
-    person.given.key, person.surname.key, other.given.key, other.surname.key,
-  ) else return RunTogether {}
-  max_surname = common - own_size
+// Returns none if comparing the two people's names part by part is enough.
+fn run_together(person: Card, other: Card) -> RunTogether? {
+  (own_given, other_given) = (person.given.key[..], other.given.key[..])
+  if own_given.size == other_given.size { return none }
+  max_surname =
+    try names.joined_overlap(own_given, person.surname.key, other_given, other.surname.key)
 
   // Jo "Ann Lewis" begins word for word as "Jo Ann" Lee does, so even "J. Ann Le." could be either.
   if has_taken_words(person, other) or has_taken_words(other, person) {
@@ -66,8 +73,12 @@ fn run_together(person: Card, other: Card) -> RunTogether {
   }
 
   // "Eric Alex." has the letters of "Erica Lex.", but only because it has all of his given name,
-  // and goes on past hers.
-  RunTogether { min_given: own_size + 1, min_surname: other_size - own_size + 1, max_surname }
+  // and goes on past the end of hers.
+  RunTogether {
+    min_given: Reach.end_of(own_given),
+    past_surname: Reach.bytes(max(other_given.size - own_given.size, 0)),
+    max_surname,
+  }
 }
 
 // Of two names that run together alike, whether whole words that end one's given name begin the

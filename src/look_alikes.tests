@@ -11,7 +11,7 @@ fn people_named(full_names: [Str]) -> List<Person> {
 
 test "outlines only rule out people whom the shortest label tells apart" {
   people = people_named(["a", "ab", "abc", "abcd", "abcde", "abcdef", "abcdf", "abd", "acb", "ba"])
-  shortest = Detail { given: 1, surname: 1 }
+  shortest = Detail { given: Reach.bytes(1), surname: Reach.bytes(1) }
   cards = people.map(person => person.card())
   for person in cards {
     for other in cards {

@@ -58,38 +58,59 @@ fn is_significant(c: Char) -> Bool {
   not (c.is_space() or unicode.is_punctuation_or_symbol(c) or unicode.is_default_ignorable(c))
 }
 
+// How far into a name something goes. A name counts as each byte of its key and then its end, since
+// "Jo" tells a reader more than "Jo." does: that the name isn't John.
+pub type Reach { steps: Int }
+
+Reach is Ordered
+
+pub fn Reach.nothing() -> Reach { Reach { steps: 0 } }
+
+// So many bytes of a key, and not its end.
+pub fn Reach.bytes(count: Int) -> Reach { Reach { steps: count } }
+
+pub fn Reach.end_of(key: [u8]) -> Reach { Reach { steps: key.size + 1 } }
+
+// The same place in a key that has `count` more bytes at its start.
+fn Reach.after(self, count: Int) -> Reach { Reach { steps: count + @steps } }
+
 // One way to show a name.
 pub data Form {
   text: Text,
   width: Int,  // in columns
-  // how many bytes of the key it shows, plus one if it shows that the name ends there
-  reveals: Int,
+  reveals: Reach,
 }
 
-fn Form.new(take text: Text, reveals: Int) -> Form {
+fn Form.new(take text: Text, reveals: Reach) -> Form {
   Form { width: unicode.display_width(text), text, reveals }
 }
 
 // The most that a form can reveal of one key and still be taken for the other.
-pub fn key_overlap(key: [u8], other: [u8]) -> Int {
+pub fn key_overlap(key: [u8], other: [u8]) -> Reach {
   size = key.common_prefix(other).size
-  if size == key.size and size == other.size { size + 1 } else { size }
+  if size == key.size and size == other.size { Reach.end_of(key) } else { Reach.bytes(size) }
 }
 
-// The same, for two people's given names and surnames run together. It's none unless they agree
-// past both given names.
-pub fn joined_overlap(given: [u8], surname: [u8], other_given: [u8], other_surname: [u8]) -> Int? {
+// The same for `surname`, when each person's given name and surname are run together. It's none
+// unless they agree past both given names.
+pub fn joined_overlap(
+  given: [u8],
+  surname: [u8],
+  other_given: [u8],
+  other_surname: [u8],
+) -> Reach? {
   same = given.common_prefix(other_given).size
   if same < min(given.size, other_given.size) { return none }
 
   // The start of one surname has to make up for the shorter given name.
-  rest = try surname.strip_prefix(other_given[same..])
+  made_up = other_given[same..]
+  rest = try surname.strip_prefix(made_up)
   other_rest = try other_surname.strip_prefix(given[same..])
   common = key_overlap(rest, other_rest)
-  if common == 0 { none } else { max(given.size, other_given.size) + common }
+  if common == Reach.nothing() { none } else { common.after(made_up.size) }
 }
 
-pub fn Name.overlap(self, other: Name) -> Int { key_overlap(@key, other.key) }
+pub fn Name.overlap(self, other: Name) -> Reach { key_overlap(@key, other.key) }
 
 // The code of the key's first character, or 0 if it's blank.
 pub fn Name.initial(self) -> u32 { @key.decode_char(0).map(((c, _)) => u32(Int(c))) else 0 }
@@ -106,13 +127,14 @@ pub fn Name.forms(self, columns: Int) -> List<Form> {
   claim every form in result { is_form(form.text, @text) }
 
   // A name that ends with a period, as "J." does, reads as the start of a longer one.
-  whole = Form(@text, if @text.ends_with(".") { @key.size } else { @key.size + 1 })
+  whole =
+    Form(@text, if @text.ends_with(".") { Reach.bytes(@key.size) } else { Reach.end_of(@key) })
   var forms = List<Form>(), end = 0
   for grapheme in unicode.graphemes(@text) {
     end += grapheme.size
     if key_of(grapheme).is_empty() { continue }
     start = @text[..end]
-    form = Form("{start}.", key_of(start).size)
+    form = Form("{start}.", Reach.bytes(key_of(start).size))
     if form.width > columns or form.width >= whole.width { break }
     forms.push(form)
   }

@@ -19,8 +19,10 @@ test "two names overlap just as they would if each were joined up first" {
   for (given, surname) in pairs {
     for (other_given, other_surname) in pairs {
       common = key_overlap(given + surname, other_given + other_surname)
-      expected = if common > max(given.size, other_given.size) { some(common) } else { none }
-      expect joined_overlap(given, surname, other_given, other_surname) == expected
+      is_past_both = common > Reach.bytes(max(given.size, other_given.size))
+      in_surname = joined_overlap(given, surname, other_given, other_surname)
+      expect in_surname.map(reach => reach.after(given.size))
+        == if is_past_both { some(common) } else { none }
     }
   }
 }
