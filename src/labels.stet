@@ -83,6 +83,29 @@ fn joined_width(given: Form, surname: Form) -> Int {
   if given.text.is_empty() { surname.width } else { given.width + 1 + surname.width }
 }
 
+type Verdict = usable(Text) | ambiguous | too_wide
+
+// What comes of putting these parts together. The cheapest test is first.
+fn try_label(
+  given: Form,
+  surname: Form,
+  suffix: Suffix,
+  others: LookAlikes,
+  columns: Int,
+) -> Verdict {
+  claim if result is :usable(label) {
+    label == compose(given, surname, suffix) and unicode.display_width(label) <= columns
+  }
+
+  detail = Detail { ..suffix.detail, given: given.reveals, surname: surname.reveals }
+  if not others.are_ruled_out_by(detail) { return :ambiguous }
+  label = compose(given, surname, suffix)
+
+  // Characters can combine, so the parts' widths are no guarantee of the label's.
+  if unicode.display_width(label) > columns { return :too_wide }
+  if others.has_rival_for(label) { :ambiguous } else { :usable(label) }
+}
+
 data Fitted { label: Text, surname_legibility: Int }
 
 // Returns the fullest label with this addition that fits, and can't be taken for a look-alike. The
@@ -101,33 +124,28 @@ fn fit(person: Card, addition: Addition, others: LookAlikes, columns: Int) -> Fi
   var best: Fitted? = none, best_rank = (0, 0, 0, 0)
   for suffix in suffixes(person, addition, columns) {
     room = columns - suffix.width
+
+    // The place in `givens` of a form that was ambiguous beside a longer surname.
     var ambiguous_given: Size? = none
     for surname in surnames {
       if surname.width > room { continue }
-      too_wide = givens.partition_point(given => joined_width(given, surname) > room)
-      given = givens.get(too_wide) else continue
+
+      // The forms go from longest to shortest.
+      first_that_fits = givens.partition_point(given => joined_width(given, surname) > room)
+      given = givens.get(first_that_fits) else continue
 
       // Just showing less, as "J." does of "J. Smith", wouldn't help anyone to tell them apart.
-      if ambiguous_given == too_wide { continue }
+      if ambiguous_given == first_that_fits { continue }
       rank = (legibility(surname) + suffix.legibility, surname.width, given.width, suffix.width)
-      detail = Detail { ..suffix.detail, given: given.reveals, surname: surname.reveals }
       if best is not none and rank <= best_rank { continue }
-      if not others.are_ruled_out_by(detail) {
-        ambiguous_given = too_wide
-        continue
+      match try_label(given, surname, suffix, others, columns) {
+        :usable(label) => {
+          best = Fitted { label, surname_legibility: legibility(surname) }
+          best_rank = rank
+        }
+        :ambiguous => ambiguous_given = first_that_fits
+        :too_wide => {}
       }
-
-      label = compose(given, surname, suffix)
-
-      // Characters can combine, so the parts' widths are no guarantee of the label's.
-      if unicode.display_width(label) > columns { continue }
-      if others.has_rival_for(label) {
-        ambiguous_given = too_wide
-        continue
-      }
-
-      best = Fitted { label, surname_legibility: legibility(surname) }
-      best_rank = rank
     }
   }
 
