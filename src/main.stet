@@ -6,24 +6,16 @@ import net
 import serving
 import tasks
 import server/rate
-import server/slots
 import ./company { Company, Current, Files, Latest }
 import ./lookup
 import ./protocol
+import ./turns
 
 const max_request_bytes = 1024
 
 // Far more than fingers can press. It keeps a faulty phone from crowding out the others, and limits
 // the replies that forged requests can aim at one address.
 const requests_per_address = rate.Rate { name: "requests", n: 50, per: 1s, burst: 200 }
-
-// By now the phone has given up on a request, or asked again.
-const max_wait = 10s
-
-// No datagram is read while this many requests are held. Only half of them may be waiting behind
-// another from their own address, so a flood leaves room for other phones.
-const max_requests = 4096
-const backlog = slots.Limit { name: "backlog", max_per_key: max_requests / 2 }
 
 data Options is cli.Cli {
   listen: net.Address,  // where phones send their requests
@@ -77,8 +69,6 @@ fn answer(socket: net.Socket, datagram: Datagram) {
   _ = Udp.reply(socket, datagram.sender, reply)
 }
 
-// Each address has one request answered at a time, so they take turns. In a large directory, one
-// that keeps within its rate could otherwise still take all of the server's time.
 fn answer_in_turn(socket: net.Socket, datagram: Datagram) {
   claim answer.calls.size <= 1
 
@@ -87,22 +77,7 @@ fn answer_in_turn(socket: net.Socket, datagram: Datagram) {
   if protocol.parse_request(datagram.bytes) is none { return }
   address = "{sender.address}"
   if not rate.spend(requests_per_address, address, 1) { return }
-
-  deadline = Clock.monotonic() + max_wait
-  if take_turn(address, 0s, deadline, () => answer(socket, datagram)) { return }
-  _ = slots.try_run(backlog, "", () => {
-    take_turn(address, max_wait, deadline, () => answer(socket, datagram))
-  })
-}
-
-// Returns false if the address is still busy after `patience`. The wait for a core is here and not
-// in `cores.compute`, where it would hold up a reload and end in a page of an old directory.
-fn take_turn(address: Str, patience: Duration, deadline: MonotonicTime, work: fn()) -> Bool {
-  turn = slots.run_when_free(address, () => 1, patience, () => {
-    _ = slots.run_when_free("cores", () => cores.count(), deadline - Clock.monotonic(), work)
-  })
-
-  turn is not none
+  turns.run(address, () => answer(socket, datagram))
 }
 
 fn next_datagram(socket: net.Socket) -> tasks.Next<Datagram> {
@@ -117,7 +92,7 @@ fn next_datagram(socket: net.Socket) -> tasks.Next<Datagram> {
 // Returns true if it was canceled, and false if the socket failed.
 fn serve(socket: net.Socket) -> Bool {
   tasks.workers<Datagram>(
-    max_tasks: max_requests,
+    max_tasks: turns.max_requests,
     limits: tasks.request_limits,
     () => next_datagram(socket),
     datagram => answer_in_turn(socket, datagram),
