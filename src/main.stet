@@ -1,4 +1,5 @@
 // A UDP directory for desk phones. README.md describes its files and its protocol.
+import addr
 import cli
 import cores
 import io
@@ -8,7 +9,7 @@ import tasks
 import server/rate
 import ./company { Company, Current, Files, Latest }
 import ./lookup
-import ./protocol
+import ./protocol { Request }
 import ./turns
 
 const max_request_bytes = 1024
@@ -25,6 +26,11 @@ data Options is cli.Cli {
 
 data Datagram { sender: net.Peer, bytes: List<u8> }
 
+// A datagram that has been read as a request.
+type Call { datagram: Datagram, address: addr.Addr, request: Request }
+  claim @datagram.sender.endpoint() is some(sender) and sender.address == @address
+  claim protocol.parse_request(@datagram.bytes) == @request
+
 // Nothing is sent but by `answer`, so its claims cover all that leaves the server.
 claim never uses Udp except [Udp.listen, Udp.receive, answer]
 
@@ -40,23 +46,20 @@ spec fn is_owed(reply: [u8], datagram: Datagram, company: Company) -> Bool {
   }
 }
 
-fn answer(socket: net.Socket, datagram: Datagram) {
+fn answer(socket: net.Socket, call: Call) {
   claim before Udp.reply(_, receiver, sent) {
-    receiver == datagram.sender
+    receiver == call.datagram.sender
       and last Current.get returned company
-      and is_owed(sent, datagram, company)
+      and is_owed(sent, call.datagram, company)
   }
 
   claim Udp.reply.calls.size <= 1
   claim never uses Udp except [Udp.reply]
 
+  // The office is looked up again, since a reload may have changed it while the call was waiting.
   current = Current.get()
-
-  // A stranger gets no reply at all, so a forged address can't aim replies outside the company.
-  sender = datagram.sender.endpoint() else return
-  office = current.offices.site_of(sender.address) else return
-  request = protocol.parse_request(datagram.bytes) else return
-  reply = match request {
+  office = current.offices.site_of(call.address) else return
+  reply = match call.request {
     :query(id, query) => {
       // Datagrams go on being read during a long lookup, so that a flood can't fill the socket.
       page = cores.compute(() => lookup.page(current.directory, office, query)) else return
@@ -66,18 +69,27 @@ fn answer(socket: net.Socket, datagram: Datagram) {
   }
 
   // If the reply is lost, the phone asks again.
-  _ = Udp.reply(socket, datagram.sender, reply)
+  _ = Udp.reply(socket, call.datagram.sender, reply)
 }
 
-fn answer_in_turn(socket: net.Socket, datagram: Datagram) {
+// Returns none for a datagram that's owed no reply, so that it uses up no allowance and no turn.
+fn admit(take datagram: Datagram) -> Call? {
+  claim if result is some(call) { identical(call.datagram, old datagram) }
+
+  // A stranger gets no reply at all, so a forged address can't aim replies outside the company.
+  address = (try datagram.sender.endpoint()).address
+  if Current.get().offices.site_of(address) is none { return none }
+  request = try protocol.parse_request(datagram.bytes)
+  Call { datagram, address, request }
+}
+
+fn answer_in_turn(socket: net.Socket, take datagram: Datagram) {
   claim answer.calls.size <= 1
 
-  sender = datagram.sender.endpoint() else return
-  if Current.get().offices.site_of(sender.address) is none { return }
-  if protocol.parse_request(datagram.bytes) is none { return }
-  address = "{sender.address}"
+  call = admit(datagram) else return
+  address = "{call.address}"
   if not rate.spend(requests_per_address, address, 1) { return }
-  turns.run(address, () => answer(socket, datagram))
+  turns.run(address, () => answer(socket, call))
 }
 
 fn next_datagram(socket: net.Socket) -> tasks.Next<Datagram> {
