@@ -131,8 +131,12 @@ pub fn LookAlikes.has_rival_for(self, label: Str) -> Bool {
 pub fn for_page(matches: [Match], shown: [Match], offset: Size) -> List<LookAlikes> {
   var rows = List.filled(shown.size, LookAlikes.nobody())
   for place, other in matches {
-    for row, own in shown {
-      if own.outline.opening.could_look_alike(other.outline.opening) and offset + row != place {
+    // The compiler reads `other`'s names before the loop below begins, so most have to skip it.
+    opening = other.outline.opening
+    first = shown.find_where(own => own.outline.opening.could_look_alike(opening)) else continue
+    for row in first..shown.size {
+      own = shown[row]
+      if own.outline.opening.could_look_alike(opening) and offset + row != place {
         rows[row].overlaps.add(in_common(own.card(), other.card()))
       }
     }
