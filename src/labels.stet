@@ -1,4 +1,5 @@
-// Shortens the people on a page to labels that fit the screen and differ from each other.
+// Shortens the people on a page to labels that fit the screen and can't be taken for another
+// match.
 import unicode
 import ./glance { Glance }
 import ./look_alikes { Detail, LookAlikes }

@@ -63,7 +63,7 @@ table Site   | text: Str {
   blank      | ""
 }
 
-// The staff file is refused if a listed person has no name.
+// A row with no name would be left out as bad, so everyone here has one.
 data Colleague {
   given: Given,
   nicknames: (Given, Given),
@@ -499,7 +499,7 @@ test "a label fits, means one match, and has no room for more of any part" (
   }
 }
 
-test "a label names somebody, and any number after a # is from their own name" (
+test "a label has its surname's first letter, and a # only if that's in the surname" (
   groups: List<Namesakes>,
   typed: Typed,
   columns: Narrow,

@@ -67,8 +67,8 @@ pub fn Person.card(self) -> Card {
   }
 }
 
-// Whether their entry has anything that labels add themselves: a slash, a period, or a number after
-// the name.
+// Whether their entry has anything that labels add themselves: a slash, a period, or a character of
+// an extension.
 pub fn Card.has_marks(self) -> Bool {
   [@given, @surname, @department, @site].any(name => name.plain != name.key)
     or @surname.key.bytes.any(c => c.is_digit())

@@ -2,7 +2,7 @@ import ./directory { Directory }
 import ./names { Name }
 import ./samples { employee }
 
-// The staff file would be refused, but the reply doesn't rely on that.
+// Such a row would be left out of the directory, but the reply doesn't rely on that.
 test "a line break in a name can't forge an entry" {
   line_break = each("\n", "\r\n", "\r", "\u{85}", "\u{2028}")
   directory = Directory([employee(1, "Al", "Ng{line_break}999 Help Desk")])

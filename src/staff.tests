@@ -55,7 +55,7 @@ test "a row is only blank if its ignored columns are too" {
     == [BadRow { line: 3, problem: :bad_listed }]
 }
 
-test "nothing in an unlisted row makes it bad" {
+test "an unlisted row only has to be valid CSV" {
   row = each("1 2,,,,,,no", "11,Bo,Li,,,,no", "12,\"A\nB\",{"g".repeat(201)},,,,no")
   roster = parse("{header}{row}\n11,Bo,Li,,,,yes\n{row}\n")
   expect roster.bad_rows == []
@@ -67,7 +67,7 @@ test "a row with no extension that says no doesn't hide a bad one that says yes"
     == [BadRow { line: 2, problem: :bad_extension }]
 }
 
-test "a row that says no but isn't valid CSV unlists just its person, and is still reported" {
+test "a row that isn't valid CSV unlists just its person, and is reported" {
   start = "notes,surname,given,site,listed,department,extension,nicknames\n"
     + ",\"Li, Jr.\",Bo,,yes,,1,\n,Ng,Bo,,yes,,1,\n"
   (row, kind) = each(
@@ -80,7 +80,7 @@ test "a row that says no but isn't valid CSV unlists just its person, and is sti
   expect roster.bad_rows == [BadRow { line: 4, problem: :not_csv(kind) }]
 }
 
-test "a row that says no counts even if stray quotes make it part of an invalid row" {
+test "a line that stray quotes make part of a damaged row unlists its person" {
   rows = "1,Bo,Li,,,,yes\n2,\"Al,Ng,,,,yes\n1,Bo,Li,,,,no\n3,Cy,Cole,,Screens 24\",,yes"
   roster = parse(header + rows)
   expect roster.employees == []
@@ -108,7 +108,7 @@ test "the good rows of a file are read just as they would be without the bad one
     == parse("{start}{rows}").employees
 }
 
-test "a file with a bad header isn't taken for one with no good rows" {
+test "a file with a bad first row isn't taken for one with no good rows" {
   start = each(
     "",
     "\"{header}",
