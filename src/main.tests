@@ -5,6 +5,22 @@ import ./scenes/helpers { ask, phone_in, refusal_of, send, staff_of, usual_staff
 
 with scenarios
 
+const sample_staff: Str = embed "../sample/staff.csv"
+const sample_offices: Str = embed "../sample/offices.csv"
+
+test "the example in README.md gets the reply that's shown there" {
+  with_server(sample_staff, sample_offices, () => {
+    expect send("FIND 1 16 4 0 56\n") == """
+      PAGE 1 0 6 9c833cca
+      101 John Smith/Sales
+      102 John Smith/Engi.
+      202 Joa. Feathersto.
+      203 Jon. Feathersto.
+
+      """
+  })
+}
+
 test "a phone pages through the listed staff" {
   with_server(() => {
     pages = ["FIND 1 20 2 0", "FIND 2 20 2 2\r\n", "FIND 3 20 2 4"].map(request => ask(request))
