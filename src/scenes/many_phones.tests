@@ -93,3 +93,11 @@ test "a flood from one address leaves the others answered, even on its own netwo
     expect answered == allowance
   })
 }
+
+test "datagrams that aren't requests don't use up an address's burst" {
+  with_two_offices(phones => {
+    _ = tasks.map_index(200, _ => send_from(phones.paris, "HELLO"))
+    replies = tasks.map_index(200, id => send_from(phones.paris, "FIND {id} 20 1 0"))
+    expect not replies.has("")
+  })
+}
