@@ -131,14 +131,14 @@ pub fn LookAlikes.has_rival_for(self, label: Str) -> Bool {
 pub fn for_page(matches: [Match], shown: [Match], offset: Size) -> List<LookAlikes> {
   var rows = List.filled(shown.size, LookAlikes.nobody())
   for place, other in matches {
-    // The compiler reads `other`'s names before the loop below begins, so most have to skip it.
+    // Most matches look like nobody on the page, and their names are never read.
     opening = other.outline.opening
     first = shown.find_where(own => own.outline.opening.could_look_alike(opening)) else continue
+    card = other.card()
     for row in first..shown.size {
       own = shown[row]
-      if own.outline.opening.could_look_alike(opening) and offset + row != place {
-        rows[row].overlaps.add(in_common(own.card(), other.card()))
-      }
+      if row != first and not own.outline.opening.could_look_alike(opening) { continue }
+      if offset + row != place { rows[row].overlaps.add(in_common(own.card(), card)) }
     }
   }
 
